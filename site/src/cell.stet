@@ -1,0 +1,93 @@
+// One small square of the pan, with the batter in it and both faces of the pancake. Other modules
+// can only change a Cell through these methods, so the rules here hold whatever they ask for.
+import ./flow { Depth, max_depth }
+
+pub const max_toast = 60_000
+
+// How brown the land is, from barely set to mahogany.
+pub type Toast = i32 where 0 <= it <= max_toast
+
+// `lake` is the depth of the syrup in a crater.
+pub data Face { height: Depth = 0, toast: Toast = 0, lake: Depth = 0 }
+
+pub type Cell {
+  pub readonly batter: Depth = 0,
+  pub readonly butter: Depth = 0,
+  pub readonly up: Face = Face {},
+  pub readonly down: Face = Face {},
+}
+  // The two faces have one coastline.
+  claim (@up.height > 0) == (@down.height > 0)
+
+// The rule of the land: it never sinks, never grows paler and never loses a lake.
+pub spec fn endures(before: Face, after: Face) -> Bool {
+  after.height >= before.height and after.toast >= before.toast and after.lake >= before.lake
+}
+
+pub spec fn keeps_land(before: Cell, after: Cell) -> Bool {
+  endures(before.up, after.up) and endures(before.down, after.down)
+}
+
+pub fn Cell.bare_iron() -> Cell { Cell {} }
+
+pub fn Cell.is_land(self) -> Bool { @up.height > 0 }
+
+pub fn Cell.set_batter(edit self, depth: Depth) {
+  claim identical(self, Cell { ..old self, batter: depth })
+
+  @batter = depth
+}
+
+pub fn Cell.set_butter(edit self, depth: Depth) {
+  claim identical(self, Cell { ..old self, butter: depth })
+
+  @butter = depth
+}
+
+// Turns as much as `amount` of the batter into land.
+pub fn Cell.cook(edit self, amount: Depth) {
+  claim keeps_land(old self, self)
+  claim @batter + @up.height == old @batter + old @up.height
+  claim @up.height == min(old @up.height + min(amount, old @batter), max_depth)
+  claim if old @is_land() { @down == old @down }
+
+  cooked = min(min(amount, @batter), max_depth - @up.height)
+  @batter -= cooked
+  @up.height += cooked
+  if @down.height == 0 { @down.height = @up.height }
+}
+
+// Browns each face by as much as `amount`, but not beyond the shade that's given for it.
+pub fn Cell.brown(edit self, amount: Toast, up_shade: Toast, down_shade: Toast) {
+  claim keeps_land(old self, self)
+  claim @up == Face { ..old @up, toast: @up.toast } and @batter == old @batter
+  claim @down == Face { ..old @down, toast: @down.toast }
+  claim @up.toast <= max(old @up.toast, up_shade)
+    and @down.toast <= max(old @down.toast, down_shade)
+
+  if not @is_land() { return }
+  @up.toast = max(@up.toast, min(@up.toast + amount, up_shade))
+  @down.toast = max(@down.toast, min(@down.toast + amount, down_shade))
+}
+
+// Pushes the land up, as a fold or a crater's rim does.
+pub fn Cell.raise(edit self, amount: Depth) {
+  claim keeps_land(old self, self) and @down == old @down
+
+  if @is_land() { @up.height = min(@up.height + amount, max_depth) }
+}
+
+pub fn Cell.fill_lake(edit self, depth: Depth) {
+  claim keeps_land(old self, self) and @down == old @down
+
+  if @is_land() { @up.lake = max(@up.lake, depth) }
+}
+
+// This piece of the pancake after it has come down on its other face, where the pan held `sea`.
+// Its butter soaks in, and so does any batter that it lands on.
+pub fn Cell.turned_onto(self, sea: Depth) -> Cell {
+  claim result.up == @down and result.down == @up
+  claim result.batter == (if @is_land() { 0 } else { sea })
+
+  Cell { up: @down, down: @up, batter: if @is_land() { 0 } else { sea } }
+}

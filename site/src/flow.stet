@@ -39,10 +39,11 @@ pub inline fn exchange(
   }
 
   drop = from.bed + from.depth + fall - (to.bed + to.depth)
-  wanted = drop * min(contact, free_depth) / free_depth
+  wanted = drop.abs() * u32(min(contact, free_depth)) / free_depth
   most_out = min(from.depth, max_depth - to.depth)
   most_in = min(to.depth, max_depth - from.depth)
-  wanted.clamp(-most_in, most_out) / shares
+  amount = i32(min(wanted, u32(if drop >= 0 { most_out } else { most_in })) / u32(shares))
+  if drop >= 0 { amount } else { -amount }
 }
 
 // Each of two neighbors works out their exchange for itself, and they always agree.

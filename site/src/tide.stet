@@ -2,11 +2,11 @@
 // take minutes to cross. So wherever the sea is unbroken, they also trade with some further off.
 import shading { Vec2 }
 import ./cell { Cell }
-import ./flow { Column, Depth, exchange }
+import ./flow { Column, Depth, Fall, exchange }
 import ./grid { Cells, is_in_pan }
 
 // The fall from one cell to the next at a tilt of one radian.
-const fall_per_radian = 1100
+const fall_per_radian = 900
 
 // A film that's thinner than this doesn't join two parts of the sea.
 const film = 100
@@ -23,43 +23,36 @@ pub fn Slope.of_tilt(tilt: Vec2) -> Slope {
   }
 }
 
-type Way = i32 where -1 <= it <= 1
+type Stride = i32 where -10 <= it <= 10
 
-// The depth of a cell's batter after one more step.
+// The depth of a cell's batter after one more step. Its eight near neighbors are spread round a
+// circle, which keeps a puddle from turning square.
 pub inline fn next_batter(cells: Cells, x: Int, y: Int, slope: Slope) -> Depth {
   here = batter_of(cells.at(x, y))
   if not is_in_pan(x, y) { return here.depth }
   here.depth
-    - outflow(cells, x, y, here, 1, 0, slope.across)
-    - outflow(cells, x, y, here, -1, 0, -slope.across)
-    - outflow(cells, x, y, here, 0, 1, slope.down)
-    - outflow(cells, x, y, here, 0, -1, -slope.down)
+    - four_ways(3, 2, (dx, dy) => to_near(cells, x +% dx, y +% dy, here, slope.fall(dx, dy)))
+    - four_ways(2, 3, (dx, dy) => to_near(cells, x +% dx, y +% dy, here, slope.fall(dx, dy)))
+    - four_ways(10, 0, (dx, dy) => {
+      midway = cells.at(x +% dx / 2, y +% dy / 2).batter
+      to_far(here, midway, batter_of(cells.at(x +% dx, y +% dy)), slope.fall(dx, dy))
+    })
 }
 
-// What a cell gives to those that are one, four and eight cells away in one direction.
-inline fn outflow(
-  cells: Cells,
-  x: Int,
-  y: Int,
-  here: Column,
-  dx: Way,
-  dy: Way,
-  fall: Grade,
-) -> i32 {
-  near = batter_of(cells.at(x +% dx, y +% dy))
-  to_near = if is_in_pan(x +% dx, y +% dy) {
-    exchange(here, near, fall, max(here.depth, near.depth), 8)
-  } else {
-    0
-  }
+// Adds up what flows out along a stride, and along the three quarter turns of it.
+inline fn four_ways(dx: Stride, dy: Stride, outflow: pure fn(Stride, Stride) -> i32) -> i32 {
+  outflow(dx, dy) + outflow(-dy, dx) + outflow(-dx, -dy) + outflow(dy, -dx)
+}
 
-  if here.depth <= film { return to_near }
-  midway = batter_of(cells.at(x +% 4 * dx, y +% 4 * dy))
-  far = batter_of(cells.at(x +% 8 * dx, y +% 8 * dy))
-  shallowest = min(here.depth, midway.depth)
-  to_near
-    + exchange(here, midway, 4 * fall, max(shallowest - film, 0), 16)
-    + exchange(here, far, 8 * fall, max(min(shallowest, far.depth) - film, 0), 16)
+inline fn Slope.fall(self, dx: Stride, dy: Stride) -> Fall { @across * dx + @down * dy }
+
+inline fn to_near(cells: Cells, x: Int, y: Int, here: Column, fall: Fall) -> i32 {
+  near = batter_of(cells.at(x, y))
+  exchange(here, near, fall, if is_in_pan(x, y) { max(here.depth, near.depth) } else { 0 }, 16)
+}
+
+inline fn to_far(here: Column, midway: Depth, far: Column, fall: Fall) -> i32 {
+  exchange(here, far, fall, max(min(midway, min(here.depth, far.depth)) - film, 0), 8)
 }
 
 inline fn batter_of(cell: Cell) -> Column { Column { bed: cell.up.height, depth: cell.batter } }

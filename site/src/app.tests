@@ -1,0 +1,47 @@
+import shading { Vec2, vec2 }
+import test_tabs { BrowserTab, TestColor, css, open_blank_tab, open_tab, wait }
+import ./draw/layout { Layout }
+
+with test_tabs
+
+const window_size = vec2(640, 400)
+
+fn open_galley(address: Str) -> BrowserTab {
+  tab = open_blank_tab()
+  tab.add_gpu()
+  tab.resize(window_size.x.to_int_clamped(), window_size.y.to_int_clamped())
+  tab.set_frame_rate(10)
+  tab.visit(address)
+  tab
+}
+
+// Drawing is slow without a real GPU, so this draws only the last frames.
+fn watch(tab: BrowserTab, time: Duration) {
+  tab.set_gpu_drawing(false)
+  wait(time - 200ms)
+  tab.set_gpu_drawing(true)
+  wait(200ms)
+}
+
+const window_layout = Layout(window_size.x / window_size.y)
+
+// `at` is measured from the middle of the pan, in units of its radius.
+fn color_at(tab: BrowserTab, at: Vec2) -> TestColor {
+  pixel = (at - window_layout.camera.top_left) / window_layout.camera.size * window_size
+  tab.color_at(css("canvas"), pixel.x, pixel.y)
+}
+
+fn is_iron(color: TestColor) -> Bool { color.b <= color.r and 20 < color.r < 100 }
+fn is_batter(color: TestColor) -> Bool { color.r > 230 and color.g > 210 and 160 < color.b < 220 }
+
+test "batter is drawn on the iron where it's poured" {
+  set_time_limit(3m)
+  tab = open_galley("/")
+  watch(tab, 1s)
+  expect is_batter(color_at(tab, vec2(0.45, -0.35)))
+  expect is_iron(color_at(tab, vec2(-0.6, 0.6)))
+}
+
+test "a browser without a GPU is told what it needs" {
+  expect open_tab("/").is_visible("This page needs WebGPU.")
+}

@@ -34,12 +34,17 @@ fn color_at(tab: BrowserTab, at: Vec2) -> TestColor {
 fn is_iron(color: TestColor) -> Bool { color.b <= color.r and 20 < color.r < 100 }
 fn is_batter(color: TestColor) -> Bool { color.r > 230 and color.g > 210 and 160 < color.b < 220 }
 
-test "batter is drawn on the iron where it's poured" {
+fn is_crust(color: TestColor) -> Bool {
+  color.r > 120 and color.r > color.g > color.b and color.r - color.b > 90
+}
+
+test "the first screen shows an island in a sea of batter, on the iron" {
   set_time_limit(3m)
   tab = open_galley("/")
-  watch(tab, 1s)
-  expect is_batter(color_at(tab, vec2(0.45, -0.35)))
-  expect is_iron(color_at(tab, vec2(-0.6, 0.6)))
+  watch(tab, 300ms)
+  expect is_crust(color_at(tab, vec2(0, 0)))
+  expect is_batter(color_at(tab, vec2(-0.75, 0)))
+  expect is_iron(color_at(tab, vec2(0.9, 0)))
 }
 
 test "a browser without a GPU is told what it needs" {

@@ -57,17 +57,14 @@ pub fn Cell.cook(edit self, amount: Depth) {
   if @down.height == 0 { @down.height = @up.height }
 }
 
-// Browns each face by as much as `amount`, but not beyond the shade that's given for it.
-pub fn Cell.brown(edit self, amount: Toast, up_shade: Toast, down_shade: Toast) {
-  claim keeps_land(old self, self)
-  claim @up == Face { ..old @up, toast: @up.toast } and @batter == old @batter
-  claim @down == Face { ..old @down, toast: @down.toast }
-  claim @up.toast <= max(old @up.toast, up_shade)
-    and @down.toast <= max(old @down.toast, down_shade)
+// Browns each face to a shade, unless it's darker already.
+pub fn Cell.brown(edit self, up_shade: Toast, down_shade: Toast) {
+  claim keeps_land(old self, self) and @batter == old @batter
+  claim if @is_land() { @up.toast >= up_shade and @down.toast >= down_shade }
 
   if not @is_land() { return }
-  @up.toast = max(@up.toast, min(@up.toast + amount, up_shade))
-  @down.toast = max(@down.toast, min(@down.toast + amount, down_shade))
+  @up.toast = max(@up.toast, up_shade)
+  @down.toast = max(@down.toast, down_shade)
 }
 
 // Pushes the land up, as a fold or a crater's rim does.

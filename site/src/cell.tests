@@ -15,15 +15,15 @@ test "batter cooks into land until there's none left" {
 test "each face browns to its own shade, and stays there when a paler one is asked for" {
   var cell = wet_iron()
   cell.cook(500)
-  for _ in 0..5 { cell.brown(100, 250, 9000) }
+  cell.brown(250, 500)
   expect (cell.up.toast, cell.down.toast) == (250, 500)
-  cell.brown(100, 0, 0)
+  cell.brown(0, 0)
   expect (cell.up.toast, cell.down.toast) == (250, 500)
 }
 
 test "only land can be browned, raised or given a lake" {
   var cell = wet_iron()
-  cell.brown(100, 250, 250)
+  cell.brown(250, 250)
   cell.raise(100)
   cell.fill_lake(100)
   expect cell == wet_iron()

@@ -5,6 +5,8 @@ pub const max_depth = 60_000
 
 pub type Depth = i32 where 0 <= it <= max_depth
 
+pub inline fn depth_of(microns: F32) -> Depth { i32(microns.to_int_clamped(0, max_depth)) }
+
 // How much lower one place is than another because of the ship's tilt.
 pub type Fall = i32 where -20_000 <= it <= 20_000
 

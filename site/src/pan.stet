@@ -1,28 +1,110 @@
 // The pan and all that's in it. Its cells stay on the GPU, where each of these loops runs.
-import shading { Vec2, smoothstep }
-import ./flow { max_depth }
-import ./grid { Cells, bare_cells, is_in_pan, spot_of }
+import gpu
+import shading { Vec2, noise, smoothstep, vec2 }
+import ./cell { Cell }
+import ./coast { Climate, baked, first_land, with_shoreline }
+import ./flow { depth_of }
+import ./grid { Cells, bare_cells, cells_across, is_in_pan, pan_radius, spot_of }
+import ./lie { Lie }
 import ./tide { Slope, next_batter }
+import ./weather { chance }
 
-// A cell's next state depends on its neighbors, so the two grids take turns.
-pub type Pan { pub readonly cells: Cells, spare: Cells }
+// The cook keeps enough batter in the pan to cover its bare iron to this depth.
+const sea_depth = 1900
 
-pub fn Pan.new() -> Pan { Pan { cells: bare_cells(), spare: bare_cells() } }
+// A cell's next state depends on its neighbors, so the two grids take turns. `shortfall` holds one
+// number, which is how much batter the ladle has to bring.
+pub type Pan {
+  pub readonly cells: Cells,
+  pub readonly lie: Lie = Lie(),
+  spare: Cells,
+  shortfall: gpu.Buffer<F32>,
+  pattern: Vec2,
+}
 
-pub fn Pan.flow(edit self, tilt: Vec2) {
-  slope = Slope.of_tilt(tilt)
-  @spare.update((x, y, edit cell) => {
-    cell = @cells.at(x, y)
-    cell.set_batter(next_batter(@cells, x, y, slope))
+pub fn Pan.empty(seed: u32) -> Pan {
+  pattern = vec2(chance(seed, :terrain, 0), chance(seed, :terrain, 1)) * 100
+  Pan { cells: bare_cells(), spare: bare_cells(), shortfall: gpu.Buffer.of([F32(0)]), pattern }
+}
+
+// A pan with a small island in it, and a sea around that.
+pub fn Pan.new(seed: u32) -> Pan {
+  var pan = Pan.empty(seed)
+  climate = pan.climate(0.45)
+  pan.cells.update((x, y, edit cell) => {
+    if not is_in_pan(x, y) { return }
+    cell = first_land(spot_of(x, y), climate)
+    from_middle = (spot_of(x, y) - vec2(-0.16, 0.04)).length() + noise(spot_of(x, y) * 3) * 0.2
+    level = smoothstep(0.92, 0.8, from_middle) * sea_depth * 2
+    cell.set_batter(depth_of(level - F32(cell.up.height)))
   })
 
+  pan
+}
+
+pub fn Pan.heart(self) -> Vec2 { vec2(F32(@lie.x), F32(@lie.y)) / pan_radius }
+
+pub fn Pan.reach(self) -> F32 { F32(@lie.reach) / pan_radius }
+
+fn Pan.climate(self, wind: F32) -> Climate {
+  Climate { heart: @heart(), reach: @reach(), wind, pattern: @pattern }
+}
+
+// Replaces each cell with one that's worked out from the cells as they were.
+inline fn Pan.advance(edit self, next: pure fn(Cells, Int, Int) -> Cell) {
+  @spare.update((x, y, edit cell) => { cell = next(@cells, x, y) })
   swap(edit @cells, edit @spare)
 }
 
-pub fn Pan.pour(edit self, at: Vec2) {
+pub fn Pan.flow(edit self, tilt: Vec2) {
+  slope = Slope.of_tilt(tilt)
+  @advance((cells, x, y) => {
+    var cell = cells.at(x, y)
+    cell.set_batter(next_batter(cells, x, y, slope))
+    cell
+  })
+}
+
+pub fn Pan.bake(edit self, wind: F32) {
+  climate = @climate(wind)
+  @advance((cells, x, y) => baked(cells, x, y, climate))
+}
+
+pub fn Pan.turn_tide(edit self) {
+  @advance((cells, x, y) => with_shoreline(cells, x, y))
+  @lie.spread()
+}
+
+// Sees how much batter the sea is short of. However often it's ladled, the pan then can't flood.
+pub fn Pan.fill_ladle(edit self) {
+  rows = gpu.Buffer.filled_by(cells_across, y => {
+    var missing: F32 = 0
+    for x in 0..cells_across {
+      cell = @cells.at(x, y)
+      if is_in_pan(x, y) and not cell.is_land() { missing += sea_depth }
+      missing -= F32(cell.batter)
+    }
+
+    missing
+  })
+
+  @shortfall.each((_, edit total) => {
+    total = 0
+    for missing in rows.items() { total += missing }
+  })
+}
+
+const splash_radius: F32 = 0.1
+
+// The volume of a splash that's one micron deep in the middle.
+const splash_volume = 0.94 * (splash_radius * pan_radius).powi(2)
+
+// Pours a share of the ladleful on a spot.
+pub fn Pan.pour(edit self, at: Vec2, share: F32) {
   @cells.update((x, y, edit cell) => {
-    if not is_in_pan(x, y) { return }
-    added = smoothstep(0.12, 0, (spot_of(x, y) - at).length()) * 1500
-    cell.set_batter(i32((F32(cell.batter) + added).to_int_clamped(0, max_depth)))
+    splash = smoothstep(splash_radius, 0, (spot_of(x, y) - at).length())
+    if splash == 0 or not is_in_pan(x, y) { return }
+    poured = max(@shortfall.items()[0], 0) * share
+    cell.set_batter(depth_of(F32(cell.batter) + poured * splash / splash_volume))
   })
 }

@@ -1,25 +1,85 @@
-import shading { vec2 }
-import ./grid { cells_across }
-
-fn all_batter(pan: Pan) -> Int { pan.cells.cells.items().sum(cell => Int(cell.batter)) }
-
-fn middle_of_sea(pan: Pan) -> Vec2 {
-  var sum = Vec2.zero()
-  for k, cell in pan.cells.cells.items() {
-    sum += spot_of(k % cells_across, k / cells_across) * F32(cell.batter)
-  }
-
-  sum / F32(all_batter(pan))
-}
+import math { tau }
+import shading { direction }
+import ./grid { cell_at }
+import ./helpers { cells_of, center_of, land_area, total }
 
 test "a puddle runs the way that the pan is tilted, and none of it is lost at the wall" {
+  set_time_limit(2m)
   downhill = each(vec2(1, 0), vec2(0, -1), vec2(-0.6, 0.8))
-  var pan = Pan()
-  for _ in 0..30 { pan.pour(downhill * 0.6) }
-  poured = all_batter(pan)
+  var pan = Pan.empty(1)
+  pan.fill_ladle()
+  pan.pour(downhill * 0.6, 0.05)
+  poured = total(pan, cell => cell.batter)
   for _ in 0..180 { pan.flow(downhill * 0.2) }
 
-  expect all_batter(pan) == poured > 0
-  moved = middle_of_sea(pan) - downhill * 0.6
+  expect total(pan, cell => cell.batter) == poured > 0
+  moved = center_of(pan, cell => cell.batter) - downhill * 0.6
   expect moved.dot(downhill) > 0.1 and moved.cross(downhill).abs() < 0.03
+}
+
+test "whatever the sea loses as it washes over the coast, the land gains" {
+  var pan = Pan(1)
+  (sea, land) = (total(pan, cell => cell.batter), total(pan, cell => cell.up.height))
+  for _ in 0..30 {
+    pan.flow(vec2(0.25, 0.1))
+    pan.bake(1)
+  }
+
+  pan.turn_tide()
+  expect total(pan, cell => cell.up.height) - land == sea - total(pan, cell => cell.batter) > 0
+}
+
+test "a turning tide leaves a thin brown line at its edge" {
+  var pan = Pan(1)
+  for _ in 0..30 { pan.flow(vec2(0.1, 0)) }
+  before = cells_of(pan)
+  pan.turn_tide()
+
+  var marked = 0
+  for k, cell in cells_of(pan) {
+    if cell.up.toast < before[k].up.toast + 3000 { continue }
+    marked += 1
+    expect 0 < before[k].batter < 1200 and cell.up.height > before[k].up.height
+  }
+
+  expect 200 < marked < land_area(pan) / 8
+}
+
+test "the ladle never fills the sea beyond its mark" {
+  var pan = Pan.empty(1)
+  for k in 0..40 {
+    pan.fill_ladle()
+    pan.pour(direction(F32(k)) * 0.7, 0.5)
+  }
+
+  full = 3.1416 * F64(pan_radius * pan_radius * sea_depth)
+  expect (F64(total(pan, cell => cell.batter)) / full).is_near(1.0, 0.02)
+}
+
+// Grows the coast under a sea that never runs short.
+fn grown_in(wind: F32) -> Pan {
+  var pan = Pan(1)
+  for k in 0..160 {
+    pan.cells.update((_, _, edit cell) => cell.set_batter(5000))
+    pan.bake(wind)
+    if k % 4 == 0 { pan.lie.spread() }
+  }
+
+  pan
+}
+
+// How many stretches of water a walk in a circle around the pan would cross.
+fn inlets(pan: Pan, radius: F32) -> Int {
+  walk =
+    List.filled_by(721, k => cell_at(pan.cells, direction(F32(k) / 720 * tau) * radius).is_land())
+  List.filled_by(720, k => walk[k] and not walk[k + 1]).count(is_shore => is_shore)
+}
+
+test "calm water makes wide plains, and a gale leaves steep fjords" {
+  set_time_limit(2m)
+  (calm, gale) = (grown_in(0), grown_in(1))
+  expect inlets(calm, 0.66) == 0 and cell_at(calm.cells, vec2(0.66, 0)).is_land()
+  expect inlets(gale, 0.66) >= 8
+  expect total(gale, cell => cell.up.height) / land_area(gale)
+    > total(calm, cell => cell.up.height) / land_area(calm) * 3 / 2
 }

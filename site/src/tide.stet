@@ -6,7 +6,7 @@ import ./flow { Column, Depth, Fall, exchange }
 import ./grid { Cells, is_in_pan }
 
 // The fall from one cell to the next at a tilt of one radian.
-const fall_per_radian = 900
+const fall_per_radian = 1000
 
 // A film that's thinner than this doesn't join two parts of the sea.
 const film = 100

@@ -6,6 +6,7 @@ import ../world { World }
 import ./batter { add_sea }
 import ./chart { Chart }
 import ./iron { draw_pan }
+import ./land { land_color }
 import ./layout { Layout }
 import ./paint { inside, stamp }
 
@@ -16,11 +17,9 @@ pub fn draw(world: World, canvas: HTMLCanvasElement) {
   frame.render_to_screen(gray(0.3), (edit pass) => {
     pass.camera = layout.camera
     draw_pan(edit pass, Vec2.zero())
-    stamp(
-      edit pass,
-      Vec2.zero(),
-      1,
-      at => add_sea(transparent, chart.survey(at)) * inside(at.length() - 0.99),
-    )
+    stamp(edit pass, Vec2.zero(), 1, at => {
+      survey = chart.survey(at)
+      add_sea(land_color(survey, at), survey) * inside(at.length() - 0.99)
+    })
   })
 }

@@ -1,0 +1,52 @@
+// The cooked land, with its terraces and its toasted ranges.
+import shading {
+  Rgb, Rgba, Vec2, fract, mix, noise, rgb, saturate, smoothstep, sqrt, srgb, transparent, vec2,
+  white,
+}
+import ./chart { Survey }
+import ./paint { gleam, lit, normal_of }
+
+const just_set = srgb(0xfbe3a6)
+const golden = srgb(0xeebf68)
+const amber = srgb(0xd28f3e)
+const chestnut = srgb(0xa85d22)
+const mahogany = srgb(0x733312)
+
+// The pancake's own color, which gets darker all the way from a toast of 0 to 1.
+pub fn crust_color(toast: F32) -> Rgb {
+  just_set
+    .mix(golden, saturate(toast * 4))
+    .mix(amber, saturate(toast * 4 - 1))
+    .mix(chestnut, saturate(toast * 4 - 2))
+    .mix(mahogany, saturate(toast * 4 - 3))
+}
+
+// `place` is measured from the pancake's heart, so that its crumb moves with it.
+pub fn land_color(survey: Survey, place: Vec2) -> Rgba {
+  if survey.cover < 0.3 { return transparent }
+  crumb = vec2(
+    noise(place.rotate(vec2(0.8, 0.6)) * 120),
+    noise(place.rotate(vec2(0.28, 0.96)) * 120),
+  ) - 0.5
+  pore = smoothstep(0.55, 0.8, crumb.x + crumb.y)
+  riser = riser_of(survey, crumb.x)
+  crisp_edge = smoothstep(1, 0.45, survey.cover)
+
+  normal = normal_of(survey.land_slope * (0.5 + riser * 1.3) + crumb * 0.11)
+  color = crust_color(survey.toast + riser * 0.13 + pore * 0.14 + crisp_edge * 0.4)
+
+  // Light passes into a pancake and comes out warm, so its shadows are never gray.
+  shaded = lit(color, normal) * white.mix(rgb(0.74, 0.58, 0.5), survey.shade)
+  (shaded + gleam(normal, 28) * rgb(0.09, 0.07, 0.035)).opaque()
+    * smoothstep(0.35, 0.5, survey.cover)
+}
+
+// Slopes are drawn as flights of terraces. This is 1 on the face of a step, and 0 on its tread.
+fn riser_of(survey: Survey, roughness: F32) -> F32 {
+  root = sqrt(max(survey.height, 0) + 2)
+  steps_per_cell = survey.land_slope.length() * 1.5 / root + 0.004
+  cells_away = (fract(root * 3) - 0.5).abs() / steps_per_cell + roughness * 0.4
+
+  // On a cliff the steps would be too close together to see.
+  smoothstep(0.95, 0.15, cells_away) * smoothstep(0.5, 0.25, steps_per_cell)
+}

@@ -1,0 +1,25 @@
+// Ways to measure a pan, which several files of tests share.
+import shading { Vec2 }
+import ./cell { Cell, Face }
+import ./grid { cells_across, spot_of }
+import ./pan { Pan }
+
+pub fn cells_of(pan: Pan) -> List<Cell> { pan.cells.cells.items() }
+
+pub fn spot_at(index: Int) -> Vec2 { spot_of(index % cells_across, index / cells_across) }
+
+pub fn total(pan: Pan, amount: fn(Cell) -> i32) -> Int {
+  cells_of(pan).sum(cell => Int(amount(cell)))
+}
+
+pub fn land_area(pan: Pan) -> Int { cells_of(pan).count(cell => cell.is_land()) }
+
+pub fn center_of(pan: Pan, amount: fn(Cell) -> i32) -> Vec2 {
+  var sum = Vec2.zero()
+  for k, cell in cells_of(pan) { sum += spot_at(k) * F32(amount(cell)) }
+  sum / F32(total(pan, amount))
+}
+
+pub fn has_endured(before: Face, after: Face) -> Bool {
+  after.height >= before.height and after.toast >= before.toast and after.lake >= before.lake
+}

@@ -1,0 +1,44 @@
+// Where the pancake lies in the pan, in whole cells. This is where the cook's catch is proved.
+import ./grid { pan_radius }
+
+pub const most_skew = 11
+pub const most_reach = pan_radius - 16
+const first_reach = 100
+
+pub type Skew = Int where -most_skew <= it <= most_skew
+pub type Reach = Int where first_reach <= it <= most_reach
+
+// The pancake's heart is at (x, y) from the middle of the pan, and no batter sets further than
+// `reach` from there.
+pub type Lie {
+  pub readonly x: Skew = 0,
+  pub readonly y: Skew = 0,
+  pub readonly reach: Reach = first_reach,
+}
+
+pub fn Lie.new() -> Lie { Lie {} }
+
+// However the pancake lies, every cell within its reach is in the pan.
+pub proof fn nothing_hangs_over(lie: Lie, across: Int, down: Int) {
+  claim if across * across + down * down <= lie.reach * lie.reach {
+    (lie.x + across) * (lie.x + across) + (lie.y + down) * (lie.y + down) <= pan_radius * pan_radius
+  }
+}
+
+// Each tide lets the coast come out by a cell, until the pan is full.
+pub fn Lie.spread(edit self) {
+  claim self == Lie { ..old self, reach: min(old @reach + 1, most_reach) }
+
+  if not @fills_pan() { @reach += 1 }
+}
+
+pub fn Lie.fills_pan(self) -> Bool { @reach == most_reach }
+
+// The pancake comes down at (x, y). If that's too far off, the cook moves the pan to meet it.
+pub fn Lie.catch_at(edit self, x: Int, y: Int) {
+  claim @reach == old @reach
+  claim if x.abs() <= most_skew and y.abs() <= most_skew { (@x, @y) == (x, y) }
+
+  @x = x.clamp(-most_skew, most_skew)
+  @y = y.clamp(-most_skew, most_skew)
+}

@@ -9,6 +9,7 @@ import ./world { World }
 
 var screen: HTMLCanvasElement? = none
 var has_gpu: Bool? = none
+var wants_toss = false
 
 // A browser may take its GPU away, as after a long sleep, and then have none for a while.
 task find_gpu {
@@ -34,6 +35,7 @@ task play {
     // Steps are all the same length. A hidden tab gets no frames, so the gap is limited.
     steps_due = min(steps_due + (now - last_frame) / 1000.0 * F64(steps_per_second), 6.25)
     last_frame = now
+    if replace(edit @wants_toss, false) { world.toss() }
     while steps_due >= 1.0 {
       world.step(Vec2.zero())
       steps_due -= 1.0
@@ -50,6 +52,7 @@ view Page() {
       role="img"
       aria-label="Batter runs across a pan as a ferry rolls."
       on.mount={@screen = element}
+      on.pointerup={@wants_toss = true}
     ></canvas>
     if @has_gpu == false { <p>"This page needs WebGPU."</p> }
   </main>

@@ -44,17 +44,21 @@ pub fn Cell.set_butter(edit self, depth: Depth) {
   @butter = depth
 }
 
+// The first batter to set on the iron makes the lowland of both faces.
+const base_thickness = 6000
+
 // Turns as much as `amount` of the batter into land.
 pub fn Cell.cook(edit self, amount: Depth) {
   claim keeps_land(old self, self)
   claim @batter + @up.height == old @batter + old @up.height
   claim @up.height == min(old @up.height + min(amount, old @batter), max_depth)
-  claim if old @is_land() { @down == old @down }
+  claim @down == Face { ..old @down, height: @down.height }
+  claim @down.height <= max(old @down.height, base_thickness)
 
   cooked = min(min(amount, @batter), max_depth - @up.height)
   @batter -= cooked
   @up.height += cooked
-  if @down.height == 0 { @down.height = @up.height }
+  @down.height = max(@down.height, min(@up.height, base_thickness))
 }
 
 // Browns each face to a shade, unless it's darker already.

@@ -1,12 +1,12 @@
 // The pan and all that's in it. Its cells stay on the GPU, where each of these loops runs.
 import gpu
-import shading { Vec2, noise, smoothstep, vec2 }
+import shading { Vec2, direction, noise, smoothstep, vec2 }
 import ./cell { Cell }
 import ./coast { Climate, baked, first_land, with_shoreline }
 import ./flow { depth_of }
-import ./grid { Cells, bare_cells, cells_across, is_in_pan, pan_radius, spot_of }
+import ./grid { Cells, bare_cells, cell_at, cells_across, is_in_pan, middle, pan_radius, spot_of }
 import ./lie { Lie }
-import ./tide { Slope, next_batter }
+import ./tide { Ground, next_batter }
 import ./weather { chance }
 
 // The cook keeps enough batter in the pan to cover its bare iron to this depth.
@@ -14,9 +14,14 @@ const sea_depth = 1900
 
 // A cell's next state depends on its neighbors, so the two grids take turns. `shortfall` holds one
 // number, which is how much batter the ladle has to bring.
+//
+// Turning the cells would blur the land, so the grid turns with the pancake instead, and `heading`
+// is its angle in the picture. `side` is 1 while the first face is up, and -1 for the other.
 pub type Pan {
   pub readonly cells: Cells,
   pub readonly lie: Lie = Lie(),
+  pub readonly heading: F32 = 0.0,
+  pub readonly side: F32 = 1.0,
   spare: Cells,
   shortfall: gpu.Buffer<F32>,
   pattern: Vec2,
@@ -46,8 +51,12 @@ pub fn Pan.heart(self) -> Vec2 { vec2(F32(@lie.x), F32(@lie.y)) / pan_radius }
 
 pub fn Pan.reach(self) -> F32 { F32(@lie.reach) / pan_radius }
 
+pub fn Pan.to_picture(self, spot: Vec2) -> Vec2 { spot.rotate(direction(@heading)) }
+
+pub fn Pan.from_picture(self, at: Vec2) -> Vec2 { at.rotate(direction(-@heading)) }
+
 fn Pan.climate(self, wind: F32) -> Climate {
-  Climate { heart: @heart(), reach: @reach(), wind, pattern: @pattern }
+  Climate { heart: @heart(), reach: @reach(), wind, side: @side, pattern: @pattern }
 }
 
 // Replaces each cell with one that's worked out from the cells as they were.
@@ -56,11 +65,11 @@ inline fn Pan.advance(edit self, next: pure fn(Cells, Int, Int) -> Cell) {
   swap(edit @cells, edit @spare)
 }
 
-pub fn Pan.flow(edit self, tilt: Vec2) {
-  slope = Slope.of_tilt(tilt)
+pub fn Pan.flow(edit self, tilt: Vec2, has_land: Bool = true) {
+  ground = Ground(@from_picture(tilt), has_land)
   @advance((cells, x, y) => {
     var cell = cells.at(x, y)
-    cell.set_batter(next_batter(cells, x, y, slope))
+    cell.set_batter(next_batter(cells, x, y, ground))
     cell
   })
 }
@@ -99,12 +108,29 @@ const splash_radius: F32 = 0.1
 // The volume of a splash that's one micron deep in the middle.
 const splash_volume = 0.94 * (splash_radius * pan_radius).powi(2)
 
-// Pours a share of the ladleful on a spot.
+// Pours a share of the ladleful on a place in the picture.
 pub fn Pan.pour(edit self, at: Vec2, share: F32) {
+  spot = @from_picture(at)
   @cells.update((x, y, edit cell) => {
-    splash = smoothstep(splash_radius, 0, (spot_of(x, y) - at).length())
+    splash = smoothstep(splash_radius, 0, (spot_of(x, y) - spot).length())
     if splash == 0 or not is_in_pan(x, y) { return }
     poured = max(@shortfall.items()[0], 0) * share
     cell.set_batter(depth_of(F32(cell.batter) + poured * splash / splash_volume))
+  })
+}
+
+// The pancake comes down on its other face, with its heart at a place in the picture. Each cell of
+// land moves whole to a new square, and the sea stays where it was in the picture.
+pub fn Pan.land(edit self, at: Vec2, twist: F32) {
+  (before, old_heading) = (copy @lie, copy @heading)
+  (@heading, @side) = (twist - @heading, -@side)
+  heart = (@from_picture(at) * pan_radius).map(F32.round)
+  @lie.catch_at(heart.x.to_int_clamped(), heart.y.to_int_clamped())
+
+  (shift, mirror) = (i32(before.x - @lie.x), i32(2 * middle + before.y + @lie.y))
+  sea_turn = direction(@heading - old_heading)
+  @advance((cells, x, y) => {
+    sea = if is_in_pan(x, y) { cell_at(cells, spot_of(x, y).rotate(sea_turn)).batter } else { 0 }
+    cells.at(x +% shift, Int(mirror) -% y).turned_onto(sea)
   })
 }

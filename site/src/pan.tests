@@ -1,6 +1,5 @@
 import math { tau }
-import shading { direction }
-import ./grid { cell_at }
+import ./cell { Face }
 import ./helpers { cells_of, center_of, land_area, total }
 
 test "a puddle runs the way that the pan is tilted, and none of it is lost at the wall" {
@@ -82,4 +81,29 @@ test "calm water makes wide plains, and a gale leaves steep fjords" {
   expect inlets(gale, 0.66) >= 8
   expect total(gale, cell => cell.up.height) / land_area(gale)
     > total(calm, cell => cell.up.height) / land_area(calm) * 3 / 2
+}
+
+fn faces_up(pan: Pan) -> List<Face> {
+  cells_of(pan).filter(cell => cell.is_land()).map(cell => cell.up)
+}
+
+test "after two tosses a face is back exactly as it was, however wildly they land" {
+  var pan = grown_in(1)
+  before = faces_up(pan)
+  pan.land(each(vec2(0.03, -0.05), vec2(9, 9)), 0.7)
+  expect faces_up(pan).size == before.size and faces_up(pan) != before
+  pan.land(vec2(-4, 7), -2)
+  expect faces_up(pan) == before
+}
+
+test "batter still runs downhill in the picture once the pancake has landed askew" {
+  var pan = Pan.empty(1)
+  pan.fill_ladle()
+  pan.pour(vec2(0, 0.5), 0.02)
+  pan.land(vec2(0.05, 0), 2)
+  pan.pour(vec2(0, 0.5), 0.02)
+  for _ in 0..60 { pan.flow(vec2(0.2, 0)) }
+
+  sea = pan.to_picture(center_of(pan, cell => cell.batter))
+  expect sea.x > 0.05 and sea.y.is_near(0.5, 0.02)
 }

@@ -13,13 +13,15 @@ const film = 100
 
 pub type Grade = i32 where -1000 <= it <= 1000
 
-// How far the pan falls from each cell to the next one across, and to the next one down.
-pub data Slope { across: Grade, down: Grade }
+// How far the pan falls from each cell to the next one across, and to the next one down. It has no
+// land while the pancake is in the air.
+pub data Ground { across: Grade, down: Grade, has_land: Bool }
 
-pub fn Slope.of_tilt(tilt: Vec2) -> Slope {
-  Slope {
+pub fn Ground.new(tilt: Vec2, has_land: Bool) -> Ground {
+  Ground {
     across: i32((tilt.x * fall_per_radian).to_int_clamped(-1000, 1000)),
     down: i32((tilt.y * fall_per_radian).to_int_clamped(-1000, 1000)),
+    has_land,
   }
 }
 
@@ -27,16 +29,13 @@ type Stride = i32 where -10 <= it <= 10
 
 // The depth of a cell's batter after one more step. Its eight near neighbors are spread round a
 // circle, which keeps a puddle from turning square.
-pub inline fn next_batter(cells: Cells, x: Int, y: Int, slope: Slope) -> Depth {
-  here = batter_of(cells.at(x, y))
+pub inline fn next_batter(cells: Cells, x: Int, y: Int, ground: Ground) -> Depth {
+  here = ground.column(cells.at(x, y))
   if not is_in_pan(x, y) { return here.depth }
   here.depth
-    - four_ways(3, 2, (dx, dy) => to_near(cells, x +% dx, y +% dy, here, slope.fall(dx, dy)))
-    - four_ways(2, 3, (dx, dy) => to_near(cells, x +% dx, y +% dy, here, slope.fall(dx, dy)))
-    - four_ways(10, 0, (dx, dy) => {
-      midway = cells.at(x +% dx / 2, y +% dy / 2).batter
-      to_far(here, midway, batter_of(cells.at(x +% dx, y +% dy)), slope.fall(dx, dy))
-    })
+    - four_ways(3, 2, (dx, dy) => to_near(cells, x, y, dx, dy, ground))
+    - four_ways(2, 3, (dx, dy) => to_near(cells, x, y, dx, dy, ground))
+    - four_ways(10, 0, (dx, dy) => to_far(cells, x, y, dx, dy, ground))
 }
 
 // Adds up what flows out along a stride, and along the three quarter turns of it.
@@ -44,15 +43,21 @@ inline fn four_ways(dx: Stride, dy: Stride, outflow: pure fn(Stride, Stride) -> 
   outflow(dx, dy) + outflow(-dy, dx) + outflow(-dx, -dy) + outflow(dy, -dx)
 }
 
-inline fn Slope.fall(self, dx: Stride, dy: Stride) -> Fall { @across * dx + @down * dy }
-
-inline fn to_near(cells: Cells, x: Int, y: Int, here: Column, fall: Fall) -> i32 {
-  near = batter_of(cells.at(x, y))
-  exchange(here, near, fall, if is_in_pan(x, y) { max(here.depth, near.depth) } else { 0 }, 16)
+inline fn to_near(cells: Cells, x: Int, y: Int, dx: Stride, dy: Stride, ground: Ground) -> i32 {
+  if not is_in_pan(x +% dx, y +% dy) { return 0 }
+  (here, there) = (ground.column(cells.at(x, y)), ground.column(cells.at(x +% dx, y +% dy)))
+  exchange(here, there, ground.fall(dx, dy), max(here.depth, there.depth), 16)
 }
 
-inline fn to_far(here: Column, midway: Depth, far: Column, fall: Fall) -> i32 {
-  exchange(here, far, fall, max(min(midway, min(here.depth, far.depth)) - film, 0), 8)
+inline fn to_far(cells: Cells, x: Int, y: Int, dx: Stride, dy: Stride, ground: Ground) -> i32 {
+  if not is_in_pan(x +% dx, y +% dy) { return 0 }
+  (here, there) = (ground.column(cells.at(x, y)), ground.column(cells.at(x +% dx, y +% dy)))
+  shallowest = min(cells.at(x +% dx / 2, y +% dy / 2).batter, min(here.depth, there.depth))
+  exchange(here, there, ground.fall(dx, dy), max(shallowest - film, 0), 8)
 }
 
-inline fn batter_of(cell: Cell) -> Column { Column { bed: cell.up.height, depth: cell.batter } }
+inline fn Ground.fall(self, dx: Stride, dy: Stride) -> Fall { @across * dx + @down * dy }
+
+inline fn Ground.column(self, cell: Cell) -> Column {
+  Column { bed: if @has_land { cell.up.height } else { 0 }, depth: cell.batter }
+}

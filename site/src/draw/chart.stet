@@ -2,7 +2,7 @@
 import graphics { Frame, Output, Texture }
 import shading { Rgba, Vec2, exp, floor, rgba, saturate, smoothstep, vec2 }
 import ../cell { Cell, Face, max_toast }
-import ../grid { Cells, cells_across, uv_of }
+import ../grid { Cells, cell_at, cells_across, spot_of, uv_of }
 
 pub type Chart { land: Texture, liquids: Texture, slopes: Texture }
 
@@ -20,14 +20,17 @@ pub data Survey {
   liquid_slope: Vec2,
 }
 
-pub fn Chart.new(edit frame: Frame, cells: Cells) -> Chart {
+// Which face is seen, and which way the lamp lies across the cells.
+pub data Outlook { is_underside: Bool, to_lamp: Vec2 }
+
+pub fn Chart.new(edit frame: Frame, cells: Cells, outlook: Outlook) -> Chart {
   textures = frame.render_to_textures(
     cells_across,
     cells_across,
     [:rgba16_float, :rgba16_float, :rgba16_float],
     (edit pass) => pass.fill_with_output(
       :replace,
-      pixel => measure(cells, pixel.column(), pixel.row()),
+      pixel => measure(cells, pixel.column(), pixel.row(), outlook),
     ),
   )
   Chart { land: textures[0], liquids: textures[1], slopes: textures[2] }
@@ -41,33 +44,43 @@ fn bulge(cell: Cell) -> F32 {
   batter * 0.25 - exp(-batter * 0.9) * 2 - exp(-millimeters(cell.butter) * 0.4) * 4
 }
 
-inline fn measure(cells: Cells, x: Int, y: Int) -> Output {
+inline fn Outlook.face_of(self, cell: Cell) -> Face {
+  if @is_underside { cell.down } else { cell.up }
+}
+
+inline fn Outlook.height_of(self, cell: Cell) -> F32 { millimeters(@face_of(cell).height) }
+
+inline fn measure(cells: Cells, x: Int, y: Int, outlook: Outlook) -> Output {
   cell = cells.at(x, y)
   (left, right) = (cells.at(x -% 1, y), cells.at(x +% 1, y))
   (above, below) = (cells.at(x, y -% 1), cells.at(x, y +% 1))
-  height = millimeters(cell.up.height)
+  (face, height) = (outlook.face_of(cell), outlook.height_of(cell))
 
   var shade: F32 = 0
   for k in 1..=4 {
-    toward_lamp = millimeters(cells.at(x -% 2 * k, y -% 2 * k).up.height)
-    shade = max(shade, smoothstep(0, 4, toward_lamp - height - F32(k) * 1.3))
+    hill = outlook.height_of(cell_at(cells, spot_of(x, y) + outlook.to_lamp * (F32(k) * 0.024)))
+    shade = max(shade, smoothstep(0, 5, hill - height - F32(k) * 1.1))
   }
 
   Output {
     color: rgba(
       height,
-      F32(cell.up.toast) / max_toast,
-      saturate(height / 0.7),
-      millimeters(cell.up.lake),
+      F32(face.toast) / max_toast,
+      saturate(height / 1.5),
+      millimeters(face.lake),
     ),
     second: rgba(millimeters(cell.batter), millimeters(cell.butter), shade, 0),
     third: rgba(
-      millimeters(right.up.height - left.up.height),
-      millimeters(below.up.height - above.up.height),
+      outlook.height_of(right) - outlook.height_of(left),
+      outlook.height_of(below) - outlook.height_of(above),
       bulge(right) - bulge(left),
       bulge(below) - bulge(above),
     ) / 2,
   }
+}
+
+pub inline fn Chart.blurred_cover(self, spot: Vec2) -> F32 {
+  smoothly(@land, uv_of(spot), blur: 4).b
 }
 
 pub inline fn Chart.survey(self, spot: Vec2) -> Survey {
@@ -87,8 +100,8 @@ pub inline fn Chart.survey(self, spot: Vec2) -> Survey {
 }
 
 // Four samples a little apart round off the corners of the cells.
-inline fn smoothly(texture: Texture, uv: Vec2) -> Rgba {
-  apart = vec2(0.42, 0.18) / cells_across
+inline fn smoothly(texture: Texture, uv: Vec2, blur: F32 = 1) -> Rgba {
+  apart = vec2(0.42, 0.18) * blur / cells_across
   (
     texture.sample(uv + apart) + texture.sample(uv - apart)
       + texture.sample(uv + apart.perpendicular()) + texture.sample(uv - apart.perpendicular())

@@ -1,25 +1,29 @@
 // Draws the whole picture, from the stove up.
 import browser
 import graphics { Frame }
-import shading { Vec2, gray, transparent }
+import shading { gray }
 import ../world { World }
-import ./batter { add_sea }
-import ./chart { Chart }
+import ./chart { Chart, Outlook }
 import ./iron { draw_pan }
-import ./land { land_color }
 import ./layout { Layout }
-import ./paint { inside, stamp }
+import ./paint { to_lamp }
+import ./pancake { draw_pancake }
+import ./pose { Pose }
 
 pub fn draw(world: World, canvas: HTMLCanvasElement) {
   var frame = Frame.new(canvas)
   layout = Layout(F32(frame.width) / F32(frame.height))
-  chart = Chart(edit frame, world.pan.cells)
+  pose = Pose(world.pan, world.cook)
+  outlook = Outlook {
+    is_underside: pose.shows_underside(),
+    to_lamp: pose.from_picture(to_lamp.xy()),
+  }
+
+  chart = Chart(edit frame, world.pan.cells, outlook)
+
   frame.render_to_screen(gray(0.3), (edit pass) => {
     pass.camera = layout.camera
-    draw_pan(edit pass, Vec2.zero())
-    stamp(edit pass, Vec2.zero(), 1, at => {
-      survey = chart.survey(at)
-      add_sea(land_color(survey, at), survey) * inside(at.length() - 0.99)
-    })
+    draw_pan(edit pass, world.cook.pan_shift)
+    draw_pancake(edit pass, world, chart, pose)
   })
 }

@@ -1,0 +1,71 @@
+// The cook, who tosses the pancake, catches it and keeps the sea topped up.
+import shading { Vec2, smoothstep }
+import ./flight { Flight }
+import ./grid { pan_radius }
+import ./ladle { Ladle }
+import ./lie { most_skew }
+import ./pan { Pan }
+import ./ship { Ship, steps_per_second }
+
+// The cook's routine, in steps since the last catch.
+const first_ladle_at = 20
+const second_ladle_at = 28 * steps_per_second
+const toss_at = 54 * steps_per_second
+
+pub type Tosser = cook | viewer
+
+// `pan_shift` is how far the cook has moved the pan off the burner. The voyage begins partway
+// through the routine, so that there's soon a toss to see.
+pub type Cook {
+  pub readonly flight: Flight? = none,
+  pub readonly pan_shift: Vec2 = Vec2.zero(),
+  pub readonly ladle: Ladle = Ladle(),
+  pub readonly since_catch: Int = 20 * steps_per_second,
+  tosser: Tosser? = none,
+}
+
+pub fn Cook.new() -> Cook { Cook {} }
+
+// This does nothing if the pancake is in the air already.
+pub fn Cook.ask_for_toss(edit self, tosser: Tosser) {
+  if @tosser is none { @tosser = tosser }
+}
+
+// Returns who tossed the pancake, if it was caught in this step.
+pub fn Cook.step(edit self, edit pan: Pan, ship: Ship) -> Tosser? {
+  @ladle.step(edit pan)
+  if @flight is not none { return @follow_flight(edit pan, ship) }
+  @tend(edit pan, ship)
+  none
+}
+
+fn Cook.tend(edit self, edit pan: Pan, ship: Ship) {
+  @since_catch += 1
+  @pan_shift *= 0.94
+  if @since_catch == first_ladle_at or @since_catch == second_ladle_at { @ladle.fetch(edit pan) }
+  if @since_catch >= toss_at { @ask_for_toss(:cook) }
+  if @tosser is not none {
+    @ladle.put_away()
+    @flight = Flight(pan.to_picture(pan.heart()), ship.tilt)
+  }
+}
+
+fn Cook.follow_flight(edit self, edit pan: Pan, ship: Ship) -> Tosser? {
+  var flight = try @flight.take()
+  flight.step(ship.tilt)
+  @pan_shift = @pan_shift.mix(pan_place_under(flight), smoothstep(0, 1, flight.progress()))
+  if not flight.is_over() {
+    @flight = flight
+    return none
+  }
+
+  pan.land(flight.position() - @pan_shift, flight.twist)
+  @since_catch = 0
+  @tosser.take()
+}
+
+// The cook moves the pan no further than the catch needs, so the pancake lands off center.
+fn pan_place_under(flight: Flight) -> Vec2 {
+  slack = F32(most_skew) / pan_radius
+  flight.position() * (1 - slack / max(flight.position().length(), slack))
+}

@@ -1,0 +1,29 @@
+import shading { vec2 }
+import ./helpers { land_area, total }
+
+// Returns who tossed the pancake, and how many steps passed before it was caught.
+fn until_catch(edit cook: Cook, edit pan: Pan, helm: Vec2) -> (Tosser, Int) {
+  var ship = Ship(1)
+  loop {
+    ship.step(helm)
+    if cook.step(edit pan, ship) is some(tosser) { return (tosser, ship.steps) }
+  }
+}
+
+test "the cook moves the pan to catch all of a pancake, which lands on the downhill side" {
+  helm = each(vec2(1, 0), vec2(-1, 0), vec2(0, 1))
+  var cook = Cook(), pan = Pan(1)
+  area = land_area(pan)
+  cook.ask_for_toss(:viewer)
+
+  expect until_catch(edit cook, edit pan, helm) == (:viewer, 101)
+  expect land_area(pan) == area and pan.side == -1 and pan.heading != 0
+  expect cook.pan_shift.dot(helm) > 0.05 and pan.to_picture(pan.heart()).dot(helm) > 0.05
+}
+
+test "a cook who is left alone ladles in a sea, and tosses within a minute" {
+  var cook = Cook(), pan = Pan.empty(1)
+  (tosser, steps) = until_catch(edit cook, edit pan, Vec2.zero())
+  expect tosser == :cook and 1200 < steps < 3600
+  expect total(pan, cell => cell.batter) > 0
+}

@@ -1,0 +1,24 @@
+import ../grid { cell_at }
+import ../ship { Ship }
+
+test "the picture doesn't jump when the pancake lands" {
+  var cook = Cook(), pan = Pan(1), ship = Ship(1)
+  tossed = copy pan
+  cook.ask_for_toss(:viewer)
+  for _ in 0..100 {
+    ship.step(vec2(1, 0.5))
+    _ = cook.step(edit pan, ship)
+  }
+
+  falling = Pose(pan, cook)
+  expect cook.step(edit pan, ship) is not none
+  landed = Pose(pan, cook)
+  expect falling.shows_underside() and not landed.shows_underside()
+
+  for k in 0..50 {
+    at = direction(F32(k) * 2.4) * (F32(k) * 0.005)
+    before = cell_at(tossed.cells, tossed.heart() + falling.part_at(at))
+    after = cell_at(pan.cells, pan.heart() + landed.part_at(at + falling.center - landed.center))
+    expect (before.down.toast - after.up.toast).abs() < 2000
+  }
+}

@@ -4,6 +4,7 @@ import shading { Vec2, exp, ln, mix, noise, saturate, sin, smoothstep, vec2 }
 import ./cell { Cell, Face, Toast, max_toast }
 import ./flow { depth_of }
 import ./grid { Cells, spot_of }
+import ./ranges { Range }
 
 // What the coast depends on. `heart` and `reach` are the pancake's Lie, as a spot and a radius.
 // `side` is -1 while it's upside down, and `pattern` gives each voyage its own capes.
@@ -31,7 +32,7 @@ fn Climate.ceiling(self, place: Vec2) -> F32 {
 }
 
 // The island that the first ladleful has left when the voyage begins.
-pub fn first_land(spot: Vec2, climate: Climate) -> Cell {
+pub fn first_land(spot: Vec2, climate: Climate, range: Range) -> Cell {
   place = climate.place_of(spot)
   hills = 5000 + noise(place * 6 + climate.pattern) * 7000 + (climate.reach - place.length()) * 9000
   height = depth_of(hills * (climate.ceiling(place) / max(hills, 1)).clamp(0, 4).tanh())
@@ -39,6 +40,7 @@ pub fn first_land(spot: Vec2, climate: Climate) -> Cell {
   var cell = Cell.bare_iron()
   cell.set_batter(height)
   cell.cook(height)
+  range.lift(edit cell, spot, 1)
   cell.brown(
     toast_of(shade_in_air(cell.up, place)),
     toast_of(shade_on_iron(cell.down, place) * 0.8),

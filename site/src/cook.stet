@@ -1,5 +1,5 @@
 // The cook, who tosses the pancake, catches it and keeps the sea topped up.
-import shading { Vec2, smoothstep }
+import shading { Vec2, mix, smoothstep }
 import ./flight { Flight }
 import ./grid { pan_radius }
 import ./ladle { Ladle }
@@ -8,6 +8,7 @@ import ./pan { Pan }
 import ./ship { Ship, steps_per_second }
 
 // The cook's routine, in steps since the last catch.
+const settled_at = 16
 const first_ladle_at = 20
 const second_ladle_at = 28 * steps_per_second
 const toss_at = 54 * steps_per_second
@@ -42,6 +43,11 @@ pub fn Cook.step(edit self, edit pan: Pan, ship: Ship) -> Tosser? {
 fn Cook.tend(edit self, edit pan: Pan, ship: Ship) {
   @since_catch += 1
   @pan_shift *= 0.94
+  if @since_catch <= settled_at {
+    pan.rumple(1 / F32(settled_at))
+    return
+  }
+
   if @since_catch == first_ladle_at or @since_catch == second_ladle_at { @ladle.fetch(edit pan) }
   if @since_catch >= toss_at { @ask_for_toss(:cook) }
   if @tosser is not none {
@@ -60,8 +66,14 @@ fn Cook.follow_flight(edit self, edit pan: Pan, ship: Ship) -> Tosser? {
   }
 
   pan.land(flight.position() - @pan_shift, flight.twist)
+  pan.plan_ranges(flight.drift, @force_of_landing(ship))
   @since_catch = 0
   @tosser.take()
+}
+
+// A pancake rumples more in a rough sea, and less if it has had little time to rise.
+fn Cook.force_of_landing(self, ship: Ship) -> F32 {
+  mix(0.45, 1, ship.wind) * mix(0.5, 1, F32(@since_catch) / toss_at)
 }
 
 // The cook moves the pan no further than the catch needs, so the pancake lands off center.

@@ -1,11 +1,13 @@
 // The pan and all that's in it. Its cells stay on the GPU, where each of these loops runs.
 import gpu
+import math { tau }
 import shading { Vec2, direction, noise, smoothstep, vec2 }
 import ./cell { Cell }
 import ./coast { Climate, baked, first_land, with_shoreline }
 import ./flow { depth_of }
 import ./grid { Cells, bare_cells, cell_at, cells_across, is_in_pan, middle, pan_radius, spot_of }
 import ./lie { Lie }
+import ./ranges { Landing, Range }
 import ./tide { Ground, next_batter }
 import ./weather { chance }
 
@@ -17,11 +19,15 @@ const sea_depth = 1900
 //
 // Turning the cells would blur the land, so the grid turns with the pancake instead, and `heading`
 // is its angle in the picture. `side` is 1 while the first face is up, and -1 for the other.
+// `ranges` are those of the latest landing.
 pub type Pan {
   pub readonly cells: Cells,
   pub readonly lie: Lie = Lie(),
   pub readonly heading: F32 = 0.0,
   pub readonly side: F32 = 1.0,
+  pub readonly ranges: List<Range> = [],
+  seed: u32,
+  tosses: Int = 0,
   spare: Cells,
   shortfall: gpu.Buffer<F32>,
   pattern: Vec2,
@@ -29,16 +35,24 @@ pub type Pan {
 
 pub fn Pan.empty(seed: u32) -> Pan {
   pattern = vec2(chance(seed, :terrain, 0), chance(seed, :terrain, 1)) * 100
-  Pan { cells: bare_cells(), spare: bare_cells(), shortfall: gpu.Buffer.of([F32(0)]), pattern }
+  Pan {
+    seed,
+    cells: bare_cells(),
+    spare: bare_cells(),
+    shortfall: gpu.Buffer.of([F32(0)]),
+    pattern,
+  }
 }
 
 // A pan with a small island in it, and a sea around that.
 pub fn Pan.new(seed: u32) -> Pan {
   var pan = Pan.empty(seed)
   climate = pan.climate(0.45)
+  pan.plan_ranges(direction(chance(seed, :terrain, 2) * tau), 0.8)
+  range = pan.ranges[0]
   pan.cells.update((x, y, edit cell) => {
     if not is_in_pan(x, y) { return }
-    cell = first_land(spot_of(x, y), climate)
+    cell = first_land(spot_of(x, y), climate, range)
     from_middle = (spot_of(x, y) - vec2(-0.16, 0.04)).length() + noise(spot_of(x, y) * 3) * 0.2
     level = smoothstep(0.92, 0.8, from_middle) * sea_depth * 2
     cell.set_batter(depth_of(level - F32(cell.up.height)))
@@ -123,7 +137,8 @@ pub fn Pan.pour(edit self, at: Vec2, share: F32) {
 // land moves whole to a new square, and the sea stays where it was in the picture.
 pub fn Pan.land(edit self, at: Vec2, twist: F32) {
   (before, old_heading) = (copy @lie, copy @heading)
-  (@heading, @side) = (twist - @heading, -@side)
+  (@heading, @side) = ((twist - @heading).floor_mod(tau), -@side)
+  @tosses += 1
   heart = (@from_picture(at) * pan_radius).map(F32.round)
   @lie.catch_at(heart.x.to_int_clamped(), heart.y.to_int_clamped())
 
@@ -133,4 +148,17 @@ pub fn Pan.land(edit self, at: Vec2, twist: F32) {
     sea = if is_in_pan(x, y) { cell_at(cells, spot_of(x, y).rotate(sea_turn)).batter } else { 0 }
     cells.at(x +% shift, Int(mirror) -% y).turned_onto(sea)
   })
+}
+
+// Chooses where the pancake will fold, after a landing that skidded this way in the picture.
+pub fn Pan.plan_ranges(edit self, skid: Vec2, force: F32) {
+  way = @from_picture(skid).normalize() else vec2(1, 0)
+  @ranges = Landing { heart: @heart(), reach: @reach(), skid: way, force }.ranges(@seed, @tosses)
+}
+
+// Raises those ranges by a share of their height.
+pub fn Pan.rumple(edit self, share: F32) {
+  for range in @ranges {
+    @cells.update((x, y, edit cell) => range.lift(edit cell, spot_of(x, y), share))
+  }
 }

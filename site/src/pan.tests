@@ -1,4 +1,3 @@
-import math { tau }
 import ./cell { Face }
 import ./helpers { cells_of, center_of, land_area, total }
 
@@ -106,4 +105,17 @@ test "batter still runs downhill in the picture once the pancake has landed aske
 
   sea = pan.to_picture(center_of(pan, cell => cell.batter))
   expect sea.x > 0.05 and sea.y.is_near(0.5, 0.02)
+}
+
+test "a landing rumples the upper face into highlands, on the side that it skidded toward" {
+  skid = each(vec2(1, 0), vec2(0, -1))
+  var pan = Pan(1)
+  pan.land(Vec2.zero(), 1)
+  (area, underside) = (land_area(pan), total(pan, cell => cell.down.height))
+  pan.plan_ranges(skid, 1)
+  for _ in 0..4 { pan.rumple(0.25) }
+
+  expect cells_of(pan).count(cell => cell.up.height > 20_000) > 100
+  expect pan.to_picture(center_of(pan, cell => max(cell.up.height - 24_000, 0))).dot(skid) > 0.05
+  expect land_area(pan) == area and total(pan, cell => cell.down.height) == underside
 }

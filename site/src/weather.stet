@@ -24,7 +24,7 @@ pub fn chance(seed: u32, topic: Topic, index: Int) -> F32 {
   random(series *% 257 +% index)
 }
 
-pub type Topic = wind | watch | swell | terrain | bubble | butter | name
+pub type Topic = wind | watch | swell | terrain | range | bubble | butter | name
 
 // The wind's strength, from 0 in a flat calm to 1 in a full gale.
 pub fn wind_at(seed: u32, seconds: F64) -> F32 {

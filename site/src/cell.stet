@@ -92,3 +92,41 @@ pub fn Cell.turned_onto(self, sea: Depth) -> Cell {
 
   Cell { up: @down, down: @up, batter: if @is_land() { 0 } else { sea } }
 }
+
+// How far to go from one cell toward another.
+pub type Thirds = i32 where 0 <= it <= 2
+
+// One coarser cell that stands for this one and some of the next. It has the darker toast of the
+// two, so that a thin shoreline isn't averaged away.
+pub fn Cell.merged_with(self, next: Cell, thirds: Thirds) -> Cell {
+  claim shows_in(self, result) and (thirds == 0 or shows_in(next, result))
+  claim if result.is_land() { @is_land() or next.is_land() }
+
+  if thirds == 0 { return Cell { up: @up, down: @down } }
+  Cell { up: @up.merged_with(next.up, thirds), down: @down.merged_with(next.down, thirds) }
+}
+
+pub spec fn shows_in(part: Cell, whole: Cell) -> Bool {
+  (whole.is_land() or not part.is_land())
+    and whole.up.toast >= part.up.toast
+    and whole.down.toast >= part.down.toast
+}
+
+fn Face.merged_with(self, next: Face, thirds: Thirds) -> Face {
+  Face {
+    height: (@height * (3 - thirds) + next.height * thirds + 2) / 3,
+    toast: max(@toast, next.toast),
+    lake: (@lake * (3 - thirds) + next.lake * thirds + 2) / 3,
+  }
+}
+
+// The same land, measured in the units of a pan that's a third wider.
+pub fn Cell.in_larger_units(self) -> Cell {
+  claim shows_in(self, result) and result.is_land() == @is_land()
+  claim 4 * result.up.height >= 3 * @up.height and 4 * result.down.height >= 3 * @down.height
+
+  Cell {
+    up: Face { ..@up, height: (@up.height * 3 + 3) / 4 },
+    down: Face { ..@down, height: (@down.height * 3 + 3) / 4 },
+  }
+}

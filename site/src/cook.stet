@@ -66,6 +66,7 @@ fn Cook.follow_flight(edit self, edit pan: Pan, ship: Ship) -> Tosser? {
   }
 
   pan.land(flight.position() - @pan_shift, flight.twist)
+  if pan.lie.fills_pan() { pan.change_for_larger() }
   pan.plan_ranges(flight.drift, @force_of_landing(ship))
   @since_catch = 0
   @tosser.take()

@@ -27,3 +27,12 @@ test "a cook who is left alone ladles in a sea, and tosses within a minute" {
   expect tosser == :cook and 1200 < steps < 3600
   expect total(pan, cell => cell.batter) > 0
 }
+
+test "the cook changes the pan only when the pancake fills it" {
+  (tides, changes) = each((39, 0), (40, 1))
+  var cook = Cook(), pan = Pan(1)
+  for _ in 0..tides { pan.turn_tide() }
+  cook.ask_for_toss(:viewer)
+  _ = until_catch(edit cook, edit pan, Vec2.zero())
+  expect pan.pans_outgrown == changes
+}

@@ -23,3 +23,11 @@ pub fn center_of(pan: Pan, amount: fn(Cell) -> i32) -> Vec2 {
 pub fn has_endured(before: Face, after: Face) -> Bool {
   after.height >= before.height and after.toast >= before.toast and after.lake >= before.lake
 }
+
+pub fn is_within_reach(pan: Pan) -> Bool {
+  for k, cell in cells_of(pan) {
+    if cell.is_land() and (spot_at(k) - pan.heart()).length() > pan.reach() { return false }
+  }
+
+  true
+}

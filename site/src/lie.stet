@@ -42,3 +42,6 @@ pub fn Lie.catch_at(edit self, x: Int, y: Int) {
   @x = x.clamp(-most_skew, most_skew)
   @y = y.clamp(-most_skew, most_skew)
 }
+
+// In a pan that's a third wider, the same land covers fewer cells. Two more allow for rounding.
+pub fn Lie.move_to_larger_pan(edit self) { @reach = max(@reach * 3 / 4 + 2, first_reach) }

@@ -8,6 +8,7 @@ import ./flow { depth_of }
 import ./grid { Cells, bare_cells, cell_at, cells_across, is_in_pan, middle, pan_radius, spot_of }
 import ./lie { Lie }
 import ./ranges { Landing, Range }
+import ./regrid { in_larger_pan }
 import ./tide { Ground, next_batter }
 import ./weather { chance }
 
@@ -26,6 +27,7 @@ pub type Pan {
   pub readonly heading: F32 = 0.0,
   pub readonly side: F32 = 1.0,
   pub readonly ranges: List<Range> = [],
+  pub readonly pans_outgrown: Int = 0,
   seed: u32,
   tosses: Int = 0,
   spare: Cells,
@@ -162,3 +164,13 @@ pub fn Pan.rumple(edit self, share: F32) {
     @cells.update((x, y, edit cell) => range.lift(edit cell, spot_of(x, y), share))
   }
 }
+
+// The sea is left behind in the old pan.
+pub fn Pan.change_for_larger(edit self) {
+  (heart_x, heart_y) = (i32(middle + @lie.x), i32(middle + @lie.y))
+  @advance((cells, x, y) => in_larger_pan(cells, x, y, heart_x, heart_y))
+  @lie.move_to_larger_pan()
+  @pans_outgrown += 1
+}
+
+pub fn Pan.meters_across(self) -> F64 { 0.28 * (4.0 / 3.0).powi(@pans_outgrown) }

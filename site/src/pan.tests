@@ -1,5 +1,5 @@
 import ./cell { Face }
-import ./helpers { cells_of, center_of, land_area, total }
+import ./helpers { cells_of, center_of, is_within_reach, land_area, spot_at, total }
 
 test "a puddle runs the way that the pan is tilted, and none of it is lost at the wall" {
   set_time_limit(2m)
@@ -118,4 +118,26 @@ test "a landing rumples the upper face into highlands, on the side that it skidd
   expect cells_of(pan).count(cell => cell.up.height > 20_000) > 100
   expect pan.to_picture(center_of(pan, cell => max(cell.up.height - 24_000, 0))).dot(skid) > 0.05
   expect land_area(pan) == area and total(pan, cell => cell.down.height) == underside
+}
+
+test "in a larger pan, every piece of land is still there, and is at least as brown" {
+  var pan = grown_in(1)
+  pan.land(vec2(1, -1), 0)
+  before = cells_of(pan)
+  (area, volume) = (land_area(pan), total(pan, cell => cell.down.height))
+  pan.change_for_larger()
+
+  for k, cell in before {
+    if not cell.is_land() { continue }
+    after = cell_at(pan.cells, pan.heart() + (spot_at(k) - pan.heart()) * 0.75)
+    expect after.is_land()
+      and after.up.toast >= cell.up.toast
+      and after.down.toast >= cell.down.toast
+  }
+
+  // A cliff is averaged with its foot, so heights are compared as a volume.
+  expect (F64(total(pan, cell => cell.down.height)) * 64.0 / 27.0 / F64(volume)).is_near(1.0, 0.01)
+
+  expect area <= land_area(pan) * 16 / 9 < area * 11 / 10
+  expect is_within_reach(pan) and not pan.lie.fills_pan()
 }

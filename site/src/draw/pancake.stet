@@ -6,7 +6,7 @@ import ./batter { sea_color }
 import ./chart { Chart, Survey }
 import ./land { land_color }
 import ./paint { inside, shadow, shadow_cast, stamp }
-import ./pose { Pose }
+import ./pose { Pose, pan_center, pan_change }
 
 pub fn draw_pancake(edit pass: RenderPass, world: World, chart: Chart, pose: Pose) {
   is_airborne = world.cook.flight is not none
@@ -33,9 +33,11 @@ fn draw_land(edit pass: RenderPass, world: World, chart: Chart, pose: Pose) {
 }
 
 fn draw_sea(edit pass: RenderPass, world: World, chart: Chart) {
+  // A new pan comes in empty.
+  if pan_change(world.pan, world.cook) > 0.5 { return }
   (heading, back) = (direction(world.pan.heading), direction(-world.pan.heading))
   time = F32(world.ship.seconds())
-  stamp(edit pass, world.cook.pan_shift, 1, at => {
+  stamp(edit pass, pan_center(world.pan, world.cook), 1, at => {
     survey = chart.survey(at.rotate(back))
     sea_color(Survey { ..survey, liquid_slope: survey.liquid_slope.rotate(heading) }, at, time)
       * inside(at.length() - 0.985)

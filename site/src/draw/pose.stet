@@ -27,8 +27,20 @@ pub fn Pose.new(pan: Pan, cook: Cook) -> Pose {
     flip: direction(pi * mix(progress, smoothstep(0.15, 0.85, progress), 0.7)),
     twist: direction(flight.twist),
     lift,
-    scale: 1 + lift * 0.5,
+    scale: (1 + lift * 0.45) * mix(1, 0.75, pan_change(pan, cook)),
   }
+}
+
+// While a pancake that fills its pan is in the air, the cook changes the pan and the view draws
+// back. This is how far that has got, from 0 to 1.
+pub fn pan_change(pan: Pan, cook: Cook) -> F32 {
+  flight = cook.flight else return 0
+  if pan.lie.fills_pan() { smoothstep(0.05, 0.9, flight.progress()) } else { 0 }
+}
+
+// Where the pan is. The old one is drawn away by its handle, and the new one comes in the same way.
+pub fn pan_center(pan: Pan, cook: Cook) -> Vec2 {
+  cook.pan_shift + vec2(0.77, 0.638) * (5 - (pan_change(pan, cook) - 0.5).abs() * 10)
 }
 
 pub fn Pose.shows_underside(self) -> Bool { @flip.x < 0 }

@@ -8,7 +8,7 @@ import ./iron { draw_pan }
 import ./layout { Layout }
 import ./paint { to_lamp }
 import ./pancake { draw_pancake }
-import ./pose { Pose }
+import ./pose { Pose, pan_center }
 
 pub fn draw(world: World, canvas: HTMLCanvasElement) {
   var frame = Frame.new(canvas)
@@ -23,7 +23,7 @@ pub fn draw(world: World, canvas: HTMLCanvasElement) {
 
   frame.render_to_screen(gray(0.3), (edit pass) => {
     pass.camera = layout.camera
-    draw_pan(edit pass, world.cook.pan_shift)
+    draw_pan(edit pass, pan_center(world.pan, world.cook))
     draw_pancake(edit pass, world, chart, pose)
   })
 }

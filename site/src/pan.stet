@@ -2,6 +2,7 @@
 import gpu
 import math { tau }
 import shading { Vec2, direction, noise, smoothstep, vec2 }
+import ./bubble { Bubble }
 import ./cell { Cell }
 import ./coast { Climate, baked, first_land, with_shoreline }
 import ./flow { depth_of }
@@ -98,6 +99,10 @@ pub fn Pan.bake(edit self, wind: F32) {
 pub fn Pan.turn_tide(edit self) {
   @advance((cells, x, y) => with_shoreline(cells, x, y))
   @lie.spread()
+}
+
+pub fn Pan.burst(edit self, bubble: Bubble) {
+  @advance((cells, x, y) => bubble.cratered(cells, x, y))
 }
 
 // Sees how much batter the sea is short of. However often it's ladled, the pan then can't flood.

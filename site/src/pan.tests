@@ -141,3 +141,15 @@ test "in a larger pan, every piece of land is still there, and is at least as br
   expect area <= land_area(pan) * 16 / 9 < area * 11 / 10
   expect is_within_reach(pan) and not pan.lie.fills_pan()
 }
+
+test "a bubble bursts into a lake with a rim around it, unless it's at sea" {
+  var pan = Pan(1)
+  before = copy pan
+  pan.burst(Bubble { spot: vec2(-0.8, 0), radius: 0.06 })
+  expect cells_of(pan) == cells_of(before)
+
+  (lake, rim) = (vec2(-0.2, 0), vec2(-0.2, 0.072))
+  pan.burst(Bubble { spot: lake, radius: 0.06 })
+  expect cell_at(pan.cells, lake).up.lake > 2500 and cell_at(pan.cells, rim).up.lake == 0
+  expect cell_at(pan.cells, rim).up.height > cell_at(before.cells, rim).up.height + 500
+}

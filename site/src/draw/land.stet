@@ -11,6 +11,8 @@ const golden = srgb(0xeebf68)
 const amber = srgb(0xd28f3e)
 const chestnut = srgb(0xa85d22)
 const mahogany = srgb(0x733312)
+const glowing_syrup = srgb(0xc9640a)
+const dark_syrup = srgb(0x7c2a04)
 
 // The pancake's own color, which gets darker all the way from a toast of 0 to 1.
 pub fn crust_color(toast: F32) -> Rgb {
@@ -37,8 +39,17 @@ pub fn land_color(survey: Survey, place: Vec2) -> Rgba {
 
   // Light passes into a pancake and comes out warm, so its shadows are never gray.
   shaded = lit(color, normal) * white.mix(rgb(0.74, 0.58, 0.5), survey.shade)
-  (shaded + gleam(normal, 28) * rgb(0.09, 0.07, 0.035)).opaque()
-    * smoothstep(0.35, 0.5, survey.cover)
+  dry = shaded + gleam(normal, 28) * rgb(0.09, 0.07, 0.035)
+  with_lake(dry, survey, place).opaque() * smoothstep(0.35, 0.5, survey.cover)
+}
+
+// A crater's lake is syrup, which glows in the middle and is shaded by the rim.
+fn with_lake(dry: Rgb, survey: Survey, place: Vec2) -> Rgb {
+  depth = survey.lake - 0.7
+  if depth < 0 { return dry }
+  syrup = dark_syrup.mix(glowing_syrup, smoothstep(0, 2.4, depth))
+  normal = normal_of(survey.land_slope * smoothstep(2.2, 0, depth) * 0.9 + noise(place * 45) * 0.1)
+  dry.mix(syrup + gleam(normal, 110) * 0.9, smoothstep(0, 0.25, depth))
 }
 
 // Slopes are drawn as flights of terraces. This is 1 on the face of a step, and 0 on its tread.

@@ -3,6 +3,7 @@ import browser
 import graphics { Frame }
 import shading { gray }
 import ../world { World }
+import ./bubbles { draw_bubble }
 import ./chart { Chart, Outlook }
 import ./iron { draw_pan }
 import ./layout { Layout }
@@ -25,5 +26,8 @@ pub fn draw(world: World, canvas: HTMLCanvasElement) {
     pass.camera = layout.camera
     draw_pan(edit pass, pan_center(world.pan, world.cook))
     draw_pancake(edit pass, world, chart, pose)
+    if world.bubble is some(bubble) {
+      draw_bubble(edit pass, bubble, world.pan, world.cook.pan_shift)
+    }
   })
 }

@@ -3,6 +3,7 @@ import gpu
 import math { tau }
 import shading { Vec2, direction, noise, smoothstep, vec2 }
 import ./bubble { Bubble }
+import ./butter { Pat, crept }
 import ./cell { Cell }
 import ./coast { Climate, baked, first_land, with_shoreline }
 import ./flow { depth_of }
@@ -103,6 +104,15 @@ pub fn Pan.turn_tide(edit self) {
 
 pub fn Pan.burst(edit self, bubble: Bubble) {
   @advance((cells, x, y) => bubble.cratered(cells, x, y))
+}
+
+pub fn Pan.creep(edit self, pats: [Pat], tilt: Vec2) {
+  for pat in pats {
+    @cells.update((x, y, edit cell) => pat.feed(edit cell, spot_of(x, y)))
+  }
+
+  ground = Ground(@from_picture(tilt), true)
+  @advance((cells, x, y) => crept(cells, x, y, ground))
 }
 
 // Sees how much batter the sea is short of. However often it's ladled, the pan then can't flood.

@@ -153,3 +153,19 @@ test "a bubble bursts into a lake with a rim around it, unless it's at sea" {
   expect cell_at(pan.cells, lake).up.lake > 2500 and cell_at(pan.cells, rim).up.lake == 0
   expect cell_at(pan.cells, rim).up.height > cell_at(before.cells, rim).up.height + 500
 }
+
+// The mean height of the land that the butter lies on.
+fn height_of_butter(pan: Pan) -> Int {
+  cells_of(pan).sum(cell => Int(cell.butter) * cell.up.height) / total(pan, cell => cell.butter)
+}
+
+test "butter creeps down from a summit" {
+  var pan = Pan(1)
+  for _ in 0..60 {
+    pan.creep([Pat { spot: pan.ranges[0].summit, angle: 0 }], Vec2.zero())
+  }
+
+  start = height_of_butter(pan)
+  for _ in 0..60 { pan.creep([], Vec2.zero()) }
+  expect height_of_butter(pan) < start - 1000
+}

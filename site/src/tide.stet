@@ -25,7 +25,7 @@ pub fn Ground.new(tilt: Vec2, has_land: Bool) -> Ground {
   }
 }
 
-type Stride = i32 where -10 <= it <= 10
+pub type Stride = i32 where -10 <= it <= 10
 
 // The depth of a cell's batter after one more step. Its eight near neighbors are spread round a
 // circle, which keeps a puddle from turning square.
@@ -39,7 +39,7 @@ pub inline fn next_batter(cells: Cells, x: Int, y: Int, ground: Ground) -> Depth
 }
 
 // Adds up what flows out along a stride, and along the three quarter turns of it.
-inline fn four_ways(dx: Stride, dy: Stride, outflow: pure fn(Stride, Stride) -> i32) -> i32 {
+pub inline fn four_ways(dx: Stride, dy: Stride, outflow: pure fn(Stride, Stride) -> i32) -> i32 {
   outflow(dx, dy) + outflow(-dy, dx) + outflow(-dx, -dy) + outflow(dy, -dx)
 }
 
@@ -56,7 +56,7 @@ inline fn to_far(cells: Cells, x: Int, y: Int, dx: Stride, dy: Stride, ground: G
   exchange(here, there, ground.fall(dx, dy), max(shallowest - film, 0), 8)
 }
 
-inline fn Ground.fall(self, dx: Stride, dy: Stride) -> Fall { @across * dx + @down * dy }
+pub inline fn Ground.fall(self, dx: Stride, dy: Stride) -> Fall { @across * dx + @down * dy }
 
 inline fn Ground.column(self, cell: Cell) -> Column {
   Column { bed: if @has_land { cell.up.height } else { 0 }, depth: cell.batter }

@@ -1,24 +1,47 @@
 // The ferry and its galley. The page steps this, and draw/scene.stet draws it.
 import shading { Vec2 }
 import ./bubble { Bubble }
+import ./butter { Pat }
 import ./cook { Cook }
 import ./pan { Pan }
-import ./ship { Ship }
+import ./ship { Ship, steps_per_second }
+import ./weather { chance }
 
 // The land changes slowly, so it needn't be worked out as often as the sea.
 const steps_per_bake = 10
 const steps_per_bubble = 480
+
+// The cook butters the new mountains this long after each catch.
+const butter_at = 7 * steps_per_second
+const melting_steps = 24 * steps_per_second
+const most_pats = 4
 
 pub type World {
   pub readonly ship: Ship,
   pub readonly pan: Pan,
   pub readonly cook: Cook = Cook(),
   pub readonly bubble: Bubble? = none,
+  pub readonly pats: List<Pat> = [],
 }
 
-pub fn World.new(seed: u32) -> World { World { ship: Ship(seed), pan: Pan(seed) } }
+pub fn World.new(seed: u32) -> World {
+  var world = World { ship: Ship(seed), pan: Pan(seed) }
+  world.add_butter()
+  world
+}
 
 pub fn World.toss(edit self) { @cook.ask_for_toss(:viewer) }
+
+// Drops a pat somewhere along one of the newest ranges.
+pub fn World.add_butter(edit self) {
+  if @pats.size == most_pats or @cook.flight is not none { return }
+  range = @pan.ranges[@pats.size % @pan.ranges.size]
+  luck = chance(@ship.seed, :butter, @ship.steps)
+  @pats.push(Pat {
+    spot: range.summit + range.along * (range.half_length * (luck - 0.5)),
+    angle: luck * 40,
+  })
+}
 
 pub fn World.step(edit self, helm: Vec2) {
   @ship.step(helm)
@@ -26,13 +49,23 @@ pub fn World.step(edit self, helm: Vec2) {
 
   @pan.flow(@ship.tilt, has_land: @cook.flight is none)
   if @cook.flight is not none {
-    @bubble = none
+    (@bubble, @pats) = (none, [])
     return
   }
 
   if @ship.steps % steps_per_bake == 0 { @pan.bake(@ship.wind) }
   if @ship.is_tide_turning() { @pan.turn_tide() }
   @swell_bubble()
+  @melt_butter()
+}
+
+fn World.melt_butter(edit self) {
+  if @cook.since_catch == butter_at { @add_butter() }
+  for edit pat in @pats { pat.melted += 1 / F32(melting_steps) }
+  @pats.retain(pat => pat.melted < 1)
+
+  // This falls between two bakes, to spread the work over the frames.
+  if @ship.steps % steps_per_bake == steps_per_bake / 2 { @pan.creep(@pats, @ship.tilt) }
 }
 
 fn World.swell_bubble(edit self) {

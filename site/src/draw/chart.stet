@@ -69,7 +69,12 @@ inline fn measure(cells: Cells, x: Int, y: Int, outlook: Outlook) -> Output {
       saturate(height / 1.5),
       millimeters(face.lake),
     ),
-    second: rgba(millimeters(cell.batter), millimeters(cell.butter), shade, 0),
+    second: rgba(
+      millimeters(cell.batter),
+      if outlook.is_underside { 0 } else { millimeters(cell.butter) },
+      shade,
+      0,
+    ),
     third: rgba(
       outlook.height_of(right) - outlook.height_of(left),
       outlook.height_of(below) - outlook.height_of(above),

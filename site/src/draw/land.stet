@@ -1,10 +1,10 @@
 // The cooked land, with its terraces and its toasted ranges.
 import shading {
-  Rgb, Rgba, Vec2, fract, mix, noise, rgb, saturate, smoothstep, sqrt, srgb, transparent, vec2,
-  white,
+  Rgb, Rgba, Vec2, Vec3, fract, mix, noise, rgb, saturate, sin, smoothstep, sqrt, srgb, transparent,
+  vec2, white,
 }
 import ./chart { Survey }
-import ./paint { gleam, lit, normal_of }
+import ./paint { gleam, lit, normal_of, to_lamp }
 
 const just_set = srgb(0xfbe3a6)
 const golden = srgb(0xeebf68)
@@ -13,6 +13,8 @@ const chestnut = srgb(0xa85d22)
 const mahogany = srgb(0x733312)
 const glowing_syrup = srgb(0xc9640a)
 const dark_syrup = srgb(0x7c2a04)
+const lit_butter = srgb(0xfff08c)
+const shaded_butter = srgb(0xeeb42c)
 
 // The pancake's own color, which gets darker all the way from a toast of 0 to 1.
 pub fn crust_color(toast: F32) -> Rgb {
@@ -40,7 +42,8 @@ pub fn land_color(survey: Survey, place: Vec2) -> Rgba {
   // Light passes into a pancake and comes out warm, so its shadows are never gray.
   shaded = lit(color, normal) * white.mix(rgb(0.74, 0.58, 0.5), survey.shade)
   dry = shaded + gleam(normal, 28) * rgb(0.09, 0.07, 0.035)
-  with_lake(dry, survey, place).opaque() * smoothstep(0.35, 0.5, survey.cover)
+  with_glacier(with_lake(dry, survey, place), survey, place).opaque()
+    * smoothstep(0.35, 0.5, survey.cover)
 }
 
 // A crater's lake is syrup, which glows in the middle and is shaded by the rim.
@@ -50,6 +53,21 @@ fn with_lake(dry: Rgb, survey: Survey, place: Vec2) -> Rgb {
   syrup = dark_syrup.mix(glowing_syrup, smoothstep(0, 2.4, depth))
   normal = normal_of(survey.land_slope * smoothstep(2.2, 0, depth) * 0.9 + noise(place * 45) * 0.1)
   dry.mix(syrup + gleam(normal, 110) * 0.9, smoothstep(0, 0.25, depth))
+}
+
+// Thick butter is solid, with crevasses across its slope. Around it is a glaze where it has melted.
+fn with_glacier(bare: Rgb, survey: Survey, place: Vec2) -> Rgb {
+  if survey.butter < 0.01 { return bare }
+  crevasse = smoothstep(0.3, 1, sin(survey.height * 3.2 + noise(place * 50) * 4))
+  normal = normal_of(survey.land_slope * (0.35 + crevasse * 0.5) + survey.liquid_slope * 1.6)
+  glazed = bare * rgb(1, 0.88, 0.4) + gleam(normal, 70) * 0.5
+  solid = smoothstep(0.5, 0.75, survey.butter) * 0.55 + smoothstep(0.75, 1.4, survey.butter) * 0.45
+  bare.mix(glazed, smoothstep(0.01, 0.2, survey.butter)).mix(fresh_butter(normal), solid)
+}
+
+pub fn fresh_butter(normal: Vec3) -> Rgb {
+  shaded_butter.mix(lit_butter, smoothstep(0.2, 0.95, normal.dot(to_lamp)))
+    + gleam(normal, 60) * 0.3
 }
 
 // Slopes are drawn as flights of terraces. This is 1 on the face of a step, and 0 on its tread.

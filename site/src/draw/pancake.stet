@@ -26,7 +26,11 @@ fn draw_land(edit pass: RenderPass, world: World, chart: Chart, pose: Pose) {
     part = pose.part_at(at)
     survey = chart.survey(heart + part)
     land_color(
-      Survey { ..survey, land_slope: pose.to_picture(survey.land_slope) },
+      Survey {
+        ..survey,
+        land_slope: pose.to_picture(survey.land_slope),
+        liquid_slope: pose.to_picture(survey.liquid_slope),
+      },
       part * vec2(1, side),
     )
   })

@@ -9,6 +9,7 @@ import ./iron { draw_pan }
 import ./layout { Layout }
 import ./paint { to_lamp }
 import ./pancake { draw_pancake }
+import ./pats { draw_pat }
 import ./pose { Pose, pan_center }
 
 pub fn draw(world: World, canvas: HTMLCanvasElement) {
@@ -26,6 +27,7 @@ pub fn draw(world: World, canvas: HTMLCanvasElement) {
     pass.camera = layout.camera
     draw_pan(edit pass, pan_center(world.pan, world.cook))
     draw_pancake(edit pass, world, chart, pose)
+    for pat in world.pats { draw_pat(edit pass, pat, world.pan, world.cook.pan_shift) }
     if world.bubble is some(bubble) {
       draw_bubble(edit pass, bubble, world.pan, world.cook.pan_shift)
     }

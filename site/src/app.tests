@@ -1,6 +1,7 @@
 import shading { Vec2, vec2 }
 import test_tabs { BrowserTab, TestColor, css, open_blank_tab, open_tab, wait }
 import ./draw/layout { Layout }
+import ./draw/porthole { glass_radius }
 
 with test_tabs
 
@@ -45,6 +46,20 @@ test "the first screen shows an island in a sea of batter, on the iron" {
   expect is_crust(color_at(tab, vec2(0, 0)))
   expect is_batter(color_at(tab, vec2(-0.75, 0)))
   expect is_iron(color_at(tab, vec2(0.9, 0)))
+}
+
+// `at` is measured from the middle of the glass, in units of its radius.
+fn is_sea_outside(tab: BrowserTab, at: Vec2) -> Bool {
+  color = color_at(tab, window_layout.porthole + at * window_layout.porthole_radius * glass_radius)
+  color.r < 130 and color.b > color.r + 30
+}
+
+test "the batter runs to the side where the sea stands higher in the porthole" {
+  set_time_limit(5m)
+  tab = open_galley("/")
+  watch(tab, 3500ms)
+  expect is_sea_outside(tab, vec2(0.8, -0.2)) and not is_sea_outside(tab, vec2(-0.8, -0.2))
+  expect is_batter(color_at(tab, vec2(0.9, 0))) and is_iron(color_at(tab, vec2(-0.85, 0)))
 }
 
 test "a browser without a GPU is told what it needs" {

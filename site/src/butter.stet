@@ -6,7 +6,7 @@ import ./grid { Cells }
 import ./tide { Ground, Stride, four_ways }
 
 // What soaks into the pancake each time that a glacier moves, in microns.
-const soaking = 5
+const soaking = 4
 
 // `melted` goes from 0 as it's dropped to 1 when it's gone.
 pub data Pat { spot: Vec2, angle: F32, melted: F32 = 0 }
@@ -32,7 +32,7 @@ inline fn to_neighbor(cells: Cells, x: Int, y: Int, dx: Stride, dy: Stride, grou
   (here, there) = (butter_of(cells.at(x, y)), butter_of(cells.at(x +% dx, y +% dy)))
 
   // Thin butter holds still, which gives a glacier its steep snout.
-  exchange(here, there, ground.fall(dx, dy), max(max(here.depth, there.depth) - 900, 0), 12)
+  exchange(here, there, ground.fall(dx, dy), max(max(here.depth, there.depth) - 450, 0), 12)
 }
 
 inline fn butter_of(cell: Cell) -> Column { Column { bed: cell.up.height, depth: cell.butter } }

@@ -17,18 +17,20 @@ fn Climate.place_of(self, spot: Vec2) -> Vec2 { (spot - @heart) * vec2(1, @side)
 // A gale throws out steep headlands, and scours the channels between them so that nothing sets.
 fn Climate.ceiling(self, place: Vec2) -> F32 {
   storm = smoothstep(0.12, 0.8, @wind)
-  wander = vec2(noise(place * 8 + 3), noise(place * 8 - 8)) * 0.11 + noise(place * 21) * 0.03 - 0.07
+  wander =
+    vec2(noise(place * 8 + 3), noise(place * 8 - 8)) * 0.11 + noise(place * 23) * 0.04 - 0.075
   bearing = (place + wander).normalize_or_zero()
 
   // The pattern drifts outward, so that no cape lasts forever.
   pattern = @pattern + vec2(ln(place.length() + 0.001), 0) * 0.7
   bay = noise(bearing * 1.7 + pattern) * 0.7 + noise(place * 13) * 0.3
-  from_channel = sin(bearing.y.atan2(bearing.x) * 5.5 + noise(bearing * 1.6 - pattern) * 5).abs()
-  channel = exp(-from_channel * 3.2) * (0.4 + noise(bearing * 3 + pattern))
-  edge = mix(0.96, 1, storm) - bay * 0.15 - channel * storm * 0.55
+  from_channel = sin(bearing.y.atan2(bearing.x) * 5.5 + noise(bearing * 1.9 - pattern) * 6).abs()
+  scour = smoothstep(0.8 - storm, 1.3 - storm * 0.6, noise(bearing * 2.6 + pattern)) * storm
+  edge =
+    mix(0.9, 1, storm) - smoothstep(0.2, 0.9, bay) * 0.13 - exp(-from_channel * 2.6) * scour * 0.6
 
   inland = edge * @reach - place.length()
-  min(inland * mix(70_000, 170_000, storm), 3000 + inland * mix(14_000, 170_000, storm))
+  min(inland * 140_000, 1400 + inland * mix(26_000, 130_000, storm * storm))
 }
 
 // The island that the first ladleful has left when the voyage begins.
@@ -60,8 +62,11 @@ pub inline fn baked(cells: Cells, x: Int, y: Int, climate: Climate) -> Cell {
   place = climate.place_of(spot_of(x, y))
   heat = mix(50, 130, climate.wind) * (0.45 + noise(place * 8 + 20))
   cell.cook(depth_of(min(heat, climate.ceiling(place) - F32(cell.up.height))))
+
+  // Whatever stands proud of its neighbors catches the heat, so every crest and ledge is outlined.
+  crest = smoothstep(0, 1500, F32(4 * cell.up.height - beside)) * 0.16
   cell.brown(
-    toast_of(mix(shade_of(cell.up), shade_in_air(cell.up, place), 0.008)),
+    toast_of(mix(shade_of(cell.up), shade_in_air(cell.up, place) + crest, 0.012)),
     toast_of(mix(shade_of(cell.down), shade_on_iron(cell.down, place), 0.003)),
   )
   cell
@@ -69,14 +74,16 @@ pub inline fn baked(cells: Cells, x: Int, y: Int, climate: Climate) -> Cell {
 
 // The shade that a face tends to while it's uppermost, from 0 to 1. Its mountains toast most.
 fn shade_in_air(face: Face, place: Vec2) -> F32 {
-  0.2 + noise(place * 7) * 0.08 + smoothstep(3000, 42_000, F32(face.height)) * 0.62
+  0.07 + noise(place * 7) * 0.08 + loftiness(face) * 0.7
 }
 
 // The iron browns a face further, in patches.
 fn shade_on_iron(face: Face, place: Vec2) -> F32 {
   patches = noise(place * 10) * 0.6 + noise(place * 31) * 0.4
-  0.26 + patches * 0.24 + smoothstep(3000, 42_000, F32(face.height)) * 0.5
+  0.12 + smoothstep(0.25, 0.8, patches) * 0.22 + loftiness(face) * 0.5
 }
+
+fn loftiness(face: Face) -> F32 { smoothstep(-8000, 44_000, F32(face.height)) }
 
 // A cell as the tide turns, when the thin edge of the batter sets in a line along the shore.
 pub inline fn with_shoreline(cells: Cells, x: Int, y: Int) -> Cell {
@@ -90,7 +97,7 @@ pub inline fn with_shoreline(cells: Cells, x: Int, y: Int) -> Cell {
   cells_from_edge = (F32(cell.batter) - edge_depth).abs() / deepening.clamp(1, edge_depth * 0.9)
   line = saturate(1 - cells_from_edge / 1.1)
   cell.cook(depth_of(line * 200))
-  cell.brown(toast_of(mix(shade_of(cell.up), 0.85, line * 0.4)), 0)
+  cell.brown(toast_of(mix(shade_of(cell.up), 0.66, line * 0.75)), 0)
   cell
 }
 

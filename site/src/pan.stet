@@ -15,7 +15,7 @@ import ./tide { Ground, next_batter }
 import ./weather { chance }
 
 // The cook keeps enough batter in the pan to cover its bare iron to this depth.
-const sea_depth = 1900
+const sea_depth = 2400
 
 // A cell's next state depends on its neighbors, so the two grids take turns. `shortfall` holds one
 // number, which is how much batter the ladle has to bring.

@@ -18,10 +18,10 @@ pub fn Landing.ranges(self, seed: u32, tosses: Int) -> List<Range> {
     luck = List.filled_by(4, n => chance(seed, :range, (tosses * 2 + k) * 4 + n))
     outward = @skid.rotate(direction((F32(k) * 0.5 + (luck[0] - 0.5) * 0.3) * tau))
     Range {
-      summit: @heart + outward * (@reach * mix(0.22, 0.58, luck[1])),
+      summit: @heart + outward * (@reach * mix(0.3, 0.62, luck[1])),
       along: outward.perpendicular().rotate(direction(luck[2] - 0.5)),
       half_length: @reach * mix(0.42, 0.6, luck[3]) * (1 - F32(k) * 0.35),
-      height: @force * (36_000 - F32(k) * 14_000),
+      height: @force * (44_000 - F32(k) * 20_000),
       pattern: vec2(luck[2], luck[3]) * 100,
     }
   })

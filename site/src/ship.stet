@@ -40,7 +40,7 @@ fn Ship.ride_swell(edit self) {
   @wind = wind_at(@seed, @seconds())
   roll = (@seconds() / roll_seconds * tau).sin()
   pitch = ((@seconds() / pitch_seconds + F64(chance(@seed, :swell, 0))) * tau).sin()
-  swell = vec2(F32(roll), F32(pitch) * 0.6) * mix(0.075, 0.26, @wind)
+  swell = vec2(F32(roll), F32(pitch) * 0.6) * mix(0.09, 0.28, @wind)
 
   // A ship that's heeled over rolls less, so the helm wins even in a gale.
   @tilt = swell * (1 - 0.7 * @heel.length() / most_heel) + @heel

@@ -9,11 +9,11 @@ import ./paint { gleam, lit, normal_of, to_lamp }
 const just_set = srgb(0xfbe3a6)
 const golden = srgb(0xeebf68)
 const amber = srgb(0xd28f3e)
-const chestnut = srgb(0xa85d22)
-const mahogany = srgb(0x733312)
+const chestnut = srgb(0xb0641f)
+const mahogany = srgb(0x833a10)
 const glowing_syrup = srgb(0xc9640a)
 const dark_syrup = srgb(0x7c2a04)
-const lit_butter = srgb(0xfff08c)
+const lit_butter = srgb(0xffea78)
 const shaded_butter = srgb(0xeeb42c)
 
 // The pancake's own color, which gets darker all the way from a toast of 0 to 1.
@@ -40,7 +40,7 @@ pub fn land_color(survey: Survey, place: Vec2) -> Rgba {
   color = crust_color(survey.toast + riser * 0.13 + pore * 0.14 + crisp_edge * 0.4)
 
   // Light passes into a pancake and comes out warm, so its shadows are never gray.
-  shaded = lit(color, normal) * white.mix(rgb(0.74, 0.58, 0.5), survey.shade)
+  shaded = lit(color, normal) * white.mix(rgb(0.82, 0.68, 0.6), survey.shade)
   dry = shaded + gleam(normal, 28) * rgb(0.09, 0.07, 0.035)
   with_glacier(with_lake(dry, survey, place), survey, place).opaque()
     * smoothstep(0.35, 0.5, survey.cover)
@@ -59,9 +59,9 @@ fn with_lake(dry: Rgb, survey: Survey, place: Vec2) -> Rgb {
 fn with_glacier(bare: Rgb, survey: Survey, place: Vec2) -> Rgb {
   if survey.butter < 0.01 { return bare }
   crevasse = smoothstep(0.3, 1, sin(survey.height * 3.2 + noise(place * 50) * 4))
-  normal = normal_of(survey.land_slope * (0.35 + crevasse * 0.5) + survey.liquid_slope * 1.6)
+  normal = normal_of(survey.land_slope * (0.25 + crevasse * 0.15) + survey.liquid_slope * 0.8)
   glazed = bare * rgb(1, 0.88, 0.4) + gleam(normal, 70) * 0.5
-  solid = smoothstep(0.5, 0.75, survey.butter) * 0.55 + smoothstep(0.75, 1.4, survey.butter) * 0.45
+  solid = smoothstep(0.25, 0.4, survey.butter) * 0.45 + smoothstep(0.4, 2, survey.butter) * 0.5
   bare.mix(glazed, smoothstep(0.01, 0.2, survey.butter)).mix(fresh_butter(normal), solid)
 }
 

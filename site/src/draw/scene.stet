@@ -10,6 +10,7 @@ import ./layout { Layout }
 import ./paint { to_lamp }
 import ./pancake { draw_pancake }
 import ./pats { draw_pat }
+import ./porthole { draw_porthole }
 import ./pose { Pose, pan_center }
 
 pub fn draw(world: World, canvas: HTMLCanvasElement) {
@@ -25,6 +26,7 @@ pub fn draw(world: World, canvas: HTMLCanvasElement) {
 
   frame.render_to_screen(gray(0.3), (edit pass) => {
     pass.camera = layout.camera
+    draw_porthole(edit pass, layout, world.ship)
     draw_pan(edit pass, pan_center(world.pan, world.cook))
     draw_pancake(edit pass, world, chart, pose)
     for pat in world.pats { draw_pat(edit pass, pat, world.pan, world.cook.pan_shift) }

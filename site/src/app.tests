@@ -35,6 +35,8 @@ fn color_at(tab: BrowserTab, at: Vec2) -> TestColor {
 fn is_iron(color: TestColor) -> Bool { color.b <= color.r and 20 < color.r < 100 }
 fn is_batter(color: TestColor) -> Bool { color.r > 230 and color.g > 210 and 160 < color.b < 220 }
 
+fn is_butter(color: TestColor) -> Bool { color.r > 240 and color.g > 210 and color.b < 150 }
+
 fn is_crust(color: TestColor) -> Bool {
   color.r > 120 and color.r > color.g > color.b and color.r - color.b > 90
 }
@@ -46,6 +48,8 @@ test "the first screen shows an island in a sea of batter, on the iron" {
   expect is_crust(color_at(tab, vec2(0, 0)))
   expect is_batter(color_at(tab, vec2(-0.75, 0)))
   expect is_iron(color_at(tab, vec2(0.9, 0)))
+  expect is_batter(color_at(tab, window_layout.bowl() - vec2(0.17, 0)))
+  expect is_butter(color_at(tab, window_layout.butter_dish()))
 }
 
 // `at` is measured from the middle of the glass, in units of its radius.

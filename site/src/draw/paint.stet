@@ -32,7 +32,7 @@ pub fn coat(under: Rgba, color: Rgb, cover: F32) -> Rgba { under.mix(color.opaqu
 
 // The shadow of a shape, from how far outside that shape a pixel is.
 pub fn shadow(distance: F32, blur: F32, strength: F32) -> Rgba {
-  rgb(0.055, 0.016, 0.004).opaque() * (smoothstep(blur, -blur, distance) * strength)
+  rgb(0.035, 0.014, 0.005).opaque() * (smoothstep(blur, -blur, distance) * strength)
 }
 
 // How much of a pixel a shape covers, from how far outside the shape it is.

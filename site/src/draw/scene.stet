@@ -1,17 +1,19 @@
 // Draws the whole picture, from the stove up.
 import browser
-import graphics { Frame }
-import shading { gray }
+import graphics { Frame, RenderPass }
+import shading { black }
 import ../world { World }
 import ./bubbles { draw_bubble }
 import ./chart { Chart, Outlook }
+import ./crockery { draw_crockery, draw_ladle }
+import ./galley { Galley }
 import ./iron { draw_pan }
 import ./layout { Layout }
 import ./paint { to_lamp }
 import ./pancake { draw_pancake }
 import ./pats { draw_pat }
 import ./porthole { draw_porthole }
-import ./pose { Pose, pan_center }
+import ./pose { Pose, pan_center, pan_change }
 
 pub fn draw(world: World, canvas: HTMLCanvasElement) {
   var frame = Frame.new(canvas)
@@ -24,14 +26,29 @@ pub fn draw(world: World, canvas: HTMLCanvasElement) {
 
   chart = Chart(edit frame, world.pan.cells, outlook)
 
-  frame.render_to_screen(gray(0.3), (edit pass) => {
+  frame.render_to_screen(black, (edit pass) => {
     pass.camera = layout.camera
-    draw_porthole(edit pass, layout, world.ship)
-    draw_pan(edit pass, pan_center(world.pan, world.cook))
+    draw_room(edit pass, world, layout)
+    center = pan_center(world.pan, world.cook)
+    draw_pan(edit pass, center)
     draw_pancake(edit pass, world, chart, pose)
-    for pat in world.pats { draw_pat(edit pass, pat, world.pan, world.cook.pan_shift) }
-    if world.bubble is some(bubble) {
-      draw_bubble(edit pass, bubble, world.pan, world.cook.pan_shift)
-    }
+    if world.bubble is some(bubble) { draw_bubble(edit pass, bubble, world.pan, center) }
+    for pat in world.pats { draw_pat(edit pass, pat, world.pan, center) }
+    draw_ladle(edit pass, layout, world.cook.ladle, world.cook.pan_shift)
   })
+}
+
+fn draw_room(edit pass: RenderPass, world: World, layout: Layout) {
+  // The tiles shrink as the view draws back for a larger pan, but never so far that they blur.
+  drawn_back = F32(world.pan.pans_outgrown) + pan_change(world.pan, world.cook)
+  galley = Galley {
+    layout,
+    lamp: world.ship.tilt * 1.6,
+    tile_size: 0.15 + 0.33 * F32(0.7).pow(drawn_back),
+    time: F32(world.ship.seconds()),
+  }
+
+  pass.fill(pixel => galley.color_at(pixel.position_2d()))
+  draw_porthole(edit pass, layout, world.ship)
+  draw_crockery(edit pass, layout, world.ship.tilt)
 }

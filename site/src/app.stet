@@ -1,59 +1,34 @@
-// The page: it steps the world 60 times a second, and draws it on each frame.
+// The page: a canvas that fills the window, with the ship's log on its wall.
 import browser
-import gpu
-import graphics
-import shading { Vec2 }
-import ./draw/scene
-import ./ship { steps_per_second }
-import ./world { World }
+import ./logbook { Heading, LogButton }
+import ./voyage
 
-var screen: HTMLCanvasElement? = none
-var has_gpu: Bool? = none
-var wants_toss = false
+// The address `/?seed=12` sails voyage 12, and one with no seed sails a voyage at random.
+view Page(seed: u32? = none) at "/" {
+  var screen: HTMLCanvasElement? = none
 
-// A browser may take its GPU away, as after a long sleep, and then have none for a while.
-task find_gpu {
-  loop {
-    @has_gpu = await gpu.start()
-    if @has_gpu == true {
-      await gpu.lost()
-      @has_gpu = none
-    }
+  task play {
+    run while voyage.has_gpu == true and @screen is some(canvas)
+    restart on seed
 
-    await sleep(2s)
+    await voyage.sail(canvas, seed else u32(Random.below(10_000)))
   }
-}
 
-task play {
-  run while @has_gpu == true and @screen is some(canvas)
-
-  var world = World(1)
-  var last_frame = await Window.next_frame(), steps_due = 0.25
-  loop {
-    now = await Window.next_frame()
-
-    // Steps are all the same length. A hidden tab gets no frames, so the gap is limited.
-    steps_due = min(steps_due + (now - last_frame) / 1000.0 * F64(steps_per_second), 6.25)
-    last_frame = now
-    if replace(edit @wants_toss, false) { world.toss() }
-    while steps_due >= 1.0 {
-      world.step(Vec2.zero())
-      steps_due -= 1.0
-    }
-
-    graphics.resize_to_display(canvas)
-    scene.draw(world, canvas)
-  }
-}
-
-view Page() {
-  <main>
+  <title>"Pancake Tides"</title>
+  <main class="dark">
     <canvas
       role="img"
-      aria-label="Batter runs across a pan as a ferry rolls."
+      aria-label="A pancake country in a pan, washed by tides of batter as a ferry rolls."
       on.mount={@screen = element}
-      on.pointerup={@wants_toss = true}
+      on.pointerup={voyage.toss()}
     ></canvas>
-    if @has_gpu == false { <p>"This page needs WebGPU."</p> }
+    if voyage.has_gpu == false {
+      <p class="notice">"This page needs WebGPU."</p>
+    } else if voyage.report is some(report) {
+      <Heading report={report}/>
+      <div class="controls">
+        <div class="row"><LogButton key={report.seed} report={report}/></div>
+      </div>
+    }
   </main>
 }

@@ -43,7 +43,7 @@ fn is_crust(color: TestColor) -> Bool {
 
 test "the first screen shows an island in a sea of batter, on the iron" {
   set_time_limit(3m)
-  tab = open_galley("/")
+  tab = open_galley("/?seed=1")
   watch(tab, 300ms)
   expect is_crust(color_at(tab, vec2(0, 0)))
   expect is_batter(color_at(tab, vec2(-0.75, 0)))
@@ -60,10 +60,45 @@ fn is_sea_outside(tab: BrowserTab, at: Vec2) -> Bool {
 
 test "the batter runs to the side where the sea stands higher in the porthole" {
   set_time_limit(5m)
-  tab = open_galley("/")
+  tab = open_galley("/?seed=1")
   watch(tab, 3500ms)
   expect is_sea_outside(tab, vec2(0.8, -0.2)) and not is_sea_outside(tab, vec2(-0.8, -0.2))
   expect is_batter(color_at(tab, vec2(0.9, 0))) and is_iron(color_at(tab, vec2(-0.85, 0)))
+}
+
+test "a tap tosses the pancake into a new age, which the log records and the ladle waters" {
+  set_time_limit(5m)
+  tab = open_galley("/?seed=1")
+  watch(tab, 300ms)
+  expect tab.texts(css(".age p, h1")) == [
+    "Pancake Tides · Age 1",
+    "The Pancambrian",
+    "Heavy swell. Frying in the skillet, 28 cm across.",
+  ]
+  expect not is_crust(color_at(tab, vec2(0.68, 0.05)))
+
+  // It looks larger in the air.
+  tab.click(css("canvas"))
+  watch(tab, 400ms)
+  expect is_crust(color_at(tab, vec2(0.68, 0.05)))
+
+  watch(tab, 2400ms)
+  expect tab.texts(css(".eyebrow, h1")) == ["Pancake Tides · Age 2", "The Heaving Maplestocene"]
+  expect is_batter(color_at(tab, vec2(-0.53, -0.7)))
+
+  tab.set_gpu_drawing(false)
+  tab.click("Log")
+  expect tab.texts(css("dialog h2, dialog small")) == [
+    "The log of voyage 1",
+    "Tossed by you, in minute 1. Heavy swell.",
+    "The first ladleful, in minute 1. Heavy swell.",
+  ]
+
+  tab.click("Sail a new voyage")
+  wait(300ms)
+  expect tab.address() == "/?seed=2" and tab.texts(css("h1")) == ["The Pancambrian"]
+  tab.click("Log")
+  expect tab.is_visible("The log of voyage 2")
 }
 
 test "a browser without a GPU is told what it needs" {

@@ -1,11 +1,12 @@
 // The ferry and its galley. The page steps this, and draw/scene.stet draws it.
 import shading { Vec2 }
+import ./ages { Age, name_of_age }
 import ./bubble { Bubble }
 import ./butter { Pat }
-import ./cook { Cook }
+import ./cook { Cook, Tosser }
 import ./pan { Pan }
 import ./ship { Ship, steps_per_second }
-import ./weather { chance }
+import ./weather { Weather, chance }
 
 // The land changes slowly, so it needn't be worked out as often as the sea.
 const steps_per_bake = 10
@@ -22,10 +23,12 @@ pub type World {
   pub readonly cook: Cook = Cook(),
   pub readonly bubble: Bubble? = none,
   pub readonly pats: List<Pat> = [],
+  pub readonly ages: List<Age> = [],
 }
 
 pub fn World.new(seed: u32) -> World {
   var world = World { ship: Ship(seed), pan: Pan(seed) }
+  world.begin_age(none)
   world.add_butter()
   world
 }
@@ -45,7 +48,7 @@ pub fn World.add_butter(edit self) {
 
 pub fn World.step(edit self, helm: Vec2) {
   @ship.step(helm)
-  _ = @cook.step(edit @pan, @ship)
+  if @cook.step(edit @pan, @ship) is some(tosser) { @begin_age(tosser) }
 
   @pan.flow(@ship.tilt, has_land: @cook.flight is none)
   if @cook.flight is not none {
@@ -57,6 +60,18 @@ pub fn World.step(edit self, helm: Vec2) {
   if @ship.is_tide_turning() { @pan.turn_tide() }
   @swell_bubble()
   @melt_butter()
+}
+
+fn World.begin_age(edit self, tosser: Tosser?) {
+  (number, weather) = (@ages.size + 1, Weather.of_wind(@ship.wind))
+  minute = 1 + @ship.steps / (60 * steps_per_second)
+  @ages.push(Age {
+    number,
+    name: name_of_age(@ship.seed, number, weather),
+    weather,
+    tosser,
+    minute,
+  })
 }
 
 fn World.melt_butter(edit self) {

@@ -1,6 +1,8 @@
 // The room around the pan: the tiled range, its burner and the ship's wall.
 import math { tau }
-import shading { Rgb, Vec2, cos, direction, exp, floor, fract, noise, rgb, round, sin, smoothstep, srgb, vec2 }
+import shading {
+  Rgb, Vec2, cos, direction, exp, floor, fract, noise, rgb, round, sin, smoothstep, srgb, vec2,
+}
 import ./layout { Layout }
 import ./paint { ball_normal, from_line, gleam, inside, lit, normal_of, outside_box }
 
@@ -17,12 +19,16 @@ pub fn Galley.color_at(self, at: Vec2) -> Rgb {
   past_rail = at.dot(@layout.to_wall) - @layout.wall_distance
   room = if past_rail > 0 { @wall(at, past_rail) } else { @with_burner(@tiles(at), at) }
   grain = noise(vec2(at.cross(@layout.to_wall) * 3, past_rail * 150))
-  rail = lit(teak * (0.7 + grain * 0.5), ball_normal(@layout.to_wall * (past_rail * 30).clamp(-0.9, 0.9)))
+  rail = lit(
+    teak * (0.7 + grain * 0.5),
+    ball_normal(@layout.to_wall * (past_rail * 30).clamp(-0.9, 0.9)),
+  )
   (room * (1 - exp(-past_rail.abs() * 16) * 0.7)).mix(rail, inside(past_rail.abs() - 0.028))
 }
 
 fn Galley.wall(self, at: Vec2, past_rail: F32) -> Rgb {
-  paint = hull_paint * (0.6 + exp(-(at - @layout.porthole).length_squared()) * 0.8 + noise(at * 120) * 0.06)
+  paint = hull_paint
+    * (0.6 + exp(-(at - @layout.porthole).length_squared()) * 0.8 + noise(at * 120) * 0.06)
   rivet = vec2(past_rail - 0.075, (fract(at.cross(@layout.to_wall) * 7) - 0.5) / 7) / 0.013
   paint.mix(lit(paint * 2.2, ball_normal(rivet)), smoothstep(1.1, 0.9, rivet.length()))
 }
@@ -36,7 +42,8 @@ fn Galley.tiles(self, at: Vec2) -> Rgb {
   from_corner = (within.abs() - 0.5).length()
   design = min(rose, min((from_corner - 0.2).abs() - 0.012, from_corner - 0.12))
 
-  color = glaze.mix(cobalt, inside(design * @tile_size) * (0.7 + noise(at * 40) * 0.3)) * (0.92 + noise(tile) * 0.1)
+  color = glaze.mix(cobalt, inside(design * @tile_size) * (0.7 + noise(at * 40) * 0.3))
+    * (0.92 + noise(tile) * 0.1)
   joint = inside(-outside_box(within, vec2(0.488, 0.488), 0.04) * @tile_size)
   pool = exp(-(at - @lamp).length_squared() * 0.38)
   color.mix(grout, joint) * (rgb(0.1, 0.14, 0.17) + rgb(1, 0.9, 0.76) * pool)
@@ -53,6 +60,8 @@ fn Galley.with_burner(self, tiles: Rgb, at: Vec2) -> Rgb {
   jet = sin(angle * 18).abs() * (0.2 + noise(vec2(angle * 9, @time * 9)) * 0.1) + 0.03
   flame = smoothstep(1, 0, (at.length() - 0.55) / jet) * smoothstep(0.54, 0.56, at.length())
   plate = tiles.mix(rgb(0.02, 0.02, 0.024), inside(at.length() - 0.98))
-  (plate + rgb(0.03, 0.22, 1) * flame + rgb(0.3, 0.5, 0.2) * flame.powi(6))
-    .mix(lit(rgb(0.02, 0.02, 0.02), normal) + gleam(normal, 20) * 0.1, inside(from_arm.length() - 0.036))
+  (plate + rgb(0.03, 0.22, 1) * flame + rgb(0.3, 0.5, 0.2) * flame.powi(6)).mix(
+    lit(rgb(0.02, 0.02, 0.02), normal) + gleam(normal, 20) * 0.1,
+    inside(from_arm.length() - 0.036),
+  )
 }

@@ -1,0 +1,56 @@
+// What the page says about the voyage: the present age, and the log of those before it.
+import icons { Icon }
+import widgets/dialog
+import ./ages { Age, name_of_pan }
+import ./voyage { Report }
+
+pub view Heading(report: Report) {
+  age = report.ages.last() else return
+
+  <header class="age">
+    <p class="eyebrow">"Pancake Tides · Age {age.number}"</p>
+    <div aria-live="polite"><h1 key={age.number}>{age.name}</h1></div>
+    <p class="conditions">
+      "{report.weather.label}. Frying in {name_of_pan(report.pans_outgrown)}, {width(report.meters_across)} across."
+    </p>
+  </header>
+}
+
+fn width(meters: F64) -> Text {
+  if meters < 1.0 { return "{(meters * 100.0).to_fixed(0)} cm" }
+  if meters < 1000.0 { "{meters.to_fixed(1)} m" } else { "{(meters / 1000.0).to_fixed(1)} km" }
+}
+
+expect width(0.28) == "28 cm" and width(2.14) == "2.1 m" and width(1500.0) == "1.5 km"
+
+pub view LogButton(report: Report) {
+  var is_open = false
+
+  <button on.click={@is_open = true}><Icon name={icons.scroll_text}/>"Log"</button>
+  if @is_open {
+    <dialog.Sheet side={:left} aria-label="Ship's log" on.close={@is_open = false}>
+      <div class="stack">
+        <h2>"The log of voyage {report.seed}"</h2>
+        <div class="row">
+          <button on.click={@is_open = false}>"Close"</button>
+          <a class="button ghost" href="/?seed={report.seed +% 1}">"Sail a new voyage"</a>
+        </div>
+        <ul class="list">
+          for age in report.ages.reversed() {
+            <li><div>"{age.number}. {age.name}"<small>{entry_for(age)}</small></div></li>
+          }
+        </ul>
+      </div>
+    </dialog.Sheet>
+  }
+}
+
+fn entry_for(age: Age) -> Text {
+  cause = match age.tosser {
+    none => "The first ladleful"
+    some(:cook) => "Tossed by the cook"
+    some(:viewer) => "Tossed by you"
+  }
+
+  "{cause}, in minute {age.minute}. {age.weather.label}."
+}

@@ -1,5 +1,7 @@
 // The page: a canvas that fills the window, with the ship's log on its wall.
 import browser
+import icons { Icon }
+import ./helm
 import ./logbook { Heading, LogButton }
 import ./voyage
 
@@ -15,20 +17,41 @@ view Page(seed: u32? = none) at "/" {
   }
 
   <title>"Pancake Tides"</title>
-  <main class="dark">
+  <main
+    class="dark"
+    on.keydown={helm.set_key(event.key, true)}
+    on.keyup={helm.set_key(event.key, false)}
+  >
     <canvas
       role="img"
       aria-label="A pancake country in a pan, washed by tides of batter as a ferry rolls."
       on.mount={@screen = element}
-      on.pointerup={voyage.toss()}
+      on.pointerdown={helm.press(event)}
+      on.pointermove={helm.move(event)}
+      on.pointerup={if helm.release() { voyage.toss() }}
+      on.pointercancel={_ = helm.release()}
     ></canvas>
     if voyage.has_gpu == false {
       <p class="notice">"This page needs WebGPU."</p>
     } else if voyage.report is some(report) {
       <Heading report={report}/>
-      <div class="controls">
-        <div class="row"><LogButton key={report.seed} report={report}/></div>
-      </div>
+      <Controls report={report}/>
     }
   </main>
+}
+
+view Controls(report: voyage.Report) {
+  <div class="controls">
+    <p class="hint">"Tap to toss the world. Drag to lean the ship."</p>
+    <div class="row">
+      <button class="primary" on.click={voyage.toss()}>
+        <Icon name={icons.refresh_cw}/>"Toss"
+      </button>
+      <button on.click={voyage.add_butter()}><Icon name={icons.cuboid}/>"Butter"</button>
+      <button aria-pressed={voyage.is_hurried} on.click={voyage.switch_pace()}>
+        <Icon name={icons.fast_forward}/>"Hurry"
+      </button>
+      <LogButton key={report.seed} report={report}/>
+    </div>
+  </div>
 }

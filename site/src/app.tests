@@ -101,6 +101,27 @@ test "a tap tosses the pancake into a new age, which the log records and the lad
   expect tab.is_visible("The log of voyage 2")
 }
 
+test "a drag or an arrow key leans the ship against the swell, and tosses nothing" {
+  set_time_limit(5m)
+  tab = open_galley("/?seed=1")
+  if each(true, false) {
+    tab.point_at(css("canvas"), 500.0, 200.0)
+    tab.pointer_down()
+    tab.point_at(css("canvas"), 300.0, 200.0)
+  } else {
+    tab.point_at(css("canvas"), 300.0, 200.0)
+    tab.pointer_down()
+    tab.point_at(css("canvas"), 500.0, 200.0)
+    tab.pointer_up()
+    tab.key_down("left")
+  }
+
+  watch(tab, 2500ms)
+  expect is_sea_outside(tab, vec2(-0.8, -0.05)) and not is_sea_outside(tab, vec2(0.8, -0.05))
+  expect is_batter(color_at(tab, vec2(-0.9, 0))) and is_iron(color_at(tab, vec2(0.85, 0)))
+  expect tab.is_visible("The Pancambrian")
+}
+
 test "a browser without a GPU is told what it needs" {
   expect open_tab("/").is_visible("This page needs WebGPU.")
 }

@@ -2,15 +2,16 @@
 import browser
 import gpu
 import graphics
-import shading { Vec2 }
 import ./ages { Age }
 import ./draw/scene
+import ./helm
 import ./ship { steps_per_second }
 import ./weather { Weather }
 import ./world { World }
 
 // A hidden tab gets no frames, and a slow GPU few, so no frame makes up more steps than this.
 const most_steps_behind = 6.25
+const hurried_pace = 4
 
 pub data Report {
   seed: u32,
@@ -22,10 +23,14 @@ pub data Report {
 
 pub var has_gpu: Bool? = none
 pub var report: Report? = none
+pub var is_hurried = false
 
 var wants_toss = false
+var wants_butter = false
 
 pub fn toss() { @wants_toss = true }
+pub fn add_butter() { @wants_butter = true }
+pub fn switch_pace() { @is_hurried = not @is_hurried }
 
 // A browser may take its GPU away, as after a long sleep, and then have none for a while.
 task find_gpu {
@@ -61,7 +66,8 @@ pub fn sail(canvas: HTMLCanvasElement, seed: u32) {
 
 fn step(edit world: World) {
   if replace(edit @wants_toss, false) { world.toss() }
-  world.step(Vec2.zero())
+  if replace(edit @wants_butter, false) { world.add_butter() }
+  for _ in 0..(if @is_hurried { hurried_pace } else { 1 }) { world.step(helm.lean) }
 }
 
 fn publish(world: World) {

@@ -2,6 +2,7 @@ import shading { Vec2, vec2 }
 import test_tabs { BrowserTab, TestColor, css, open_blank_tab, open_tab, wait }
 import ./draw/layout { Layout }
 import ./draw/porthole { glass_radius }
+import ./world { World }
 
 with test_tabs
 
@@ -32,6 +33,13 @@ fn color_at(tab: BrowserTab, at: Vec2) -> TestColor {
   tab.color_at(css("canvas"), pixel.x, pixel.y)
 }
 
+// The page's world, worked out again so that a test knows where to look.
+fn world_after(steps: Int) -> World {
+  var twin = World(1)
+  for _ in 0..steps { twin.step(Vec2.zero()) }
+  twin
+}
+
 fn is_iron(color: TestColor) -> Bool { color.b <= color.r and 20 < color.r < 100 }
 fn is_batter(color: TestColor) -> Bool { color.r > 230 and color.g > 210 and 160 < color.b < 220 }
 
@@ -50,6 +58,9 @@ test "the first screen shows an island in a sea of batter, on the iron" {
   expect is_iron(color_at(tab, vec2(0.9, 0)))
   expect is_batter(color_at(tab, window_layout.bowl() - vec2(0.17, 0)))
   expect is_butter(color_at(tab, window_layout.butter_dish()))
+
+  berry = color_at(tab, window_layout.berry_dish() + world_after(6).berries[0].at)
+  expect berry.r < 120 and berry.b > berry.r + 10
 }
 
 // `at` is measured from the middle of the glass, in units of its radius.

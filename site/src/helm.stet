@@ -10,10 +10,15 @@ data Grip { start: Vec2, now: Vec2, is_drag: Bool = false }
 var grip: Grip? = none
 var held_keys: List<Text> = []
 
-pub live lean = dragged(@grip) + vec2(axis(@held_keys, "ArrowLeft", "ArrowRight"), axis(@held_keys, "ArrowUp", "ArrowDown"))
+pub live lean = dragged(@grip)
+  + vec2(axis(@held_keys, "ArrowLeft", "ArrowRight"), axis(@held_keys, "ArrowUp", "ArrowDown"))
 
 fn dragged(held: Grip?) -> Vec2 {
-  if held is some(hand) and hand.is_drag { (hand.now - hand.start) / full_drag } else { Vec2.zero() }
+  if held is some(hand) and hand.is_drag {
+    (hand.now - hand.start) / full_drag
+  } else {
+    Vec2.zero()
+  }
 }
 
 fn axis(keys: [Text], less: Str, more: Str) -> F32 {
@@ -23,7 +28,9 @@ fn axis(keys: [Text], less: Str, more: Str) -> F32 {
 fn place_of(event: PointerEvent) -> Vec2 { vec2(F32(event.x), F32(event.y)) }
 
 pub fn press(event: PointerEvent) {
-  if event.button == 0 { @grip = Grip { start: place_of(event), now: place_of(event) } }
+  if event.button == 0 {
+    @grip = Grip { start: place_of(event), now: place_of(event) }
+  }
 }
 
 pub fn move(event: PointerEvent) {

@@ -1,6 +1,7 @@
 // The ferry and its galley. The page steps this, and draw/scene.stet draws it.
 import shading { Vec2 }
 import ./ages { Age, name_of_age }
+import ./berries { Berry, handful, roll }
 import ./bubble { Bubble }
 import ./butter { Pat }
 import ./cook { Cook, Tosser }
@@ -24,6 +25,7 @@ pub type World {
   pub readonly bubble: Bubble? = none,
   pub readonly pats: List<Pat> = [],
   pub readonly ages: List<Age> = [],
+  pub readonly berries: List<Berry> = handful(),
 }
 
 pub fn World.new(seed: u32) -> World {
@@ -48,6 +50,7 @@ pub fn World.add_butter(edit self) {
 
 pub fn World.step(edit self, helm: Vec2) {
   @ship.step(helm)
+  roll(edit @berries, @ship.tilt)
   if @cook.step(edit @pan, @ship) is some(tosser) { @begin_age(tosser) }
 
   @pan.flow(@ship.tilt, has_land: @cook.flight is none)

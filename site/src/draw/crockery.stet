@@ -1,8 +1,10 @@
 // The things that stand around the pan, and the ladle that goes between the bowl and the sea.
+import gpu
 import graphics { RenderPass }
 import shading {
-  Rgb, Rgba, Vec2, Vec3, direction, gray, mix, rgb, sin, smoothstep, srgb, transparent, vec2,
+  Quad, Rgb, Rgba, Vec2, Vec3, direction, gray, mix, rgb, sin, smoothstep, srgb, transparent, vec2,
 }
+import ../berries { Berry, berry_radius }
 import ../ladle { Ladle }
 import ./batter { wet_batter }
 import ./layout { Layout }
@@ -25,9 +27,29 @@ pub fn draw_crockery(edit pass: RenderPass, layout: Layout, tilt: Vec2) {
   })
 }
 
-pub const saucer_radius = 0.22
+pub fn draw_berries(edit pass: RenderPass, center: Vec2, fruit: [Berry]) {
+  stamp(edit pass, center, 0.35, at => saucer(at))
+  pass.draw_quads(
+    gpu.Buffer.of(fruit),
+    :premultiplied,
+    berry => Quad.square(center + berry.at, berry_radius * 1.8),
+    (pixel, berry) => blueberry(pixel.position_2d() - center - berry.at, berry),
+  )
+}
 
-pub fn saucer(at: Vec2) -> Rgba { dish(at, saucer_radius, china_band, 0.03) }
+// Its crown goes round as it rolls.
+fn blueberry(at: Vec2, berry: Berry) -> Rgba {
+  normal = ball_normal(at / berry_radius)
+  crown = inside((at - (berry.at * 30).map(sin) * 0.018).length() - 0.008)
+  color = lit(rgb(0.07, 0.1, 0.3) * (1 - crown * 0.75), normal) + gleam(normal, 14) * 0.1
+  coat(
+    shadow((at - shadow_cast * 0.012).length() - berry_radius, 0.012, 0.5),
+    color,
+    inside(at.length() - berry_radius),
+  )
+}
+
+fn saucer(at: Vec2) -> Rgba { dish(at, 0.22, china_band, 0.03) }
 
 fn dish(at: Vec2, radius: F32, band: Rgb, height: F32) -> Rgba {
   out = at.length() / radius

@@ -6,9 +6,9 @@ import shading {
 import ./layout { Layout }
 import ./paint { ball_normal, from_line, gleam, inside, lit, normal_of, outside_box }
 
-const glaze = srgb(0xd9e2dc)
-const cobalt = srgb(0x4a7fa8)
-const grout = srgb(0x9aa39e)
+const glaze = srgb(0xefe9dc)
+const cobalt = srgb(0x4f86b8)
+const grout = srgb(0xb5aa98)
 const hull_paint = srgb(0x17404e)
 const teak = srgb(0x8a5428)
 
@@ -46,7 +46,7 @@ fn Galley.tiles(self, at: Vec2) -> Rgb {
     * (0.92 + noise(tile) * 0.1)
   joint = inside(-outside_box(within, vec2(0.488, 0.488), 0.04) * @tile_size)
   pool = exp(-(at - @lamp).length_squared() * 0.38)
-  color.mix(grout, joint) * (rgb(0.1, 0.14, 0.17) + rgb(1, 0.9, 0.76) * pool)
+  color.mix(grout, joint) * (rgb(0.13, 0.13, 0.15) + rgb(0.95, 0.86, 0.74) * pool)
 }
 
 // Most of the burner only shows when the cook moves the pan.

@@ -1,6 +1,6 @@
-// The cast-iron pan.
+// The cast-iron pan, and the cook's hand on it.
 import graphics { RenderPass }
-import shading { Rgb, Rgba, Vec2, gray, noise, rgb, sin, smoothstep, vec2 }
+import shading { Rgb, Rgba, Vec2, exp, noise, rgb, sin, smoothstep, transparent, vec2 }
 import ./paint {
   ball_normal, billows, coat, from_line, gleam, inside, lit, normal_of, shadow, shadow_cast, stamp,
 }
@@ -12,6 +12,7 @@ const handle_way = vec2(0.77, 0.638)
 
 pub fn draw_pan(edit pass: RenderPass, center: Vec2) {
   stamp(edit pass, center + handle_way * 1.6, 0.7, at => handle(at))
+  stamp(edit pass, center + handle_way * 2.6, 1.15, at => cooks_arm(at + handle_way * 0.92))
   stamp(edit pass, center, 1.3, at => {
     below = shadow((at - shadow_cast * 0.08).length() - rim_radius, 0.09, 0.7)
     if at.length() > rim_radius + 0.01 { return below }
@@ -51,4 +52,27 @@ fn handle(at: Vec2) -> Rgba {
 
   below = shadow(from_line(at - shadow_cast * 0.1, start, end).length() - width, 0.07, 0.6)
   coat(below, lit(color, normal) + gleam(normal, 30) * 0.16, inside(offset.length() - width))
+}
+
+// A gingham mitt, and a white sleeve that leaves the picture. `at` is measured from the knuckles.
+fn cooks_arm(at: Vec2) -> Rgba {
+  (along, across) = (at.dot(handle_way), at.cross(handle_way))
+  if across.abs() > 0.45 { return transparent }
+  width = 0.175 - smoothstep(0.2, 0.42, along) * 0.025 + smoothstep(0.5, 0.53, along) * 0.04
+  hand = from_line(at, Vec2.zero(), handle_way * 3) / width
+  side = handle_way.perpendicular()
+  thumb = from_line(at, side * 0.2 + handle_way * 0.04, side * 0.09 + handle_way * 0.24) / 0.07
+  nearer = if hand.length() < thumb.length() { hand } else { thumb }
+
+  normal = ball_normal(nearer * 0.92)
+  weave = (vec2(along, across) * 62 + vec2(nearer.dot(handle_way), 0) * (1 - normal.z) * 3).map(sin)
+  dye = (smoothstep(-0.2, 0.2, weave.x) + smoothstep(-0.2, 0.2, weave.y))
+    * smoothstep(0.51, 0.5, along)
+  cloth = rgb(0.8, 0.74, 0.66) * (rgb(-0.25, -1.5, -1.6) * dye).map(exp)
+  below = shadow(
+    from_line(at - shadow_cast * 0.07, Vec2.zero(), handle_way * 3).length() - width,
+    0.08,
+    0.6,
+  )
+  coat(below, lit(cloth, normal), inside((nearer.length() - 1) * 0.12))
 }

@@ -4,7 +4,7 @@ import shading {
   vec2, white,
 }
 import ./chart { Survey }
-import ./paint { gleam, lit, normal_of, to_lamp }
+import ./paint { billows, gleam, lit, normal_of, to_lamp }
 
 const just_set = srgb(0xfbe3a6)
 const golden = srgb(0xeebf68)
@@ -37,7 +37,8 @@ pub fn land_color(survey: Survey, place: Vec2) -> Rgba {
   crisp_edge = smoothstep(1, 0.45, survey.cover)
 
   normal = normal_of(survey.land_slope * (0.5 + riser * 1.3) + crumb * 0.11)
-  color = crust_color(survey.toast + riser * 0.13 + pore * 0.14 + crisp_edge * 0.4)
+  lace = (billows(place * 34) - 0.5) * 0.2 + crumb.y * 0.04
+  color = crust_color(survey.toast + lace + riser * 0.13 + pore * 0.14 + crisp_edge * 0.4)
 
   // Light passes into a pancake and comes out warm, so its shadows are never gray.
   shaded = lit(color, normal) * white.mix(rgb(0.82, 0.68, 0.6), survey.shade)

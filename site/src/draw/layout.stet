@@ -50,3 +50,5 @@ pub fn Layout.from_window(self, uv: Vec2) -> Vec2 { @camera.top_left + uv * @cam
 pub fn Layout.bowl(self) -> Vec2 { @corner * vec2(1.17, -0.96) }
 
 pub fn Layout.butter_dish(self) -> Vec2 { @corner * vec2(-1, 1) }
+
+pub fn Layout.berry_dish(self) -> Vec2 { -@corner }

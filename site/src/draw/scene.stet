@@ -5,7 +5,7 @@ import shading { black }
 import ../world { World }
 import ./bubbles { draw_bubble }
 import ./chart { Chart, Outlook }
-import ./crockery { draw_crockery, draw_ladle }
+import ./crockery { draw_berries, draw_crockery, draw_ladle }
 import ./galley { Galley }
 import ./iron { draw_pan }
 import ./layout { Layout }
@@ -14,6 +14,7 @@ import ./pancake { draw_pancake }
 import ./pats { draw_pat }
 import ./porthole { draw_porthole }
 import ./pose { Pose, pan_center, pan_change }
+import ./steam { draw_steam }
 
 pub fn draw(world: World, canvas: HTMLCanvasElement) {
   var frame = Frame.new(canvas)
@@ -34,6 +35,7 @@ pub fn draw(world: World, canvas: HTMLCanvasElement) {
     draw_pancake(edit pass, world, chart, pose)
     if world.bubble is some(bubble) { draw_bubble(edit pass, bubble, world.pan, center) }
     for pat in world.pats { draw_pat(edit pass, pat, world.pan, center) }
+    draw_steam(edit pass, world)
     draw_ladle(edit pass, layout, world.cook.ladle, world.cook.pan_shift)
   })
 }
@@ -51,4 +53,5 @@ fn draw_room(edit pass: RenderPass, world: World, layout: Layout) {
   pass.fill(pixel => galley.color_at(pixel.position_2d()))
   draw_porthole(edit pass, layout, world.ship)
   draw_crockery(edit pass, layout, world.ship.tilt)
+  draw_berries(edit pass, layout.berry_dish(), world.berries)
 }

@@ -10,14 +10,13 @@ pub type Toast = i32 where 0 <= it <= max_toast
 // `lake` is the depth of the syrup in a crater.
 pub data Face { height: Depth = 0, toast: Toast = 0, lake: Depth = 0 }
 
+// The two faces have one coastline.
 pub type Cell {
   pub readonly batter: Depth = 0,
   pub readonly butter: Depth = 0,
   pub readonly up: Face = Face {},
   pub readonly down: Face = Face {},
-}
-  // The two faces have one coastline.
-  claim (@up.height > 0) == (@down.height > 0)
+} where (up.height > 0) == (down.height > 0)
 
 // The rule of the land: it never sinks, never grows paler and never loses a lake.
 pub spec fn endures(before: Face, after: Face) -> Bool {

@@ -30,6 +30,9 @@ pub type Stride = i32 where -10 <= it <= 10
 // The depth of a cell's batter after one more step. Its eight near neighbors are spread round a
 // circle, which keeps a puddle from turning square.
 pub inline fn next_batter(cells: Cells, x: Int, y: Int, ground: Ground) -> Depth {
+  // No cell gives away more than it holds, or takes more than it has room for.
+  claim never panics
+
   here = ground.column(cells.at(x, y))
   if not is_in_pan(x, y) { return here.depth }
   here.depth

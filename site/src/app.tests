@@ -1,4 +1,4 @@
-import shading { Vec2, vec2 }
+import shading { Vec2, direction, vec2 }
 import test_tabs { BrowserTab, TestColor, css, open_blank_tab, open_tab, wait }
 import ./draw/layout { Layout }
 import ./draw/porthole { glass_radius }
@@ -44,6 +44,9 @@ fn is_iron(color: TestColor) -> Bool { color.b <= color.r and 20 < color.r < 100
 fn is_batter(color: TestColor) -> Bool { color.r > 230 and color.g > 210 and 160 < color.b < 220 }
 
 fn is_butter(color: TestColor) -> Bool { color.r > 240 and color.g > 210 and color.b < 150 }
+
+fn is_glacier(color: TestColor) -> Bool { color.g > 200 and color.g - color.b > 75 }
+fn is_syrup(color: TestColor) -> Bool { color.r > 120 and color.g < 120 and color.b < 60 }
 
 fn is_crust(color: TestColor) -> Bool {
   color.r > 120 and color.r > color.g > color.b and color.r - color.b > 90
@@ -97,6 +100,10 @@ test "a tap tosses the pancake into a new age, which the log records and the lad
   expect tab.texts(css(".eyebrow, h1")) == ["Pancake Tides · Age 2", "The Heaving Maplestocene"]
   expect is_batter(color_at(tab, vec2(-0.53, -0.7)))
 
+  // The back of the ladle shows its steel as it tips.
+  ladle = color_at(tab, vec2(-0.265, -0.865))
+  expect ladle.r > 100 and (ladle.b - ladle.r).abs() < 25
+
   tab.set_gpu_drawing(false)
   tab.click("Log")
   expect tab.texts(css("dialog h2, dialog small")) == [
@@ -131,6 +138,60 @@ test "a drag or an arrow key leans the ship against the swell, and tosses nothin
   expect is_sea_outside(tab, vec2(-0.8, -0.05)) and not is_sea_outside(tab, vec2(0.8, -0.05))
   expect is_batter(color_at(tab, vec2(-0.9, 0))) and is_iron(color_at(tab, vec2(0.85, 0)))
   expect tab.is_visible("The Pancambrian")
+}
+
+test "a bubble leaves a lake, and a pat of butter leaves a glacier on a toasted mountain" {
+  set_time_limit(10m)
+  twin = world_after(1)
+  bubble = twin.bubble else panic("a voyage begins with a bubble")
+  (pat, summit) = (twin.pats[0].spot, twin.pan.ranges[0].summit)
+  tab = open_galley("/?seed=1")
+  watch(tab, 800ms)
+  expect is_butter(color_at(tab, pat))
+  expect color_at(tab, summit + vec2(0.02, 0.03)).g < color_at(tab, vec2(-0.1, 0.3)).g - 40
+
+  // The blister casts a shadow.
+  beside_bubble = bubble.spot + vec2(0.65, 0.75) * bubble.radius
+  flat = color_at(tab, beside_bubble)
+  watch(tab, 3s)
+  expect color_at(tab, beside_bubble).g < flat.g - 20
+  expect not is_syrup(color_at(tab, bubble.spot))
+
+  // Hurrying makes ten seconds of this.
+  tab.click("Hurry")
+  around_pat = List.filled_by(12, k => pat + direction(F32(k) * 0.5236) * 0.075)
+  expect not around_pat.any(at => is_glacier(color_at(tab, at)))
+  watch(tab, 2500ms)
+  expect is_syrup(color_at(tab, bubble.spot))
+  expect around_pat.any(at => is_glacier(color_at(tab, at)))
+}
+
+test "the buttons drop butter and toss the pancake" {
+  set_time_limit(5m)
+  range = world_after(0).pan.ranges[1]
+  ridge =
+    List.filled_by(9, k => range.summit + range.along * (range.half_length * (F32(k) / 8 - 0.5)))
+  tab = open_galley("/?seed=1")
+  watch(tab, 300ms)
+  expect not ridge.any(at => is_butter(color_at(tab, at)))
+
+  tab.click("Butter")
+  watch(tab, 700ms)
+  expect ridge.any(at => is_butter(color_at(tab, at)))
+
+  tab.click("Toss")
+  watch(tab, 2s)
+  expect tab.is_visible("Pancake Tides · Age 2")
+}
+
+test "the voyage begins again when a lost GPU comes back" {
+  set_time_limit(5m)
+  tab = open_galley("/")
+  watch(tab, 300ms)
+  tab.lose_gpu()
+  tab.add_gpu()
+  watch(tab, 2500ms)
+  expect tab.is_visible("The Pancambrian") and is_crust(color_at(tab, Vec2.zero()))
 }
 
 test "a browser without a GPU is told what it needs" {

@@ -169,3 +169,24 @@ test "butter creeps down from a summit" {
   for _ in 0..60 { pan.creep([], Vec2.zero()) }
   expect height_of_butter(pan) < start - 1000
 }
+
+test "sixty hard landings in six pans leave a country that fits, and isn't burnt or all mountain" {
+  set_time_limit(10m)
+  var pan = Pan(3)
+  for toss in 0..60 {
+    pan.cells.update((_, _, edit cell) => cell.set_batter(5000))
+    for _ in 0..4 { pan.lie.spread() }
+    for _ in 0..14 { pan.bake(1) }
+    area = land_area(pan)
+    pan.land(direction(F32(toss)) * 9, 1)
+    expect land_area(pan) == area and is_within_reach(pan)
+
+    if pan.lie.fills_pan() { pan.change_for_larger() }
+    pan.plan_ranges(direction(F32(toss)), 1)
+    pan.rumple(1)
+  }
+
+  expect pan.pans_outgrown == 6 and land_area(pan) > 15_000
+  expect cells_of(pan).count(cell => cell.up.toast > 54_000) < land_area(pan) / 20
+  expect cells_of(pan).count(cell => cell.up.height < 15_000) > land_area(pan) / 4
+}

@@ -1,0 +1,53 @@
+import shading { vec2 }
+import ./helpers { cells_of, has_endured, is_within_reach, land_area, total }
+
+// Steps the world, and checks every cell of both faces each time.
+fn step_keeping_land(edit world: World, steps: Int, helm: Vec2) {
+  for _ in 0..steps {
+    before = cells_of(world.pan)
+    world.step(helm)
+    for k, cell in cells_of(world.pan) {
+      expect has_endured(before[k].up, cell.up) and has_endured(before[k].down, cell.down)
+    }
+  }
+}
+
+test "through tides, a crater, a toss and a ladleful, no land sinks or grows paler" {
+  set_time_limit(10m)
+  var world = World(1)
+  step_keeping_land(edit world, 340, vec2(1, 1))
+  expect total(world.pan, cell => cell.up.lake) > 0 and total(world.pan, cell => cell.butter) > 0
+  expect world.pan.lie.reach == 101 and land_area(world.pan) > land_area(World(1).pan)
+
+  world.toss()
+  step_keeping_land(edit world, 100, Vec2.zero())
+  world.step(Vec2.zero())
+  expect world.ages.size == 2 and cells_of(world.pan).all(cell => cell.up.height <= 6000)
+
+  sea = total(world.pan, cell => cell.batter)
+  step_keeping_land(edit world, 200, Vec2.zero())
+  expect cells_of(world.pan).any(cell => cell.up.height > 15_000)
+  expect total(world.pan, cell => cell.batter) > sea and is_within_reach(world.pan)
+}
+
+test "taps while the pancake is in the air don't toss it again" {
+  set_time_limit(5m)
+  var world = World(2)
+  for step in 0..130 {
+    if step < 90 { world.toss() }
+    world.step(Vec2.zero())
+  }
+
+  expect world.ages.map(age => age.tosser) == [none, some(:viewer)] and world.cook.flight is none
+}
+
+test "a seed always begins with the same country, and another seed with another" {
+  expect cells_of(World(5).pan) == cells_of(World(5).pan)
+  expect cells_of(World(5).pan) != cells_of(World(u32.max_value()).pan)
+}
+
+test "there's only so much butter" {
+  var world = World(1)
+  for _ in 0..50 { world.add_butter() }
+  expect world.pats.size == 4
+}

@@ -184,14 +184,14 @@ test "the buttons drop butter and toss the pancake" {
   expect tab.is_visible("Pancake Tides · Age 2")
 }
 
-test "the voyage begins again when a lost GPU comes back" {
+test "a voyage with no seed sails until the GPU is taken away, and then says so" {
   set_time_limit(5m)
   tab = open_galley("/")
   watch(tab, 300ms)
+  expect tab.is_visible("The Pancambrian") and is_iron(color_at(tab, vec2(0.9, 0)))
   tab.lose_gpu()
-  tab.add_gpu()
-  watch(tab, 2500ms)
-  expect tab.is_visible("The Pancambrian") and is_crust(color_at(tab, Vec2.zero()))
+  wait(2500ms)
+  expect tab.is_visible("This page needs WebGPU.")
 }
 
 test "a browser without a GPU is told what it needs" {

@@ -10,6 +10,7 @@ import ./ship { Ship, steps_per_second }
 // The cook's routine, in steps since the last catch.
 const settled_at = 16
 const first_ladle_at = 20
+const sea_poured_at = 4 * steps_per_second
 const second_ladle_at = 28 * steps_per_second
 const toss_at = 54 * steps_per_second
 
@@ -31,6 +32,8 @@ pub fn Cook.new() -> Cook { Cook {} }
 pub fn Cook.ask_for_toss(edit self, tosser: Tosser) {
   if @tosser is none { @tosser = tosser }
 }
+
+pub fn Cook.has_poured_sea(self) -> Bool { @since_catch >= sea_poured_at }
 
 // Returns who tossed the pancake, if it was caught in this step.
 pub fn Cook.step(edit self, edit pan: Pan, ship: Ship) -> Tosser? {

@@ -31,7 +31,7 @@ test "a cook who is left alone ladles in a sea, and tosses within a minute" {
 test "the cook changes the pan only when the pancake fills it" {
   (tides, changes) = each((39, 0), (40, 1))
   var cook = Cook(), pan = Pan(1)
-  for _ in 0..tides { pan.turn_tide() }
+  for _ in 0..tides { pan.let_coast_spread() }
   cook.ask_for_toss(:viewer)
   _ = until_catch(edit cook, edit pan, Vec2.zero())
   expect pan.pans_outgrown == changes

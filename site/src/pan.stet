@@ -99,8 +99,9 @@ pub fn Pan.bake(edit self, wind: F32) {
 
 pub fn Pan.turn_tide(edit self) {
   @advance((cells, x, y) => with_shoreline(cells, x, y))
-  @lie.spread()
 }
+
+pub fn Pan.let_coast_spread(edit self) { @lie.spread() }
 
 pub fn Pan.burst(edit self, bubble: Bubble) {
   @advance((cells, x, y) => bubble.cratered(cells, x, y))

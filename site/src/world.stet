@@ -60,7 +60,13 @@ pub fn World.step(edit self, helm: Vec2) {
   }
 
   if @ship.steps % steps_per_bake == 0 { @pan.bake(@ship.wind) }
-  if @ship.is_tide_turning() { @pan.turn_tide() }
+  if @ship.is_tide_turning() {
+    @pan.turn_tide()
+
+    // A pancake that's tossed too often to get its sea doesn't grow, and needs no larger pan.
+    if @cook.has_poured_sea() { @pan.let_coast_spread() }
+  }
+
   @swell_bubble()
   @melt_butter()
 }

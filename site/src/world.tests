@@ -41,6 +41,20 @@ test "taps while the pancake is in the air don't toss it again" {
   expect world.ages.map(age => age.tosser) == [none, some(:viewer)] and world.cook.flight is none
 }
 
+test "a pancake that's tossed without a rest gets no nearer to a larger pan" {
+  set_time_limit(5m)
+  var world = World(2)
+
+  // The tide turns at step 330, just after the second catch.
+  for step in 0..330 {
+    if step >= 105 { world.toss() }
+    world.step(Vec2.zero())
+  }
+
+  expect world.ship.is_tide_turning() and world.cook.flight is none
+  expect world.ages.size == 3 and world.pan.lie.reach == 100
+}
+
 test "a seed always begins with the same country, and another seed with another" {
   expect cells_of(World(5).pan) == cells_of(World(5).pan)
   expect cells_of(World(5).pan) != cells_of(World(u32.max_value()).pan)

@@ -32,6 +32,7 @@ canvas { position: fixed; inset: 0; width: 100%; height: 100%; touch-action: non
 .controls > .row > button:not(.primary) { color: #f8ecd0; background: #0e2c37; border-color: #4a7280; }
 .controls > .row > button[aria-pressed="true"] { color: #0e2c37; background: #f8ecd0; }
 dialog { text-align: start; font-size: 1rem; background: #0e2c37; pointer-events: auto; user-select: text; }
+dialog::backdrop { background: transparent; }
 dialog h2 { font-family: var(--font-heading); }
 
 @keyframes dawn { from { opacity: 0; } }
@@ -42,8 +43,11 @@ dialog h2 { font-family: var(--font-heading); }
   .controls { left: 0; bottom: 0; width: 100vw; padding: 0.7rem 0.5rem; font-size: 13px; background: #17404e; }
 }
 
-@media (max-height: 480px), (orientation: landscape) and (max-width: 800px) {
+@media (orientation: landscape) and (max-width: 1200px) {
   .controls svg { display: none; }
+}
+
+@media (max-height: 480px), (orientation: landscape) and (max-width: 900px) {
   .controls > .row > button { min-height: 1.7rem; padding: 0 0.4rem; font-size: 12px; }
   .age, .controls { gap: 0.25em; line-height: 1.25; }
 }

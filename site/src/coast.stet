@@ -6,6 +6,9 @@ import ./flow { depth_of }
 import ./grid { Cells, spot_of }
 import ./ranges { Range }
 
+// A shoreline sets where the batter is this deep.
+const edge_depth: F32 = 600
+
 // What the coast depends on. `heart` and `reach` are the pancake's Lie, as a spot and a radius.
 // `side` is -1 while it's upside down, and `pattern` gives each voyage its own capes.
 pub data Climate { heart: Vec2, reach: F32, wind: F32, side: F32 = 1, pattern: Vec2 }
@@ -16,7 +19,7 @@ fn Climate.place_of(self, spot: Vec2) -> Vec2 { (spot - @heart) * vec2(1, @side)
 // How high the tides can build the land at a place. Calm water fills in every bay with low ground.
 // A gale throws out steep headlands, and scours the channels between them so that nothing sets.
 fn Climate.ceiling(self, place: Vec2) -> F32 {
-  storm = smoothstep(0.12, 0.8, @wind)
+  storm = smoothstep(0.05, 0.7, @wind)
   wander =
     vec2(noise(place * 8 + 3), noise(place * 8 - 8)) * 0.11 + noise(place * 23) * 0.04 - 0.075
   bearing = (place + wander).normalize_or_zero()
@@ -45,7 +48,7 @@ pub fn first_land(spot: Vec2, climate: Climate, range: Range) -> Cell {
   range.lift(edit cell, spot, 1)
   cell.brown(
     toast_of(shade_in_air(cell.up, place)),
-    toast_of(shade_on_iron(cell.down, place) * 0.8),
+    toast_of(shade_on_iron(cell.down, place) * 1.35),
   )
   cell
 }
@@ -100,8 +103,6 @@ pub inline fn with_shoreline(cells: Cells, x: Int, y: Int) -> Cell {
   cell.brown(toast_of(mix(shade_of(cell.up), 0.66, line * 0.75)), 0)
   cell
 }
-
-const edge_depth: F32 = 600
 
 fn shade_of(face: Face) -> F32 { F32(face.toast) / max_toast }
 

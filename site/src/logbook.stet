@@ -16,12 +16,19 @@ pub view Heading(report: Report) {
   </header>
 }
 
+// A no-break space keeps the unit with its number.
 fn width(meters: F64) -> Text {
-  if meters < 1.0 { return "{(meters * 100.0).to_fixed(0)} cm" }
-  if meters < 1000.0 { "{meters.to_fixed(1)} m" } else { "{(meters / 1000.0).to_fixed(1)} km" }
+  if meters < 1.0 { return "{(meters * 100.0).to_fixed(0)}\u{a0}cm" }
+  if meters < 1000.0 {
+    "{meters.to_fixed(1)}\u{a0}m"
+  } else {
+    "{(meters / 1000.0).to_fixed(1)}\u{a0}km"
+  }
 }
 
-expect width(0.28) == "28 cm" and width(2.14) == "2.1 m" and width(1500.0) == "1.5 km"
+expect width(0.28) == "28\u{a0}cm"
+  and width(2.14) == "2.1\u{a0}m"
+  and width(1500.0) == "1.5\u{a0}km"
 
 pub view LogButton(report: Report) {
   var is_open = false

@@ -51,7 +51,7 @@ pub fn Pan.empty(seed: u32) -> Pan {
 // A pan with a small island in it, and a sea around that.
 pub fn Pan.new(seed: u32) -> Pan {
   var pan = Pan.empty(seed)
-  climate = pan.climate(0.45)
+  climate = pan.climate(0.4)
   pan.plan_ranges(direction(chance(seed, :terrain, 2) * tau), 0.8)
   range = pan.ranges[0]
   pan.cells.update((x, y, edit cell) => {
@@ -97,9 +97,7 @@ pub fn Pan.bake(edit self, wind: F32) {
   @advance((cells, x, y) => baked(cells, x, y, climate))
 }
 
-pub fn Pan.turn_tide(edit self) {
-  @advance((cells, x, y) => with_shoreline(cells, x, y))
-}
+pub fn Pan.turn_tide(edit self) { @advance((cells, x, y) => with_shoreline(cells, x, y)) }
 
 pub fn Pan.let_coast_spread(edit self) { @lie.spread() }
 
@@ -135,7 +133,7 @@ pub fn Pan.fill_ladle(edit self) {
   })
 }
 
-const splash_radius: F32 = 0.1
+const splash_radius: F32 = 0.12
 
 // The volume of a splash that's one micron deep in the middle.
 const splash_volume = 0.94 * (splash_radius * pan_radius).powi(2)

@@ -13,7 +13,7 @@ const chestnut = srgb(0xb0641f)
 const mahogany = srgb(0x833a10)
 const glowing_syrup = srgb(0xc9640a)
 const dark_syrup = srgb(0x7c2a04)
-const lit_butter = srgb(0xffea78)
+const lit_butter = srgb(0xffeb86)
 const shaded_butter = srgb(0xeeb42c)
 
 // The pancake's own color, which gets darker all the way from a toast of 0 to 1.
@@ -62,7 +62,7 @@ fn with_glacier(bare: Rgb, survey: Survey, place: Vec2) -> Rgb {
   crevasse = smoothstep(0.3, 1, sin(survey.height * 3.2 + noise(place * 50) * 4))
   normal = normal_of(survey.land_slope * (0.25 + crevasse * 0.15) + survey.liquid_slope * 0.8)
   glazed = bare * rgb(1, 0.88, 0.4) + gleam(normal, 70) * 0.5
-  solid = smoothstep(0.25, 0.4, survey.butter) * 0.45 + smoothstep(0.4, 2, survey.butter) * 0.5
+  solid = smoothstep(0.25, 0.4, survey.butter) * 0.5 + smoothstep(0.4, 1.3, survey.butter) * 0.47
   bare.mix(glazed, smoothstep(0.01, 0.2, survey.butter)).mix(fresh_butter(normal), solid)
 }
 

@@ -43,7 +43,7 @@ pub fn Sky.new(time: F32, wind: F32) -> Sky {
       .mix(srgb(0x34508a), dusk)
       .mix(srgb(0x22535c), storm)
       .mix(srgb(0x0e2140), night),
-    light: white.mix(srgb(0xffcba0), dusk).mix(srgb(0x7f92c0), night),
+    light: white.mix(srgb(0xffcba0), dusk * (1 - storm * 0.7)).mix(srgb(0x7f92c0), night),
   }
 }
 

@@ -62,6 +62,8 @@ test "the first screen shows an island in a sea of batter, on the iron" {
   expect is_batter(color_at(tab, window_layout.bowl() - vec2(0.17, 0)))
   expect is_butter(color_at(tab, window_layout.butter_dish()))
 
+  mitt = color_at(tab, vec2(1.3, 1.1))
+  expect mitt.r > 180 and mitt.r > mitt.g + 40
   berry = color_at(tab, window_layout.berry_dish() + world_after(6).berries[0].at)
   expect berry.r < 120 and berry.b > berry.r + 10
 }
@@ -99,6 +101,9 @@ test "a tap tosses the pancake into a new age, which the log records and the lad
   watch(tab, 2400ms)
   expect tab.texts(css(".eyebrow, h1")) == ["Pancake Tides · Age 2", "The Heaving Maplestocene"]
   expect is_batter(color_at(tab, vec2(-0.53, -0.7)))
+
+  // The pancake has twisted, but the sea is still on the downhill side.
+  expect is_batter(color_at(tab, vec2(0.9, 0))) and is_iron(color_at(tab, vec2(-0.9, 0.1)))
 
   // The back of the ladle shows its steel as it tips.
   ladle = color_at(tab, vec2(-0.265, -0.865))
@@ -184,7 +189,7 @@ test "the buttons drop butter and toss the pancake" {
   expect tab.is_visible("Pancake Tides · Age 2")
 }
 
-test "a voyage with no seed sails until the GPU is taken away, and then says so" {
+test "a voyage with no seed stops when the GPU is taken away, and another begins when it's back" {
   set_time_limit(5m)
   tab = open_galley("/")
   watch(tab, 300ms)
@@ -192,6 +197,8 @@ test "a voyage with no seed sails until the GPU is taken away, and then says so"
   tab.lose_gpu()
   wait(2500ms)
   expect tab.is_visible("This page needs WebGPU.")
+  watch(tab, 4s)
+  expect tab.is_visible("The Pancambrian") and is_iron(color_at(tab, vec2(1.04, 0)))
 }
 
 test "a browser without a GPU is told what it needs" {

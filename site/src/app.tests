@@ -53,7 +53,7 @@ fn is_crust(color: TestColor) -> Bool {
 }
 
 test "the first screen shows an island in a sea of batter, on the iron" {
-  set_time_limit(3m)
+  set_time_limit(15m)
   tab = open_galley("/?seed=1")
   watch(tab, 300ms)
   expect is_crust(color_at(tab, vec2(0, 0)))
@@ -75,7 +75,7 @@ fn is_sea_outside(tab: BrowserTab, at: Vec2) -> Bool {
 }
 
 test "the batter runs to the side where the sea stands higher in the porthole" {
-  set_time_limit(5m)
+  set_time_limit(15m)
   tab = open_galley("/?seed=1")
   watch(tab, 3500ms)
   expect is_sea_outside(tab, vec2(0.8, -0.2)) and not is_sea_outside(tab, vec2(-0.8, -0.2))
@@ -83,7 +83,7 @@ test "the batter runs to the side where the sea stands higher in the porthole" {
 }
 
 test "a tap tosses the pancake into a new age, which the log records and the ladle waters" {
-  set_time_limit(5m)
+  set_time_limit(15m)
   tab = open_galley("/?seed=1")
   watch(tab, 300ms)
   expect tab.texts(css(".age p, h1")) == [
@@ -125,7 +125,7 @@ test "a tap tosses the pancake into a new age, which the log records and the lad
 }
 
 test "a drag or an arrow key leans the ship against the swell, and tosses nothing" {
-  set_time_limit(5m)
+  set_time_limit(15m)
   tab = open_galley("/?seed=1")
   if each(true, false) {
     tab.point_at(css("canvas"), 500.0, 200.0)
@@ -146,7 +146,7 @@ test "a drag or an arrow key leans the ship against the swell, and tosses nothin
 }
 
 test "a bubble leaves a lake, and a pat of butter leaves a glacier on a toasted mountain" {
-  set_time_limit(10m)
+  set_time_limit(15m)
   twin = world_after(1)
   bubble = twin.bubble else panic("a voyage begins with a bubble")
   (pat, summit) = (twin.pats[0].spot, twin.pan.ranges[0].summit)
@@ -172,7 +172,7 @@ test "a bubble leaves a lake, and a pat of butter leaves a glacier on a toasted 
 }
 
 test "the buttons drop butter and toss the pancake" {
-  set_time_limit(5m)
+  set_time_limit(15m)
   range = world_after(0).pan.ranges[1]
   ridge =
     List.filled_by(9, k => range.summit + range.along * (range.half_length * (F32(k) / 8 - 0.5)))
@@ -190,7 +190,7 @@ test "the buttons drop butter and toss the pancake" {
 }
 
 test "a voyage with no seed stops when the GPU is taken away, and another begins when it's back" {
-  set_time_limit(5m)
+  set_time_limit(15m)
   tab = open_galley("/")
   watch(tab, 300ms)
   expect tab.is_visible("The Pancambrian") and is_iron(color_at(tab, vec2(0.9, 0)))

@@ -3,7 +3,7 @@ import shading { Vec2, smoothstep }
 import ./cell { Cell }
 import ./flow { Column, depth_of, exchange }
 import ./grid { Cells }
-import ./tide { Ground, Stride, four_ways }
+import ./ground { Ground, Stride, four_ways }
 
 // What soaks into the pancake each time that a glacier moves, in microns.
 const soaking = 4
@@ -30,6 +30,7 @@ pub inline fn crept(cells: Cells, x: Int, y: Int, ground: Ground) -> Cell {
 
 inline fn to_neighbor(cells: Cells, x: Int, y: Int, dx: Stride, dy: Stride, ground: Ground) -> i32 {
   (here, there) = (butter_of(cells.at(x, y)), butter_of(cells.at(x +% dx, y +% dy)))
+  if ground.is_dammed(cells, x, y, dx, dy, here, there) { return 0 }
 
   // Thin butter holds still, which gives a glacier its steep snout.
   exchange(here, there, ground.fall(dx, dy), max(max(here.depth, there.depth) - 450, 0), 12)

@@ -1,8 +1,16 @@
-// Ways to measure a pan, which several files of tests share.
+// Ways to make land and to measure a pan, which several files of tests share.
 import shading { Vec2 }
 import ./cell { Cell, Face }
+import ./flow { Depth }
 import ./grid { cells_across, spot_of }
 import ./pan { Pan }
+
+pub fn land_of_height(height: Depth) -> Cell {
+  var cell = Cell.bare_iron()
+  cell.set_batter(height)
+  cell.cook(height)
+  cell
+}
 
 pub fn cells_of(pan: Pan) -> List<Cell> { pan.cells.cells.items() }
 

@@ -8,10 +8,11 @@ import ./cell { Cell }
 import ./coast { Climate, baked, first_land, with_shoreline }
 import ./flow { depth_of }
 import ./grid { Cells, bare_cells, cell_at, cells_across, is_in_pan, middle, pan_radius, spot_of }
+import ./ground { Ground }
 import ./lie { Lie }
 import ./ranges { Landing, Range }
 import ./regrid { in_larger_pan }
-import ./tide { Ground, next_batter }
+import ./tide { next_batter }
 import ./weather { chance }
 
 // The cook keeps enough batter in the pan to cover its bare iron to this depth.

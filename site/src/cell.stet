@@ -100,15 +100,27 @@ pub type Thirds = i32 where 0 <= it <= 2
 pub fn Cell.merged_with(self, next: Cell, thirds: Thirds) -> Cell {
   claim shows_in(self, result) and (thirds == 0 or shows_in(next, result))
   claim if result.is_land() { @is_land() or next.is_land() }
+  claim is_between(@up, result.up, next.up) and is_between(@down, result.down, next.down)
 
   if thirds == 0 { return Cell { up: @up, down: @down } }
   Cell { up: @up.merged_with(next.up, thirds), down: @down.merged_with(next.down, thirds) }
 }
 
 pub spec fn shows_in(part: Cell, whole: Cell) -> Bool {
-  (whole.is_land() or not part.is_land())
-    and whole.up.toast >= part.up.toast
-    and whole.down.toast >= part.down.toast
+  leaves_its_mark(part.up, whole.up) and leaves_its_mark(part.down, whole.down)
+}
+
+// Land is still land, a lake is still a lake, and nothing is paler.
+spec fn leaves_its_mark(part: Face, whole: Face) -> Bool {
+  (whole.height > 0 or part.height == 0)
+    and (whole.lake > 0 or part.lake == 0)
+    and whole.toast >= part.toast
+}
+
+spec fn is_between(a: Face, merged: Face, b: Face) -> Bool {
+  min(a.height, b.height) <= merged.height <= max(a.height, b.height)
+    and min(a.toast, b.toast) <= merged.toast <= max(a.toast, b.toast)
+    and min(a.lake, b.lake) <= merged.lake <= max(a.lake, b.lake)
 }
 
 fn Face.merged_with(self, next: Face, thirds: Thirds) -> Face {
@@ -122,10 +134,14 @@ fn Face.merged_with(self, next: Face, thirds: Thirds) -> Face {
 // The same land, measured in the units of a pan that's a third wider.
 pub fn Cell.in_larger_units(self) -> Cell {
   claim shows_in(self, result) and result.is_land() == @is_land()
-  claim 4 * result.up.height >= 3 * @up.height and 4 * result.down.height >= 3 * @down.height
+  claim is_only_rescaled(@up, result.up) and is_only_rescaled(@down, result.down)
 
   Cell {
     up: Face { ..@up, height: (@up.height * 3 + 3) / 4 },
     down: Face { ..@down, height: (@down.height * 3 + 3) / 4 },
   }
+}
+
+spec fn is_only_rescaled(before: Face, after: Face) -> Bool {
+  0 <= 4 * after.height - 3 * before.height < 4 and after == Face { ..before, height: after.height }
 }

@@ -10,6 +10,13 @@ pub const pan_radius = 156
 
 pub type Cells = Grid<Cell>
 
+// A column or a row of the grid.
+pub type Line = Int where 0 <= it < cells_across
+
+pub spec fn is_full_size(cells: Cells) -> Bool {
+  cells.width == cells_across and cells.height == cells_across
+}
+
 pub fn bare_cells() -> Cells { Grid.filled(cells_across, cells_across, Cell.bare_iron()) }
 
 pub inline fn is_in_pan(x: Int, y: Int) -> Bool {

@@ -1,5 +1,5 @@
 // Where the pancake lies in the pan, in whole cells. This is where the cook's catch is proved.
-import ./grid { pan_radius }
+import ./grid { Cells, cells_across, is_full_size, middle, pan_radius }
 
 pub const most_skew = 11
 pub const most_reach = pan_radius - 16
@@ -17,6 +17,38 @@ pub type Lie {
 }
 
 pub fn Lie.new() -> Lie { Lie {} }
+
+pub spec fn Lie.reaches(self, x: Int, y: Int) -> Bool {
+  (across, down) = (x - middle - @x, y - middle - @y)
+  across * across + down * down <= @reach * @reach
+}
+
+pub spec fn Lie.holds_all_land(self, cells: Cells) -> Bool {
+  is_full_size(cells) and every y in 0..cells_across {
+    every x in 0..cells_across { @reaches(x, y) or not cells.at(x, y).is_land() }
+  }
+}
+
+// Reading past the grid's edge gives a cell of that edge, and none of those is land.
+pub proof fn land_is_within_reach(lie: Lie, cells: Cells, x: Int, y: Int) {
+  require lie.holds_all_land(cells), x.abs() <= 1000, y.abs() <= 1000
+
+  claim if cells.at(x, y).is_land() {
+    lie.reaches(x, y)
+      and (x - middle - lie.x).abs() <= lie.reach
+      and (y - middle - lie.y).abs() <= lie.reach
+  }
+
+  (column, row) = (x.clamp(0, cells_across - 1), y.clamp(0, cells_across - 1))
+  prove lie.reaches(column, row) or not cells.at(column, row).is_land()
+  circle_is_within_square(column - middle - lie.x, row - middle - lie.y, lie.reach)
+}
+
+proof fn circle_is_within_square(across: Int, down: Int, radius: Reach) {
+  claim if across * across + down * down <= radius * radius {
+    across.abs() <= radius and down.abs() <= radius
+  }
+}
 
 // However the pancake lies, every cell within its reach is in the pan.
 pub proof fn nothing_hangs_over(lie: Lie, across: Int, down: Int) {
@@ -44,4 +76,6 @@ pub fn Lie.catch_at(edit self, x: Int, y: Int) {
 }
 
 // In a pan that's a third wider, the same land covers fewer cells. Two more allow for rounding.
-pub fn Lie.move_to_larger_pan(edit self) { @reach = max(@reach * 3 / 4 + 2, first_reach) }
+pub fn Lie.in_larger_pan(self) -> Lie {
+  Lie { ..self, reach: max(@reach * 3 / 4 + 2, first_reach) }
+}

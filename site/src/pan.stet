@@ -184,7 +184,7 @@ pub fn Pan.rumple(edit self, share: F32) {
 pub fn Pan.change_for_larger(edit self) {
   (heart_x, heart_y) = (i32(middle + @lie.x), i32(middle + @lie.y))
   @advance((cells, x, y) => in_larger_pan(cells, x, y, heart_x, heart_y))
-  @lie.move_to_larger_pan()
+  @lie = @lie.in_larger_pan()
   @pans_outgrown += 1
 }
 

@@ -142,6 +142,21 @@ test "in a larger pan, every piece of land is still there, and is at least as br
   expect is_within_reach(pan) and not pan.lie.fills_pan()
 }
 
+test "a larger pan keeps the lakes of both faces, as deep as they were" {
+  var pan = Pan(1)
+  pan.burst(Bubble { spot: vec2(-0.2, 0.2), radius: 0.06 })
+  pan.land(Vec2.zero(), 0)
+  pan.burst(Bubble { spot: vec2(0.2, 0), radius: 0.04 })
+  before = copy pan
+  pan.change_for_larger()
+
+  expect cell_at(pan.cells, vec2(0.15, 0)).up.lake > 2500
+  expect cell_at(pan.cells, vec2(-0.15, -0.15)).down.lake > 2500
+  syrup_kept = F64(total(pan, cell => cell.up.lake + cell.down.lake))
+    / F64(total(before, cell => cell.up.lake + cell.down.lake))
+  expect syrup_kept.is_near(9.0 / 16.0, 0.02)
+}
+
 test "a bubble bursts into a lake with a rim around it, unless it's at sea" {
   var pan = Pan(1)
   before = copy pan

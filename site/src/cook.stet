@@ -37,6 +37,11 @@ pub fn Cook.has_poured_sea(self) -> Bool { @since_catch >= sea_poured_at }
 
 // Returns who tossed the pancake, if it was caught in this step.
 pub fn Cook.step(edit self, edit pan: Pan, ship: Ship) -> Tosser? {
+  // A toss lasts under two seconds, and ends in no way but a landing in the pan.
+  spec steps_left = (old @flight)?.steps_left() else (2 * steps_per_second)
+  claim if @flight is some(flight) { 0 < flight.steps_left() < steps_left }
+  claim if old @flight is not none and @flight is none { Pan.land called }
+
   @ladle.step(edit pan)
   if @flight is not none { return @follow_flight(edit pan, ship) }
   @tend(edit pan, ship)

@@ -1,4 +1,4 @@
-// Where the pancake lies in the pan, in whole cells. This is where the cook's catch is proved.
+// Where the pancake lies in the pan, in whole cells. However it lies, it's inside the pan.
 import ./grid { Cells, cells_across, is_full_size, middle, pan_radius }
 
 pub const most_skew = 11

@@ -13,6 +13,7 @@ import ./lie { Lie }
 import ./ranges { Landing, Range }
 import ./regrid { in_larger_pan }
 import ./tide { next_batter }
+import ./turnover { Turnover }
 import ./weather { chance }
 
 // The cook keeps enough batter in the pan to cover its bare iron to this depth.
@@ -153,17 +154,19 @@ pub fn Pan.pour(edit self, at: Vec2, share: F32) {
 // The pancake comes down on its other face, with its heart at a place in the picture. Each cell of
 // land moves whole to a new square, and the sea stays where it was in the picture.
 pub fn Pan.land(edit self, at: Vec2, twist: F32) {
+  claim @lie.reach == old @lie.reach
+
   (before, old_heading) = (copy @lie, copy @heading)
   (@heading, @side) = ((twist - @heading).floor_mod(tau), -@side)
   @tosses += 1
   heart = (@from_picture(at) * pan_radius).map(F32.round)
   @lie.catch_at(heart.x.to_int_clamped(), heart.y.to_int_clamped())
 
-  (shift, mirror) = (i32(before.x - @lie.x), i32(2 * middle + before.y + @lie.y))
+  turnover = Turnover(before, @lie)
   sea_turn = direction(@heading - old_heading)
   @advance((cells, x, y) => {
     sea = if is_in_pan(x, y) { cell_at(cells, spot_of(x, y).rotate(sea_turn)).batter } else { 0 }
-    cells.at(x +% shift, Int(mirror) -% y).turned_onto(sea)
+    turnover.landed(cells, x, y, sea)
   })
 }
 

@@ -2,7 +2,9 @@
 import shading { Vec2 }
 import ./cell { Cell }
 import ./flow { Column, Fall }
-import ./grid { Cells }
+import ./grid { Cells, Line }
+
+part proofs/ground
 
 // The fall from one cell to the next at a tilt of one radian.
 const fall_per_radian = 1000
@@ -47,19 +49,42 @@ pub inline fn Ground.is_dammed(
 ) -> Bool {
   require paces_in(dx, dy) <= 10
 
+  spec level = max(here.bed + here.depth, there.bed + there.depth - @fall(dx, dy))
+  claim result
+    == (@has_land and any pace in 1..Int(paces_in(dx, dy)) {
+      @height_at(cells, x, y, dx, dy, i32(pace)) >= level
+    })
+
   if not @has_land { return false }
   surface = max(here.bed + here.depth, there.bed + there.depth - @fall(dx, dy))
   var crest = i32.min_value()
 
   // A loop over constants is unrolled, so the build works out where each pace falls.
-  for pace in [1, 2, 3, 4, 5, 6, 7, 8, 9] {
+  for done, pace in [1, 2, 3, 4, 5, 6, 7, 8, 9] {
+    invariant (crest >= surface) == any k in 1..min(done + 1, Int(paces_in(dx, dy))) {
+      @height_at(cells, x, y, dx, dy, i32(k)) >= surface
+    }
+
     if pace < paces_in(dx, dy) {
-      (across, down) = on_the_way(dx, dy, i32(pace))
-      crest = max(crest, cells.at(x +% across, y +% down).up.height - @fall(across, down))
+      crest = max(crest, @height_at(cells, x, y, dx, dy, i32(pace)))
     }
   }
 
   crest >= surface
+}
+
+// The land's height some paces along a stride, counting the tilt.
+inline fn Ground.height_at(
+  self,
+  cells: Cells,
+  x: Int,
+  y: Int,
+  dx: Stride,
+  dy: Stride,
+  pace: i32,
+) -> i32 {
+  (across, down) = on_the_way(dx, dy, pace)
+  cells.at(x +% across, y +% down).up.height - @fall(across, down)
 }
 
 inline fn paces_in(dx: Stride, dy: Stride) -> i32 { i32(dx.abs() + dy.abs()) }

@@ -2,8 +2,10 @@
 // take minutes to cross. So wherever the sea is unbroken, they also trade with some further off.
 // No trade passes through a ridge, however thin it is.
 import ./flow { Depth, exchange }
-import ./grid { Cells, is_in_pan }
-import ./ground { Ground, Stride, four_ways }
+import ./grid { Cells, Line, is_in_pan }
+import ./ground { Ground, Stride, dam_is_seen_from_both_ends, four_ways, undammed_way_is_a_channel }
+
+part proofs/tide
 
 // A film that's thinner than this doesn't join two parts of the sea.
 const film = 100

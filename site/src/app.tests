@@ -71,7 +71,9 @@ test "the first screen shows an island in a sea of batter, on the iron" {
 // `at` is measured from the middle of the glass, in units of its radius.
 fn is_sea_outside(tab: BrowserTab, at: Vec2) -> Bool {
   color = color_at(tab, window_layout.porthole + at * window_layout.porthole_radius * glass_radius)
-  color.r < 130 and color.b > color.r + 30
+
+  // The top of the sky is blue too, but brighter.
+  color.r < 130 and color.r + 30 < color.b < 200
 }
 
 test "the batter runs to the side where the sea stands higher in the porthole" {
@@ -80,6 +82,19 @@ test "the batter runs to the side where the sea stands higher in the porthole" {
   watch(tab, 3500ms)
   expect is_sea_outside(tab, vec2(0.8, -0.2)) and not is_sea_outside(tab, vec2(-0.8, -0.2))
   expect is_batter(color_at(tab, vec2(0.9, 0))) and is_iron(color_at(tab, vec2(-0.85, 0)))
+}
+
+test "the batter runs to the bow when the horizon rises, and to the stern when it sinks" {
+  set_time_limit(15m)
+  (key, is_bow_down) = each(("up", true), ("down", false))
+  tab = open_galley("/?seed=1")
+  tab.key_down(key)
+  watch(tab, 2500ms)
+
+  downhill = vec2(0, if is_bow_down { -0.9 } else { 0.9 })
+  expect is_batter(color_at(tab, downhill)) and is_iron(color_at(tab, -downhill))
+  expect is_sea_outside(tab, vec2(0, -0.2)) == is_bow_down
+  expect is_sea_outside(tab, vec2(0, 0.2)) == is_bow_down
 }
 
 test "a tap tosses the pancake into a new age, which the log records and the ladle waters" {

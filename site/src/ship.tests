@@ -28,6 +28,27 @@ test "the helm holds the ship over in any weather, and can't capsize it" {
   }
 }
 
+test "voyage 12 always has the same weather, whoever is at the helm" {
+  helm = each(Vec2.zero(), vec2(1, -1))
+  var ship = Ship(12), winds = List<Text>()
+  for step in 0..400 * steps_per_second {
+    if step % (80 * steps_per_second) == 0 { winds.push(ship.wind.to_fixed(2)) }
+    ship.step(helm)
+  }
+
+  expect winds == ["0.44", "0.62", "0.66", "0.99", "0.06"]
+}
+
+test "the swell pitches the ship both ways, as well as rolling it" {
+  var ship = Ship(1), pitches = List<F32>()
+  for _ in 0..15 * steps_per_second {
+    ship.step(Vec2.zero())
+    pitches.push(ship.tilt.y)
+  }
+
+  expect pitches.any(pitch => pitch > 0.05) and pitches.any(pitch => pitch < -0.05)
+}
+
 test "the tide turns whenever the deck rolls through level" {
   var ship = Ship(1), turns = 0
   for _ in 0..22 * steps_per_second {

@@ -49,6 +49,10 @@ pub fn World.add_butter(edit self) {
 }
 
 pub fn World.step(edit self, helm: Vec2) {
+  // The batter runs in every step, by the very tilt that the porthole is then drawn from.
+  claim Pan.flow called
+  claim every Pan.flow(_, tilt, _) returned _ { identical(tilt, @ship.tilt) }
+
   @ship.step(helm)
   roll(edit @berries, @ship.tilt)
   if @cook.step(edit @pan, @ship) is some(tosser) { @begin_age(tosser) }

@@ -1,5 +1,6 @@
 import shading { vec2 }
-import ./helpers { cells_of, has_endured, is_within_reach, land_area, total }
+import ./helpers { cells_of, center_of, has_endured, is_within_reach, land_area, total }
+import ./ship { view_outside }
 
 // Steps the world, and checks every cell of both faces each time.
 fn step_keeping_land(edit world: World, steps: Int, helm: Vec2) {
@@ -28,6 +29,34 @@ test "through tides, a crater, a toss and a ladleful, no land sinks or grows pal
   step_keeping_land(edit world, 200, Vec2.zero())
   expect cells_of(world.pan).any(cell => cell.up.height > 15_000)
   expect total(world.pan, cell => cell.batter) > sea and is_within_reach(world.pan)
+}
+
+// The middle of the sea in the picture, and the tilt, after the ship has been leaned for a moment.
+fn after_leaning(take world: World, helm: Vec2) -> (Vec2, Vec2) {
+  for _ in 0..25 { world.step(helm) }
+  (world.pan.to_picture(center_of(world.pan, cell => cell.batter)), world.ship.tilt)
+}
+
+test "the batter and the horizon both follow the ship's pitch and its roll, even during a toss" {
+  set_time_limit(5m)
+  var world = World(1)
+  if each(false, true) { world.toss() }
+
+  // The sea outside rises in the middle of the glass as the bow dips, and on the side that's down.
+  (downhill, in_porthole) = each((vec2(0, -1), vec2(0, 0)), (vec2(1, 0), vec2(0.8, 0)))
+  (sea, tilt) = after_leaning(world, downhill)
+  (other_sea, other_tilt) = after_leaning(world, -downhill)
+  moved = sea - other_sea
+  expect moved.dot(downhill) > 0.02 and moved.cross(downhill).abs() < moved.dot(downhill) / 4
+  expect view_outside(in_porthole, tilt).y > view_outside(in_porthole, other_tilt).y + 0.1
+}
+
+test "the sea runs under a pancake that's in the air, and around one that's in the pan" {
+  is_tossed = each(false, true)
+  var world = World(1)
+  if is_tossed { world.toss() }
+  for _ in 0..25 { world.step(vec2(1, 0)) }
+  expect cells_of(world.pan).any(cell => cell.up.height > 8000 and cell.batter > 0) == is_tossed
 }
 
 test "taps while the pancake is in the air don't toss it again" {

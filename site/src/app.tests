@@ -1,7 +1,11 @@
 import shading { Vec2, direction, vec2 }
 import test_tabs { BrowserTab, TestColor, css, open_blank_tab, open_tab, wait }
+import ./cook { Cook }
 import ./draw/layout { Layout }
 import ./draw/porthole { glass_radius }
+import ./draw/pose { Pose }
+import ./pan { Pan }
+import ./ship { Ship }
 import ./world { World }
 
 with test_tabs
@@ -184,6 +188,50 @@ test "a bubble leaves a lake, and a pat of butter leaves a glacier on a toasted 
   watch(tab, 2500ms)
   expect is_syrup(color_at(tab, bubble.spot))
   expect around_pat.any(at => is_glacier(color_at(tab, at)))
+}
+
+// Follows the page's pancake through its tosses, without working out its tides.
+data Follower { ship: Ship, pan: Pan, cook: Cook = Cook() }
+
+fn Follower.watch_until(edit self, tab: BrowserTab, steps: Int) {
+  watch(tab, 1s * (steps - @ship.steps) / 60)
+  while @ship.steps < steps {
+    @ship.step(Vec2.zero())
+    _ = @cook.step(edit @pan, @ship)
+  }
+}
+
+fn Follower.toss(edit self, tab: BrowserTab) {
+  tab.click("Toss")
+  @cook.ask_for_toss(:viewer)
+}
+
+// The color of the pancake at a place that's measured from its heart, as it first lay.
+fn Follower.color_of(self, tab: BrowserTab, place: Vec2) -> TestColor {
+  (pose, part) = (Pose(@pan, @cook), place * vec2(1, @pan.side))
+  offsets = List.filled_by(200 * 200, k => vec2(F32(k % 200), F32(k / 200)) / 100 - 1)
+  offset = offsets.min_by(at => (pose.part_at(at) - part).length()) else panic("there are offsets")
+  color_at(tab, pose.center + offset)
+}
+
+test "a lake turns out of sight halfway through a toss, and comes back halfway through the next" {
+  set_time_limit(15m)
+  lake = (world_after(1).bubble else panic("a voyage begins with a bubble")).spot
+  var follower = Follower { ship: Ship(1), pan: Pan(1) }
+  tab = open_galley("/?seed=1")
+
+  // The page takes no step in its first frame.
+  wait(100ms)
+  follower.watch_until(tab, 246)
+  for is_lake_up in [true, false] {
+    start = copy follower.ship.steps
+    follower.toss(tab)
+    for (steps, has_turned) in [(18, false), (84, true), (120, true)] {
+      follower.watch_until(tab, start + steps)
+      expect is_crust(follower.color_of(tab, lake))
+      expect is_syrup(follower.color_of(tab, lake)) == (is_lake_up != has_turned)
+    }
+  }
 }
 
 test "the buttons drop butter and toss the pancake" {

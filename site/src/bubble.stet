@@ -1,7 +1,7 @@
 // A bubble that swells under the land, and bursts into a crater lake.
 import math { tau }
 import shading { Vec2, direction, mix, noise, smoothstep, sqrt }
-import ./cell { Cell }
+import ./cell { Cell, keeps_land }
 import ./coast { toast_of }
 import ./flow { depth_of }
 import ./grid { Cells, cell_at, spot_of }
@@ -30,6 +30,8 @@ pub inline fn Bubble.can_rise(self, cells: Cells) -> Bool {
 
 // A cell after the burst, which throws up a toasted rim. The lake keeps to the level ground inside.
 pub inline fn Bubble.cratered(self, cells: Cells, x: Int, y: Int) -> Cell {
+  claim keeps_land(cells.at(x, y), result)
+
   var cell = cells.at(x, y)
   spot = spot_of(x, y)
   if (spot - @spot).length() > @radius * 2 or not @can_rise(cells) { return cell }

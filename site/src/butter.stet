@@ -1,6 +1,6 @@
 // Pats of butter, and the glaciers that creep from them down the valleys.
 import shading { Vec2, smoothstep }
-import ./cell { Cell }
+import ./cell { Cell, keeps_land }
 import ./flow { Column, depth_of, exchange }
 import ./grid { Cells }
 import ./ground { Ground, Stride, four_ways }
@@ -13,6 +13,8 @@ pub data Pat { spot: Vec2, angle: F32, melted: F32 = 0 }
 
 // Adds what has melted off the pat to a cell that's under it.
 pub fn Pat.feed(self, edit cell: Cell, spot: Vec2) {
+  claim keeps_land(old cell, cell)
+
   added = smoothstep(0.055, 0.02, (spot - @spot).length()) * 150
   if cell.is_land() { cell.set_butter(depth_of(F32(cell.butter) + added)) }
 }
@@ -20,6 +22,8 @@ pub fn Pat.feed(self, edit cell: Cell, spot: Vec2) {
 // A cell after its butter has crept a little further. Butter follows the same rule as batter, far
 // more slowly, and melts away when it reaches the sea.
 pub inline fn crept(cells: Cells, x: Int, y: Int, ground: Ground) -> Cell {
+  claim keeps_land(cells.at(x, y), result) and result.batter == cells.at(x, y).batter
+
   var cell = cells.at(x, y)
   if not cell.is_land() { return cell }
   lost = four_ways(1, 0, (dx, dy) => to_neighbor(cells, x, y, dx, dy, ground))

@@ -23,8 +23,12 @@ pub spec fn endures(before: Face, after: Face) -> Bool {
   after.height >= before.height and after.toast >= before.toast and after.lake >= before.lake
 }
 
+// Both faces endure, and the lower one keeps its shape, except that its thinnest land may thicken.
 pub spec fn keeps_land(before: Cell, after: Cell) -> Bool {
-  endures(before.up, after.up) and endures(before.down, after.down)
+  endures(before.up, after.up)
+    and endures(before.down, after.down)
+    and after.down.lake == before.down.lake
+    and after.down.height <= max(before.down.height, base_thickness)
 }
 
 pub fn Cell.bare_iron() -> Cell { Cell {} }
@@ -51,6 +55,7 @@ pub fn Cell.cook(edit self, amount: Depth) {
   claim keeps_land(old self, self)
   claim @batter + @up.height == old @batter + old @up.height
   claim @up.height == min(old @up.height + min(amount, old @batter), max_depth)
+  claim @up == Face { ..old @up, height: @up.height }
   claim @down == Face { ..old @down, height: @down.height }
   claim @down.height <= max(old @down.height, base_thickness)
 
@@ -64,10 +69,15 @@ pub fn Cell.cook(edit self, amount: Depth) {
 pub fn Cell.brown(edit self, up_shade: Toast, down_shade: Toast) {
   claim keeps_land(old self, self) and @batter == old @batter
   claim if @is_land() { @up.toast >= up_shade and @down.toast >= down_shade }
+  claim is_only_browned(old @up, @up, up_shade) and is_only_browned(old @down, @down, down_shade)
 
   if not @is_land() { return }
   @up.toast = max(@up.toast, up_shade)
   @down.toast = max(@down.toast, down_shade)
+}
+
+spec fn is_only_browned(before: Face, after: Face, shade: Toast) -> Bool {
+  after.toast <= max(before.toast, shade) and after == Face { ..before, toast: after.toast }
 }
 
 // Pushes the land up, as a fold or a crater's rim does.

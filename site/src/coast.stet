@@ -1,7 +1,7 @@
 // Where batter sets, and how the land browns. Batter slides over buttered iron without sticking, so
 // new land only grows out from the old.
 import shading { Vec2, exp, ln, mix, noise, saturate, sin, smoothstep, vec2 }
-import ./cell { Cell, Face, Toast, max_toast }
+import ./cell { Cell, Face, Toast, keeps_land, max_toast }
 import ./flow { depth_of }
 import ./grid { Cells, spot_of }
 import ./ranges { Range }
@@ -55,6 +55,9 @@ pub fn first_land(spot: Vec2, climate: Climate, range: Range) -> Cell {
 
 // A cell after another sixth of a second on the stove.
 pub inline fn baked(cells: Cells, x: Int, y: Int, climate: Climate) -> Cell {
+  claim keeps_land(cells.at(x, y), result)
+  claim result.batter + result.up.height == cells.at(x, y).batter + cells.at(x, y).up.height
+
   var cell = cells.at(x, y)
   beside = cells.at(x -% 1, y).up.height
     + cells.at(x +% 1, y).up.height
@@ -90,6 +93,9 @@ fn loftiness(face: Face) -> F32 { smoothstep(-8000, 44_000, F32(face.height)) }
 
 // A cell as the tide turns, when the thin edge of the batter sets in a line along the shore.
 pub inline fn with_shoreline(cells: Cells, x: Int, y: Int) -> Cell {
+  claim keeps_land(cells.at(x, y), result)
+  claim result.batter + result.up.height == cells.at(x, y).batter + cells.at(x, y).up.height
+
   var cell = cells.at(x, y)
   if not cell.is_land() { return cell }
   deepening = vec2(

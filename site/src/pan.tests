@@ -95,6 +95,50 @@ test "after two tosses a face is back exactly as it was, however wildly they lan
   expect faces_up(pan) == before
 }
 
+// The cook leaves a face for 54 seconds, and it's baked six times in each.
+fn Pan.bake_for_an_age(edit self) {
+  for _ in 0..54 * 6 { @bake(0.5) }
+}
+
+// The first face comes back after an age in the air and another on the iron.
+fn two_ages_later(take pan: Pan) -> Pan {
+  pan.bake_for_an_age()
+  pan.land(vec2(0.05, -0.03), 1)
+  pan.plan_ranges(vec2(1, 0), 1)
+  pan.rumple(1)
+  pan.bake_for_an_age()
+  pan.land(Vec2.zero(), 2)
+  pan
+}
+
+fn mean_toast(cells: [Cell], places: [Int]) -> Int {
+  places.sum(k => Int(cells[k].up.toast)) / places.size
+}
+
+test "a face's shorelines, range and lake can still be read after an age on the iron" {
+  set_time_limit(10m)
+  var unmarked = Pan(1)
+  unmarked.burst(Bubble { spot: vec2(-0.2, 0), radius: 0.06 })
+  for _ in 0..30 { unmarked.flow(vec2(0.1, 0)) }
+  var marked = copy unmarked
+  marked.turn_tide()
+
+  (before, unmarked_before) = (cells_of(marked), cells_of(unmarked))
+  (after, unmarked_after) = (cells_of(two_ages_later(marked)), cells_of(two_ages_later(unmarked)))
+  places = List.filled_by(before.size, k => k)
+
+  // A tenth of the way from pale to mahogany is easy to see.
+  shoreline = places.filter(k => before[k].up.toast > unmarked_before[k].up.toast + 15_000)
+  still_seen = shoreline.count(k => after[k].up.toast > unmarked_after[k].up.toast + 6000)
+  expect shoreline.size > 100 and still_seen > shoreline.size * 9 / 10
+
+  peaks = places.filter(k => before[k].up.height > 24_000)
+  plains = places.filter(k => 6000 < before[k].up.height < 12_000 and before[k].batter == 0)
+  expect mean_toast(after, peaks) > mean_toast(after, plains) + 18_000
+  expect (peaks + plains).all(k => after[k].up.height == before[k].up.height)
+  expect places.all(k => after[k].up.lake == before[k].up.lake)
+}
+
 test "batter still runs downhill in the picture once the pancake has landed askew" {
   var pan = Pan.empty(1)
   pan.fill_ladle()

@@ -1,7 +1,7 @@
 // The mountain ranges that a pancake rumples into when it lands askew.
 import math { tau }
 import shading { Vec2, direction, exp, mix, noise, smoothstep, vec2 }
-import ./cell { Cell }
+import ./cell { Cell, keeps_land }
 import ./flow { depth_of, max_depth }
 import ./weather { chance }
 
@@ -30,6 +30,8 @@ pub fn Landing.ranges(self, seed: u32, tosses: Int) -> List<Range> {
 // Lifts a cell by a share of the range's height. Thin shores and high peaks both fold less, so no
 // number of tosses makes a cliff of the coast or a plateau of the mountains.
 pub fn Range.lift(self, edit cell: Cell, spot: Vec2, share: F32) {
+  claim keeps_land(old cell, cell)
+
   if not cell.is_land() { return }
   height = F32(cell.up.height)
   shape = @shape_at(spot)

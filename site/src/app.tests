@@ -73,8 +73,12 @@ test "the first screen shows an island in a sea of batter, on the iron" {
 }
 
 // `at` is measured from the middle of the glass, in units of its radius.
+fn color_outside(tab: BrowserTab, at: Vec2) -> TestColor {
+  color_at(tab, window_layout.porthole + at * window_layout.porthole_radius * glass_radius)
+}
+
 fn is_sea_outside(tab: BrowserTab, at: Vec2) -> Bool {
-  color = color_at(tab, window_layout.porthole + at * window_layout.porthole_radius * glass_radius)
+  color = color_outside(tab, at)
 
   // The top of the sky is blue too, but brighter.
   color.r < 130 and color.r + 30 < color.b < 200
@@ -99,6 +103,18 @@ test "the batter runs to the bow when the horizon rises, and to the stern when i
   expect is_batter(color_at(tab, downhill)) and is_iron(color_at(tab, -downhill))
   expect is_sea_outside(tab, vec2(0, -0.2)) == is_bow_down
   expect is_sea_outside(tab, vec2(0, 0.2)) == is_bow_down
+}
+
+test "the porthole shows the weather of the voyage in the address" {
+  set_time_limit(15m)
+  (seed, weather, is_fair) = each((6, "Fresh breeze", true), (10, "Heavy swell", false))
+  tab = open_galley("/?seed={seed}")
+  watch(tab, 300ms)
+  expect tab.texts(css(".conditions"))[0].starts_with(weather)
+
+  // Only fair weather has any clear blue sky.
+  sky = [-0.4, 0.0, 0.4].map(x => color_outside(tab, vec2(F32(x), -0.65)))
+  expect sky.any(color => color.b > color.r + 100) == is_fair
 }
 
 test "a tap tosses the pancake into a new age, which the log records and the ladle waters" {

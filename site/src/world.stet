@@ -53,6 +53,10 @@ pub fn World.step(edit self, helm: Vec2) {
   claim Pan.flow called
   claim every Pan.flow(_, tilt, _) returned _ { identical(tilt, @ship.tilt) }
 
+  // The coast is shaped by the ship's own weather, and each tide in the pan leaves a shoreline.
+  claim every Pan.bake(_, wind) returned _ { identical(wind, @ship.wind) }
+  claim if @ship.is_tide_turning() and @cook.flight is none { Pan.turn_tide called }
+
   @ship.step(helm)
   roll(edit @berries, @ship.tilt)
   if @cook.step(edit @pan, @ship) is some(tosser) { @begin_age(tosser) }

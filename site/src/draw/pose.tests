@@ -25,3 +25,23 @@ test "the picture doesn't jump when the pancake lands" {
     expect nearby.any(spot => cell_at(tossed.cells, spot).down == after.up)
   }
 }
+
+test "however the ship leans, the pan is under the whole pancake as it falls, and so is a new pan" {
+  (helm, tides) = (direction(F32(each(0..5)) * 1.3), each(39, 40))
+  var cook = Cook(), pan = Pan.empty(1), ship = Ship(12)
+  for _ in 0..tides { pan.let_coast_spread() }
+  while ship.wind < 0.95 { ship.step(helm) }
+  cook.ask_for_toss(:viewer)
+  for _ in 0..100 {
+    ship.step(helm)
+    _ = cook.step(edit pan, ship)
+  }
+
+  falling = Pose(pan, cook)
+  radius = pan.reach() * falling.scale
+  expect (falling.center - pan_center(pan, cook)).length() + radius < 1
+
+  expect cook.step(edit pan, ship) is not none
+  expect (Pose(pan, cook).center - falling.center).length() < 0.02
+  expect pan.reach().is_near(radius, 0.03)
+}

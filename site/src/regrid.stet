@@ -67,8 +67,6 @@ proof fn source_is_within_reach(cells: Cells, lie: Lie, x: Line, y: Line, column
   if cells.at(column, row).is_land() {
     shrunk_square(column - middle - lie.x, x - middle - lie.x, lie.reach)
     shrunk_square(row - middle - lie.y, y - middle - lie.y, lie.reach)
-    prove 9 * lie.reach * lie.reach + 24 * lie.reach + 8
-      <= 16 * lie.in_larger_pan().reach * lie.in_larger_pan().reach
   }
 }
 

@@ -82,7 +82,6 @@ proof fn walk_is_a_channel(
   )
 
   walk_is_unbroken(dx, dy, paces)
-  prove ground.height_at(cells, x, y, dx, dy, paces) < level
   if paces > 1 {
     walk_is_a_channel(ground, cells, x, y, dx, dy, level, paces - 1)
   }

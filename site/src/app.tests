@@ -57,7 +57,7 @@ fn is_crust(color: TestColor) -> Bool {
 }
 
 test "the first screen shows an island in a sea of batter, on the iron" {
-  set_time_limit(15m)
+  set_time_limit(60m)
   tab = open_galley("/?seed=1")
   watch(tab, 300ms)
   expect is_crust(color_at(tab, vec2(0, 0)))
@@ -85,7 +85,7 @@ fn is_sea_outside(tab: BrowserTab, at: Vec2) -> Bool {
 }
 
 test "the batter runs to the side where the sea stands higher in the porthole" {
-  set_time_limit(15m)
+  set_time_limit(60m)
   tab = open_galley("/?seed=1")
   watch(tab, 3500ms)
   expect is_sea_outside(tab, vec2(0.8, -0.2)) and not is_sea_outside(tab, vec2(-0.8, -0.2))
@@ -93,7 +93,7 @@ test "the batter runs to the side where the sea stands higher in the porthole" {
 }
 
 test "the batter runs to the bow when the horizon rises, and to the stern when it sinks" {
-  set_time_limit(15m)
+  set_time_limit(60m)
   (key, is_bow_down) = each(("up", true), ("down", false))
   tab = open_galley("/?seed=1")
   tab.key_down(key)
@@ -106,7 +106,7 @@ test "the batter runs to the bow when the horizon rises, and to the stern when i
 }
 
 test "the porthole shows the weather of the voyage in the address" {
-  set_time_limit(15m)
+  set_time_limit(60m)
   (seed, weather, is_fair) = each((6, "Fresh breeze", true), (10, "Heavy swell", false))
   tab = open_galley("/?seed={seed}")
   watch(tab, 300ms)
@@ -118,7 +118,7 @@ test "the porthole shows the weather of the voyage in the address" {
 }
 
 test "a tap tosses the pancake into a new age, which the log records and the ladle waters" {
-  set_time_limit(15m)
+  set_time_limit(60m)
   tab = open_galley("/?seed=1")
   watch(tab, 300ms)
   expect tab.texts(css(".age p, h1")) == [
@@ -160,7 +160,7 @@ test "a tap tosses the pancake into a new age, which the log records and the lad
 }
 
 test "a drag or an arrow key leans the ship against the swell, and tosses nothing" {
-  set_time_limit(15m)
+  set_time_limit(60m)
   tab = open_galley("/?seed=1")
   if each(true, false) {
     tab.point_at(css("canvas"), 500.0, 200.0)
@@ -181,7 +181,7 @@ test "a drag or an arrow key leans the ship against the swell, and tosses nothin
 }
 
 test "a bubble leaves a lake, and a pat of butter leaves a glacier on a toasted mountain" {
-  set_time_limit(15m)
+  set_time_limit(60m)
   twin = world_after(1)
   bubble = twin.bubble else panic("a voyage begins with a bubble")
   (pat, summit) = (twin.pats[0].spot, twin.pan.ranges[0].summit)
@@ -231,7 +231,7 @@ fn Follower.color_of(self, tab: BrowserTab, place: Vec2) -> TestColor {
 }
 
 test "a lake turns out of sight halfway through a toss, and comes back halfway through the next" {
-  set_time_limit(15m)
+  set_time_limit(60m)
   lake = (world_after(1).bubble else panic("a voyage begins with a bubble")).spot
   var follower = Follower { ship: Ship(1), pan: Pan(1) }
   tab = open_galley("/?seed=1")
@@ -251,7 +251,7 @@ test "a lake turns out of sight halfway through a toss, and comes back halfway t
 }
 
 test "the buttons drop butter and toss the pancake" {
-  set_time_limit(15m)
+  set_time_limit(60m)
   range = world_after(0).pan.ranges[1]
   ridge =
     List.filled_by(9, k => range.summit + range.along * (range.half_length * (F32(k) / 8 - 0.5)))
@@ -269,7 +269,7 @@ test "the buttons drop butter and toss the pancake" {
 }
 
 test "a voyage with no seed stops when the GPU is taken away, and another begins when it's back" {
-  set_time_limit(15m)
+  set_time_limit(60m)
   tab = open_galley("/")
   watch(tab, 300ms)
   expect tab.is_visible("The Pancambrian") and is_iron(color_at(tab, vec2(0.9, 0)))

@@ -7,21 +7,21 @@ const visible_batter = 400
 const visible_butter = 300
 const visible_lake = 700
 
-// `land` is a share of the pan, `sea` of the bare iron, and `lines_kept` of the lines that the lower
-// face had when the age began. The rest are shares of the land.
+// `land` is a share of the pan, `sea` of the bare iron, and `lines_kept` of the lines that the
+// lower face had when the age began. The rest are shares of the land.
 pub table Measure | least: F64 | most: F64 {
-  land | 25.0 | 75.0
-  sea | 25.0 | 100.0
-  flooded | 0.0 | 30.0
-  golden | 35.0 | 100.0
-  toasted | 0.5 | 50.0
-  burnt | 0.0 | 5.0
-  lowland | 40.0 | 100.0
-  highland | 1.0 | 35.0
-  lakes | 0.2 | 10.0
-  butter | 0.1 | 10.0
-  lines | 5.0 | 35.0
-  lines_kept | 80.0 | 100.0
+  land            | 25.0       | 75.0
+  sea             | 25.0       | 100.0
+  flooded         | 0.0        | 30.0
+  golden          | 35.0       | 100.0
+  toasted         | 0.5        | 50.0
+  burnt           | 0.0        | 5.0
+  lowland         | 40.0       | 100.0
+  highland        | 1.0        | 35.0
+  lakes           | 0.2        | 10.0
+  butter          | 0.1        | 10.0
+  lines           | 5.0        | 35.0
+  lines_kept      | 80.0       | 100.0
 }
 
 // A viewer's lean heaps the sea on one side, and three times the tosses raise and toast more peaks.

@@ -1,5 +1,5 @@
 import ./cell { Face }
-import ./helpers { cells_of, center_of, is_within_reach, land_area, spot_at, total }
+import ./helpers { cells_of, center_of, is_within_reach, land_area, land_of_height, spot_at, total }
 
 test "a puddle runs the way that the pan is tilted, and none of it is lost at the wall" {
   set_time_limit(2m)
@@ -137,6 +137,22 @@ test "a face's shorelines, range and lake can still be read after an age on the 
   expect mean_toast(after, peaks) > mean_toast(after, plains) + 18_000
   expect (peaks + plains).all(k => after[k].up.height == before[k].up.height)
   expect places.all(k => after[k].up.lake == before[k].up.lake)
+}
+
+test "a crater or a range on a dry plain leaves no print on the face underneath" {
+  var pan = Pan(1)
+  pan.cells.update((_, _, edit cell) => { cell = land_of_height(3000) })
+  if each(true, false) {
+    pan.burst(Bubble { spot: Vec2.zero(), radius: 0.06 })
+  } else {
+    pan.rumple(1)
+  }
+
+  pan.bake(0)
+  pan.turn_tide()
+
+  expect cells_of(pan).any(cell => cell.up.height > 5000)
+  expect cells_of(pan).count(cell => cell.down.height != 3000) == 0
 }
 
 test "batter still runs downhill in the picture once the pancake has landed askew" {

@@ -23,12 +23,14 @@ pub spec fn endures(before: Face, after: Face) -> Bool {
   after.height >= before.height and after.toast >= before.toast and after.lake >= before.lake
 }
 
-// Both faces endure, and the lower one keeps its shape, except that its thinnest land may thicken.
+// Both faces endure, and the lower one keeps its shape. Only batter that sets can thicken it, and
+// only where it's thin.
 pub spec fn keeps_land(before: Cell, after: Cell) -> Bool {
   endures(before.up, after.up)
     and endures(before.down, after.down)
     and after.down.lake == before.down.lake
     and after.down.height <= max(before.down.height, base_thickness)
+    and after.down.height - before.down.height <= max(before.batter - after.batter, 0)
 }
 
 pub fn Cell.bare_iron() -> Cell { Cell {} }

@@ -64,7 +64,7 @@ pub fn Cell.cook(edit self, amount: Depth) {
   cooked = min(min(amount, @batter), max_depth - @up.height)
   @batter -= cooked
   @up.height += cooked
-  @down.height = max(@down.height, min(@up.height, base_thickness))
+  @down.height += (min(@up.height, base_thickness) - @down.height).clamp(0, cooked)
 }
 
 // Browns each face to a shade, unless it's darker already.

@@ -1,7 +1,7 @@
 // Moves the batter over the whole pan. If cells only traded with those beside them, a tide would
 // take minutes to cross. So wherever the sea is unbroken, they also trade with some further off.
 // No trade passes through a ridge, however thin it is.
-import ./flow { Depth, exchange }
+import ./flow { Depth, exchange, max_depth }
 import ./grid { Cells, Line, is_in_pan }
 import ./ground { Ground, Stride, dam_is_seen_from_both_ends, four_ways, undammed_way_is_a_channel }
 

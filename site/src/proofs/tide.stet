@@ -56,6 +56,30 @@ pub proof fn batter_never_climbs(
   }
 }
 
+// The picture begins to show batter at about this depth, in microns.
+const visible = 250
+
+// Batter that can be seen never stands beside a plainly lower surface that has room for it,
+// whatever land is around them.
+pub proof fn batter_never_hangs(
+  cells: Cells,
+  x: Line,
+  y: Line,
+  dx: Stride,
+  dy: Stride,
+  ground: Ground,
+) {
+  require Int(dx).abs() + Int(dy).abs() == 1, is_in_pan(x + dx, y + dy)
+
+  spec here = cells.at(x, y).batter
+  spec there = cells.at(x + dx, y + dy).batter
+  spec drop =
+    ground.land_level(cells, x, y, 0, 0) + here - (ground.land_level(cells, x, y, dx, dy) + there)
+  claim if here >= visible and drop >= visible and there <= max_depth - visible {
+    trade(cells, x, y, dx, dy, ground) > 0
+  }
+}
+
 // What one cell gives, the other receives, and none goes over the side of the pan.
 pub proof fn no_trade_loses_batter(
   cells: Cells,

@@ -4,14 +4,16 @@ part of tide
 // What a cell gives to the one at (dx, dy) from it, which is negative if it receives.
 spec fn trade(cells: Cells, x: Line, y: Line, dx: Stride, dy: Stride, ground: Ground) -> Int {
   match (Int(dx).abs(), Int(dy).abs()) {
-    (3, 2) | (2, 3) => to_near(cells, x, y, dx, dy, ground)
+    (1, 0) | (0, 1) => to_near(cells, x, y, dx, dy, ground, side_shares)
+    (3, 2) | (2, 3) => to_near(cells, x, y, dx, dy, ground, near_shares)
     (10, 0) | (0, 10) => to_far(cells, x, y, dx, dy, ground)
     else => 0
   }
 }
 
 pub proof fn only_trades_move_batter(cells: Cells, x: Line, y: Line, ground: Ground) {
-  spec given = trades_four_ways(cells, x, y, 3, 2, ground)
+  spec given = trades_four_ways(cells, x, y, 1, 0, ground)
+    + trades_four_ways(cells, x, y, 3, 2, ground)
     + trades_four_ways(cells, x, y, 2, 3, ground)
     + trades_four_ways(cells, x, y, 10, 0, ground)
   claim next_batter(cells, x, y, ground)

@@ -217,6 +217,15 @@ test "a larger pan keeps the lakes of both faces, as deep as they were" {
   expect syrup_kept.is_near(9.0 / 16.0, 0.02)
 }
 
+// The picture shows the iron through land that's under 750 microns thick.
+test "the pancake's heart isn't worn through by the sixteen larger pans of an hour" {
+  var pan = Pan(1)
+  for _ in 0..16 { pan.change_for_larger() }
+
+  heart = cell_at(pan.cells, pan.heart())
+  expect min(heart.up.height, heart.down.height) >= 750
+}
+
 test "a bubble bursts into a lake with a rim around it, unless it's at sea" {
   var pan = Pan(1)
   before = copy pan

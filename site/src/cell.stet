@@ -37,6 +37,9 @@ pub fn Cell.bare_iron() -> Cell { Cell {} }
 
 pub fn Cell.is_land(self) -> Bool { @up.height > 0 }
 
+// Land that's this thick hides the iron, and the picture fades out any that's thinner.
+pub const solid_height = 750
+
 pub fn Cell.set_batter(edit self, depth: Depth) {
   claim identical(self, Cell { ..old self, batter: depth })
 

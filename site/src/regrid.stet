@@ -1,6 +1,6 @@
 // Maps the pancake onto the grid of a pan that's a third wider, where three cells do for four. That
 // lets it grow forever in the same amount of memory.
-import ./cell { Cell, Thirds, shows_in }
+import ./cell { Cell, Thirds, shows_in, solid_height }
 import ./grid { Cells, Line, cells_across, middle }
 import ./lie { Lie, land_is_within_reach }
 
@@ -34,6 +34,23 @@ pub proof fn every_cell_is_carried_over(
     cells.at(x, y),
     in_larger_pan(cells, drawn_in(x, heart_x), drawn_in(y, heart_y), i32(heart_x), i32(heart_y)),
   )
+}
+
+// Solid land stays solid, except at its edge. So no number of larger pans wears a hole in it.
+pub proof fn no_hole_opens(cells: Cells, x: Line, y: Line, heart_x: Line, heart_y: Line) {
+  require is_solid_across(cells, x, y - 1),
+    is_solid_across(cells, x, y),
+    is_solid_across(cells, x, y + 1)
+
+  claim is_solid(
+    in_larger_pan(cells, drawn_in(x, heart_x), drawn_in(y, heart_y), i32(heart_x), i32(heart_y))
+  )
+}
+
+spec fn is_solid(cell: Cell) -> Bool { min(cell.up.height, cell.down.height) >= solid_height }
+
+spec fn is_solid_across(cells: Cells, x: Int, y: Int) -> Bool {
+  is_solid(cells.at(x - 1, y)) and is_solid(cells.at(x, y)) and is_solid(cells.at(x + 1, y))
 }
 
 pub proof fn land_stays_within_reach(cells: Cells, lie: Lie, x: Line, y: Line) {

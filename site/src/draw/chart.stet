@@ -1,7 +1,7 @@
 // Surveys the cells once in each frame, into textures that the other shaders can read smoothly.
 import graphics { Frame, Output, Texture }
 import shading { Rgba, Vec2, exp, floor, rgba, saturate, smoothstep, vec2 }
-import ../cell { Cell, Face, max_toast }
+import ../cell { Cell, Face, max_toast, solid_height }
 import ../grid { Cells, cell_at, cells_across, spot_of, uv_of }
 
 pub type Chart { land: Texture, liquids: Texture, slopes: Texture }
@@ -66,7 +66,7 @@ inline fn measure(cells: Cells, x: Int, y: Int, outlook: Outlook) -> Output {
     color: rgba(
       height,
       F32(face.toast) / max_toast,
-      saturate(height / 1.5),
+      saturate(height / millimeters(2 * solid_height)),
       millimeters(face.lake),
     ),
     second: rgba(

@@ -146,17 +146,22 @@ fn Face.merged_with(self, next: Face, thirds: Thirds) -> Face {
   }
 }
 
-// The same land, measured in the units of a pan that's a third wider.
+// The same land, measured in the units of a pan that's a third wider. The thinnest is spared, or
+// the oldest land would fade out of the picture.
 pub fn Cell.in_larger_units(self) -> Cell {
   claim shows_in(self, result) and result.is_land() == @is_land()
   claim is_only_rescaled(@up, result.up) and is_only_rescaled(@down, result.down)
 
-  Cell {
-    up: Face { ..@up, height: (@up.height * 3 + 3) / 4 },
-    down: Face { ..@down, height: (@down.height * 3 + 3) / 4 },
-  }
+  Cell { up: @up.in_larger_units(), down: @down.in_larger_units() }
+}
+
+fn Face.in_larger_units(self) -> Face {
+  Face { ..self, height: max((@height * 3 + 3) / 4, min(@height, solid_height)) }
 }
 
 spec fn is_only_rescaled(before: Face, after: Face) -> Bool {
-  0 <= 4 * after.height - 3 * before.height < 4 and after == Face { ..before, height: after.height }
+  is_three_quarters = 0 <= 4 * after.height - 3 * before.height < 4
+  is_spared = after.height == min(before.height, solid_height)
+  (if 3 * before.height >= 4 * solid_height { is_three_quarters } else { is_spared })
+    and after == Face { ..before, height: after.height }
 }

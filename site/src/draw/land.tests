@@ -1,4 +1,4 @@
-import shading { Vec2, saturate }
+import shading { Vec2, saturate, vec2 }
 import ../cell { solid_height }
 
 test "more toast is never drawn paler" {
@@ -27,4 +27,21 @@ fn drawn(microns: Int, toast: F32, place: Vec2) -> Rgb {
 
 test "a new shore isn't drawn paler once the coast has moved on" {
   expect drawn(2000, 0.1, Vec2.zero()).g <= drawn(800, 0.1, Vec2.zero()).g
+}
+
+test "in the same light, land is never drawn paler as it thickens and browns" (
+  across: i8,
+  down: i8,
+  first_toast: u8,
+  is_browning: Bool,
+) {
+  place = vec2(F32(across), F32(down)) / 128
+  var toast = F32(first_toast) / 255
+  var before = drawn(solid_height, toast, place)
+  for microns in solid_height..=12_000 by 5 {
+    if is_browning { toast = min(toast + 0.0002, 1) }
+    after = drawn(microns, toast, place)
+    expect after.r <= before.r and after.g <= before.g and after.b <= before.b
+    before = after
+  }
 }

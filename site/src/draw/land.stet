@@ -34,11 +34,12 @@ pub fn land_color(survey: Survey, place: Vec2) -> Rgba {
   ) - 0.5
   pore = smoothstep(0.55, 0.8, crumb.x + crumb.y)
   riser = riser_of(survey, crumb.x)
-  crisp_edge = smoothstep(1, 0.45, survey.cover)
 
   normal = normal_of(survey.land_slope * (0.5 + riser * 1.3) + crumb * 0.11)
   lace = (billows(place * 34) - 0.5) * 0.2 + crumb.y * 0.04
-  color = crust_color(survey.toast + lace + riser * 0.13 + pore * 0.14 + crisp_edge * 0.4)
+
+  // The land's shape only reaches the light. A tint that followed it would fade as the land grew.
+  color = crust_color(survey.toast + lace + pore * 0.14)
 
   // Light passes into a pancake and comes out warm, so its shadows are never gray.
   shaded = lit(color, normal) * white.mix(rgb(0.82, 0.68, 0.6), survey.shade)

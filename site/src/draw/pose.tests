@@ -45,3 +45,21 @@ test "however the ship leans, the pan is under the whole pancake as it falls, an
   expect (Pose(pan, cook).center - falling.center).length() < 0.02
   expect pan.reach().is_near(radius, 0.03)
 }
+
+test "a pancake that's tossed again at once sets off from where it lies" {
+  var cook = Cook(), pan = Pan.empty(1), ship = Ship(1)
+  cook.ask_for_toss(:viewer)
+  loop {
+    ship.step(vec2(1, 0))
+    if cook.step(edit pan, ship) is not none { break }
+  }
+
+  cook.ask_for_toss(:viewer)
+  var lying = Pose(pan, cook)
+  while cook.flight is none {
+    lying = Pose(pan, cook)
+    _ = cook.step(edit pan, ship)
+  }
+
+  expect (Pose(pan, cook).center - lying.center).length() < 0.02
+}

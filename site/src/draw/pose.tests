@@ -63,3 +63,18 @@ test "a pancake that's tossed again at once sets off from where it lies" {
 
   expect (Pose(pan, cook).center - lying.center).length() < 0.02
 }
+
+test "the pancake never jumps in the picture, however soon it's tossed again" {
+  set_time_limit(5m)
+  (helm, rest, tides) = (direction(F32(each(0..3)) * 2.1), each(0, 25, 60), each(0, 40))
+  var cook = Cook(), pan = Pan.empty(1), ship = Ship(12), catches = 0
+  for _ in 0..tides { pan.let_coast_spread() }
+  while ship.wind < 0.95 { ship.step(helm) }
+  while catches < 3 {
+    before = Pose(pan, cook)
+    if cook.since_catch >= rest { cook.ask_for_toss(:viewer) }
+    ship.step(helm)
+    if cook.step(edit pan, ship) is not none { catches += 1 }
+    expect (Pose(pan, cook).center - before.center).length() < 0.025
+  }
+}

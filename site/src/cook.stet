@@ -35,6 +35,9 @@ pub fn Cook.ask_for_toss(edit self, tosser: Tosser) {
 
 pub fn Cook.has_poured_sea(self) -> Bool { @since_catch >= sea_poured_at }
 
+// Where the pancake's heart is in the picture, while it lies in the pan.
+pub fn Cook.place_of_heart(self, pan: Pan) -> Vec2 { @pan_shift + pan.to_picture(pan.heart()) }
+
 // Returns who tossed the pancake, if it was caught in this step.
 pub fn Cook.step(edit self, edit pan: Pan, ship: Ship) -> Tosser? {
   // A toss lasts under two seconds, and ends in no way but a landing in the pan.
@@ -60,7 +63,7 @@ fn Cook.tend(edit self, edit pan: Pan, ship: Ship) {
   if @since_catch >= toss_at { @ask_for_toss(:cook) }
   if @tosser is not none {
     @ladle.put_away()
-    @flight = Flight(pan.to_picture(pan.heart()), ship.tilt)
+    @flight = Flight(@place_of_heart(pan), ship.tilt)
   }
 }
 

@@ -17,8 +17,7 @@ pub data Pose {
 
 pub fn Pose.new(pan: Pan, cook: Cook) -> Pose {
   heading = direction(pan.heading)
-  flight = cook.flight
-    else return Pose { center: cook.pan_shift + pan.to_picture(pan.heart()), heading }
+  flight = cook.flight else return Pose { center: cook.place_of_heart(pan), heading }
   progress = flight.progress()
   lift = 4 * progress * (1 - progress)
   Pose {

@@ -180,6 +180,19 @@ test "a drag or an arrow key leans the ship against the swell, and tosses nothin
   expect tab.is_visible("The Pancambrian")
 }
 
+test "a second finger on the glass doesn't turn a drag round" {
+  set_time_limit(60m)
+  tab = open_galley("/?seed=1")
+  tab.set_gpu_drawing(false)
+  tab.finger_down(css("canvas"), 500.0, 200.0)
+  tab.finger_move(css("canvas"), 380.0, 200.0)
+  tab.finger_down(css("canvas"), 220.0, 200.0, finger: 2)
+  tab.finger_move(css("canvas"), 370.0, 200.0)
+
+  watch(tab, 1s)
+  expect is_sea_outside(tab, vec2(-0.8, -0.05)) and not is_sea_outside(tab, vec2(0.8, -0.05))
+}
+
 test "a bubble leaves a lake, and a pat of butter leaves a glacier on a toasted mountain" {
   set_time_limit(60m)
   twin = world_after(1)

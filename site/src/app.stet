@@ -28,8 +28,8 @@ view Page(seed: u32? = none) at "/" {
       on.mount={@screen = element}
       on.pointerdown={helm.press(event)}
       on.pointermove={helm.move(event)}
-      on.pointerup={if helm.release() { voyage.toss() }}
-      on.pointercancel={_ = helm.release()}
+      on.pointerup={if helm.release(event) { voyage.toss() }}
+      on.pointercancel={_ = helm.release(event)}
     ></canvas>
     if voyage.has_gpu == false {
       <p class="notice">"This page needs WebGPU."</p>

@@ -7,25 +7,31 @@ const full_drag = 110
 
 data Grip { start: Vec2, now: Vec2, is_drag: Bool = false }
 
-pub type Grips { grip: Grip? = none }
+pub type Grips { by_pointer: Map<Int, Grip> = Map() }
 
 pub fn Grips.new() -> Grips { Grips {} }
 
 // How far the drags lean the ship, where a length of 1 is all the way.
 pub fn Grips.lean(self) -> Vec2 {
-  if @grip is some(grip) and grip.is_drag {
-    (grip.now - grip.start) / full_drag
-  } else {
-    Vec2.zero()
+  var dragged = Vec2.zero()
+  for _, grip in @by_pointer {
+    if grip.is_drag { dragged += grip.now - grip.start }
   }
+
+  dragged / full_drag
 }
 
-pub fn Grips.press(edit self, _pointer: Int, at: Vec2) { @grip = Grip { start: at, now: at } }
+pub fn Grips.press(edit self, pointer: Int, at: Vec2) {
+  @by_pointer[pointer] = Grip { start: at, now: at }
+}
 
-pub fn Grips.move(edit self, _pointer: Int, now: Vec2) {
-  Grip { start, is_drag, .. } = @grip else return
-  @grip = Grip { start, now, is_drag: is_drag or (now - start).length() > longest_tap }
+pub fn Grips.move(edit self, pointer: Int, now: Vec2) {
+  edit grip = @by_pointer.get(pointer) else return
+  grip.now = now
+  if (now - grip.start).length() > longest_tap { grip.is_drag = true }
 }
 
 // Returns true if the press was a tap.
-pub fn Grips.release(edit self, _pointer: Int) -> Bool { @grip.take()?.is_drag == false }
+pub fn Grips.release(edit self, pointer: Int) -> Bool {
+  @by_pointer.swap_remove(pointer)?.is_drag == false
+}

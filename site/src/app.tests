@@ -293,6 +293,15 @@ test "a voyage with no seed stops when the GPU is taken away, and another begins
   expect tab.is_visible("The Pancambrian") and is_iron(color_at(tab, vec2(1.04, 0)))
 }
 
+test "the hint isn't printed over the heading on a phone that's held sideways" {
+  set_time_limit(60m)
+  tab = open_galley("/?seed=1")
+  tab.set_gpu_drawing(false)
+  tab.resize(568, 280)
+  wait(200ms)
+  expect not tab.bounding_box(css(".age")).overlaps(tab.bounding_box(css(".controls")))
+}
+
 test "a browser without a GPU is told what it needs" {
   expect open_tab("/").is_visible("This page needs WebGPU.")
 }

@@ -302,6 +302,38 @@ test "the hint isn't printed over the heading on a phone that's held sideways" {
   expect not tab.bounding_box(css(".age")).overlaps(tab.bounding_box(css(".controls")))
 }
 
+// Phones both ways up, with their browsers' bars showing, and then larger windows.
+const window_sizes = [
+  (320, 480), (360, 560), (390, 660), (540, 240), (568, 280), (640, 280), (667, 330), (740, 290),
+  (844, 340), (932, 380), (640, 400), (540, 420), (901, 481), (600, 600), (620, 600), (768, 950),
+  (1024, 700), (1280, 500), (1920, 950),
+]
+
+test "a long name of an age and the controls all fit in any window, clear of each other" {
+  set_time_limit(60m)
+  tab = open_galley("/?seed=64")
+  tab.set_gpu_drawing(false)
+  wait(200ms)
+  tab.click("Toss")
+  wait(2s)
+  expect tab.texts(css("h1"))[0].ends_with("Carbohydriferous")
+
+  expect window_sizes.filter(((width, height)) => not has_room(tab, width, height)) == []
+}
+
+fn has_room(tab: BrowserTab, width: Int, height: Int) -> Bool {
+  tab.resize(width, height)
+  (heading, controls) = (tab.bounding_box(css(".age")), tab.bounding_box(css(".controls")))
+
+  // A later pan's name can take another line.
+  spare_line = 14.0
+  heading.y + heading.height + spare_line <= controls.y
+    and not tab.overflows_horizontally(css(".age, .controls"))
+    and tab.bounding_boxes(css(".age > *, .controls button")).all(
+      box => 0.0 <= box.x <= F64(width) - box.width and 0.0 <= box.y <= F64(height) - box.height
+    )
+}
+
 test "a browser without a GPU is told what it needs" {
   expect open_tab("/").is_visible("This page needs WebGPU.")
 }

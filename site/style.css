@@ -51,3 +51,11 @@ dialog h2 { font-family: var(--font-heading); }
   .controls > .row > button { min-height: 1.7rem; padding: 0 0.4rem; font-size: 12px; }
   .age, .controls { gap: 0.25em; line-height: 1.25; }
 }
+
+/* A phone that's held sideways has no room for the hint, or for a second row of buttons. */
+@media (orientation: landscape) and (max-height: 340px) {
+  .hint { display: none; }
+  .controls { bottom: 1.5%; }
+  .controls > .row { flex-wrap: nowrap; --gap: 2px; }
+  .controls > .row > button { min-height: 24px; padding: 0 3px; font-size: 11px; }
+}

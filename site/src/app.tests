@@ -248,9 +248,6 @@ test "a lake turns out of sight halfway through a toss, and comes back halfway t
   lake = (world_after(1).bubble else panic("a voyage begins with a bubble")).spot
   var follower = Follower { ship: Ship(1), pan: Pan(1) }
   tab = open_galley("/?seed=1")
-
-  // The page takes no step in its first frame.
-  wait(100ms)
   follower.watch_until(tab, 246)
   for is_lake_up in [true, false] {
     start = copy follower.ship.steps

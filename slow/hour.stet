@@ -7,75 +7,164 @@ import /site/src/grid { cells_across, middle }
 import /site/src/pan { Pan }
 import /site/src/ship { steps_per_second }
 import /site/src/world { World }
-import ./tasting { Measure }
+import ./tasting { Measure, Viewer, visible_butter }
 
 // Checks an hour of Pancake Tides.
 data Options {
-  seed: u32 = 1,  // which voyage to sail
-  meddle: Bool,   // tap every twenty seconds, add butter and lean the ship, as a viewer might
+  seed: u32 = 1,            // which voyage to sail
+  meddle: Bool,             // tap every twenty seconds, add butter and lean the ship
+  tap_every: Duration?,     // tap at this interval, such as 7s or 500ms
+  tap_for: Duration?,       // stop those taps after this long, and see that the country recovers
+  sail_for: Duration = 1h,  // how long the voyage lasts
 }
 
 Options is cli.Cli
 
+// `new_pan_at` is the step at which the latest larger pan came in, and `buttered` has each minute
+// in which there was butter on the land.
+type Voyage {
+  options: Options,
+  world: World,
+  faults: List<Text> = [],
+  new_pan_at: Int? = none,
+  buttered: Set<Int> = Set(),
+}
+
 fn main() -> u8 {
   options = cli.read<Options>("hour") catch e { return cli.report(e) }
-  faults = sail(options)
-  for fault in faults { Console.print("FAILED: {fault}") }
-  if not faults.is_empty() { return 1 }
-  Console.print("The hour passed.")
+  var voyage = Voyage { options, world: World(options.seed) }
+  voyage.sail()
+  for fault in voyage.faults { Console.print("FAILED: {fault}") }
+  if not voyage.faults.is_empty() { return 1 }
+  Console.print("The voyage passed.")
   0
 }
 
-fn sail(options: Options) -> List<Text> {
-  var world = World(options.seed), faults = List<Text>()
+fn steps_in(time: Duration) -> Int { max(time.ms() * steps_per_second / 1000, 1) }
+
+fn Voyage.sail(edit self) {
   Console.print("age" + Measure.all.map(measure => measure.name.pad_start(11)).join(""))
-  while world.ship.seconds() < 3600.0 {
-    age = world.ages.size
-    for fault in live_an_age(edit world, options) { faults.push("in age {age}, {fault}") }
+  @sail_until(min(@options.tap_for else @options.sail_for, @options.sail_for))
+  if @world.ship.steps < steps_in(@options.sail_for) {
+    @ease_off()
+  } else {
+    @check_that_it_formed()
   }
 
-  if world.ages.size < 60 { faults.push("there were only {world.ages.size} ages") }
-  if world.pan.pans_outgrown < 10 {
-    faults.push("it outgrew only {world.pan.pans_outgrown} pans")
-  }
-
-  faults
+  (ages, pans) = (@world.ages.size, @world.pan.pans_outgrown)
+  Console.print("There were {ages} ages, and it outgrew {pans} pans.")
+  if ages < @options.sail_for.ms() / 60_000 { @faults.push("there were only {ages} ages") }
 }
 
-// Steps the world from one catch to the next, and returns what was wrong.
-fn live_an_age(edit world: World, options: Options) -> List<Text> {
-  (age, pans, first) = (world.ages.size, copy world.pan.pans_outgrown, cells_of(world.pan))
-  while world.cook.flight is none { step(edit world, options) }
-  last = cells_of(world.pan)
-  var faults = taste(age, first, last, options)
-  if not has_endured(first, last) { faults.push("some land sank, grew paler or lost its lake") }
-  if not is_within_reach(world.pan) { faults.push("the land spread beyond its reach") }
+fn Voyage.sail_until(edit self, time: Duration) {
+  while @world.ship.steps < steps_in(time) { @live_an_age() }
+}
 
-  while world.cook.flight is not none { step(edit world, options) }
-  if world.pan.pans_outgrown == pans and land_area(cells_of(world.pan)) < land_area(last) {
+// Taps that are 6.7 seconds apart leave the pancake five in the pan. At a quicker pace, the country
+// needn't form.
+fn Voyage.check_that_it_formed(edit self) {
+  (minutes, pans) = (@options.sail_for.ms() / 60_000, @world.pan.pans_outgrown)
+  if @options.tap_every is some(interval) and steps_in(interval) < steps_in(6.667s) { return }
+
+  pans_an_hour = if @options.tap_every is none { 10 } else { 8 }
+  if pans < pans_an_hour * minutes / 60 { @faults.push("it outgrew only {pans} pans") }
+  if @options.tap_every is none { return }
+
+  cells = cells_of(@world.pan)
+  lakes = Measure.lakes.of_age(cells, cells)
+  if lakes < 1.0 {
+    @faults.push("lakes were only {lakes.to_fixed(1)}% at the end")
+  }
+
+  for minute in 1..minutes {
+    if not @buttered.has(minute) { @faults.push("there was no butter in minute {minute + 1}") }
+  }
+}
+
+// Sails the rest of the voyage, after the last tap.
+fn Voyage.ease_off(edit self) {
+  tapped = copy @world.pan
+  @sail_until(@options.sail_for)
+  if in_real_size(@world.pan, cell => cell.is_land())
+      <= in_real_size(tapped, cell => cell.is_land()) * 1.25 {
+    @faults.push("the land didn't spread once the taps had stopped")
+  }
+
+  if in_real_size(@world.pan, has_lake) <= in_real_size(tapped, has_lake) * 1.25 {
+    @faults.push("there were no new lakes once the taps had stopped")
+  }
+}
+
+fn has_lake(cell: Cell) -> Bool { cell.up.lake > 0 or cell.down.lake > 0 }
+
+// The area of some cells, in a unit that's the same for every pan.
+fn in_real_size(pan: Pan, counts: fn(Cell) -> Bool) -> F64 {
+  F64(cells_of(pan).count(counts)) * pan.meters_across().powi(2)
+}
+
+// Steps the world from one catch to the next.
+fn Voyage.live_an_age(edit self) {
+  (age, pans, first) = (@world.ages.size, copy @world.pan.pans_outgrown, cells_of(@world.pan))
+  while @world.cook.flight is none { @step() }
+  last = cells_of(@world.pan)
+  var faults = @taste(first, last)
+  if not has_endured(first, last) { faults.push("some land sank, grew paler or lost its lake") }
+  if not is_within_reach(@world.pan) { faults.push("the land spread beyond its reach") }
+
+  while @world.cook.flight is not none { @step() }
+  if @world.pan.pans_outgrown != pans {
+    @new_pan_at = @world.ship.steps
+  } else if land_area(cells_of(@world.pan)) < land_area(last) {
     faults.push("the catch lost some land")
   }
 
-  faults
+  for fault in faults { @faults.push("in age {age}, {fault}") }
 }
 
-fn step(edit world: World, options: Options) {
-  if world.ship.seconds() > 3700.0 { panic("an age never ended") }
-  if not options.meddle { return world.step(Vec2.zero()) }
+fn Voyage.step(edit self) {
+  now = copy @world.ship.steps
+  if now > steps_in(@options.sail_for + 100s) { panic("an age never ended") }
+  if @is_tap_due() { @world.toss() }
+  if @options.meddle { meddle(edit @world) } else { @world.step(Vec2.zero()) }
+  if now % steps_per_second == 0
+      and cells_of(@world.pan).any(cell => cell.butter > visible_butter) {
+    @buttered.add(now / steps_in(1m))
+  }
+}
 
-  (round, steps) =
-    (world.ship.steps / (20 * steps_per_second), world.ship.steps % (20 * steps_per_second))
-  if steps == 10 * steps_per_second { world.add_butter() }
-  if steps == 19 * steps_per_second { world.toss() }
+fn Voyage.is_tap_due(self) -> Bool {
+  interval = @options.tap_every else return false
+  now = @world.ship.steps + 1
+  if @options.tap_for is some(time) and now > steps_in(time) { return false }
+  now % steps_in(interval) == 0
+}
+
+fn meddle(edit world: World) {
+  (round, steps) = (world.ship.steps / steps_in(20s), world.ship.steps % steps_in(20s))
+  if steps == steps_in(10s) { world.add_butter() }
+  if steps == steps_in(19s) { world.toss() }
   world.step(if round % 3 == 1 { direction(F32(round)) } else { Vec2.zero() })
 }
 
-fn taste(age: Int, first: [Cell], last: [Cell], options: Options) -> List<Text> {
-  var row = "{age}".pad_start(3), faults = List<Text>()
+// Whose limits apply to the age that has just ended. Once the taps have stopped, the country has
+// until the last age to recover.
+fn Voyage.viewer(self) -> Viewer {
+  is_last_age = @world.ship.steps + steps_in(2s) >= steps_in(@options.sail_for)
+  has_recovered = is_last_age and (@options.tap_for else @options.sail_for) < @options.sail_for
+  if @options.tap_every is not none and not has_recovered { return :tapping }
+  if @options.meddle { :meddling } else { :watching }
+}
+
+fn Voyage.taste(self, first: [Cell], last: [Cell]) -> List<Text> {
+  // A larger pan comes in empty, and may take ten seconds to get its sea.
+  is_pan_new = @new_pan_at is some(step) and @world.ship.steps < step + steps_in(10s)
+
+  var row = "{@world.ages.size}".pad_start(3), faults = List<Text>()
   for measure in Measure.all {
     value = measure.of_age(first, last)
     row.add(value.to_fixed(1).pad_start(11))
-    if not measure.allows(value, options.meddle) {
+    if measure == :sea and is_pan_new and @viewer() == :tapping { continue }
+    if not measure.allows(value, @viewer()) {
       faults.push("{measure.name} was {value.to_fixed(1)}%")
     }
   }

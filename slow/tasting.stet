@@ -4,7 +4,7 @@ import /site/src/grid { cells_across, pan_radius }
 
 // These are about where the picture begins to show batter, butter and syrup, in microns.
 const visible_batter = 400
-const visible_butter = 300
+pub const visible_butter = 300
 const visible_lake = 700
 
 // `land` is a share of the pan, `sea` of the bare iron, and `lines_kept` of the lines that the
@@ -24,13 +24,17 @@ pub table Measure | least: F64 | most: F64 {
   lines_kept      | 80.0       | 100.0
 }
 
+pub type Viewer = watching | meddling | tapping
+
 // A viewer's lean heaps the sea on one side, and three times the tosses raise and toast more peaks.
-pub fn Measure.allows(self, value: F64, is_meddled_with: Bool) -> Bool {
+// One who taps at any other pace is only promised those three limits.
+pub fn Measure.allows(self, value: F64, viewer: Viewer) -> Bool {
   match self {
-    :sea if is_meddled_with => value >= 15.0
-    :burnt if is_meddled_with => value <= 10.0
-    :highland if is_meddled_with => @least <= value <= 50.0
-    else => @least <= value <= @most
+    :sea if viewer != :watching => value >= 15.0
+    :burnt if viewer != :watching => value <= 10.0
+    :highland if viewer == :meddling => @least <= value <= 50.0
+    :highland if viewer == :tapping => value <= 50.0
+    else => viewer == :tapping or @least <= value <= @most
   }
 }
 

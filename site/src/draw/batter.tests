@@ -1,4 +1,4 @@
-import ./helpers { Look, level_land }
+import ./helpers { Look, Place, level_land }
 import ./land { land_color }
 
 // The picture at one place, where the sea is drawn over the land.
@@ -23,7 +23,7 @@ test "over the darkest land, a film that's halfway to cream in brightness is car
 test "over golden land and the darkest land, batter's hue is between the crust's and the sea's" {
   land = level_land(each(0.25, 1))
   looks = depths().map(depth => under_batter(land, depth, Vec2.zero()))
-  expect looks.all(look => look.has_hue_between(looks[0], looks[looks.size - 1]))
+  expect looks.all(look => look.has_hue_between(looks[0], looks[looks.size - 1], 3))
 }
 
 test "the land shows through the shallows, but not through the deep" {
@@ -33,4 +33,15 @@ test "the land shows through the shallows, but not through the deep" {
   golden = under_batter(level_land(0.25), depth, Vec2.zero())
   expect (shaded.lightness < sunny.lightness - 0.005) == shows
   expect (sunny.lightness < golden.lightness - 0.05) == shows
+}
+
+test "no depth of batter turns any land gray, whatever its shade, its slope and its light" (
+  place: Place,
+) {
+  looks = depths().map(depth => under_batter(place.land(), depth, place.at()))
+  (land, sea) = (looks[0], looks[looks.size - 1])
+  for look in looks {
+    expect look.grayness(land, sea) < 0.05
+    expect look.has_hue_between(land, sea, 5)
+  }
 }

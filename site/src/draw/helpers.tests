@@ -1,5 +1,5 @@
 // Ways to judge a color, which the tests of the batter and the steam share.
-import shading { Rgb, Rgba, Vec2, saturate }
+import shading { Rgb, Rgba, Vec2, mix, saturate, vec2 }
 import ./chart { Survey }
 
 pub fn level_land(toast: F32) -> Survey {
@@ -13,6 +13,20 @@ pub fn level_land(toast: F32) -> Survey {
     shade: 0,
     land_slope: Vec2.zero(),
     liquid_slope: Vec2.zero(),
+  }
+}
+
+// Any place on the land, for a test to generate.
+pub data Place { x: i8, y: i8, toast: u8, shade: u8, slope: (i8, i8), is_lake: Bool }
+
+pub fn Place.at(self) -> Vec2 { vec2(F32(@x), F32(@y)) / 200 }
+
+pub fn Place.land(self) -> Survey {
+  Survey {
+    ..level_land(F32(@toast) / 255),
+    shade: F32(@shade) / 255,
+    lake: if @is_lake { 2 } else { 0 },
+    land_slope: vec2(F32(@slope.0), F32(@slope.1)) / 100,
   }
 }
 
@@ -32,7 +46,14 @@ pub fn Look.new(over: Rgba, under: Rgb) -> Look {
   }
 }
 
-// This allows three degrees either way.
-pub fn Look.has_hue_between(self, one: Look, other: Look) -> Bool {
-  min(one.hue, other.hue) - 3 <= @hue <= max(one.hue, other.hue) + 3
+pub fn Look.has_hue_between(self, one: Look, other: Look, degrees_to_spare: F32) -> Bool {
+  min(one.hue, other.hue) - degrees_to_spare <= @hue <= max(one.hue, other.hue) + degrees_to_spare
+}
+
+// A color between brown and cream looks gray if it has lost more of the brown's saturation than it
+// has gained of the cream's lightness. This is by how much. Pale land has no brown to lose.
+pub fn Look.grayness(self, land: Look, cream: Look) -> F32 {
+  if land.lightness > cream.lightness - 0.25 { return 0 }
+  progress = saturate((@lightness - land.lightness) / (cream.lightness - land.lightness))
+  mix(land.saturation, cream.saturation, progress) - @saturation
 }

@@ -35,7 +35,7 @@ pub fn draw(world: World, canvas: HTMLCanvasElement) {
     draw_pancake(edit pass, world, chart, pose)
     if world.bubble is some(bubble) { draw_bubble(edit pass, bubble, world.pan, center) }
     for pat in world.pats { draw_pat(edit pass, pat, world.pan, center) }
-    draw_steam(edit pass, world)
+    draw_steam(edit pass, world, chart, pose)
     draw_ladle(edit pass, layout, world.cook.ladle, world.cook.pan_shift)
   })
 }

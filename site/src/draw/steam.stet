@@ -2,14 +2,17 @@
 import gpu
 import graphics { RenderPass }
 import math { tau }
-import shading { Quad, Vec2, direction, exp, fract, noise, random, rgb, smoothstep }
+import shading { Quad, Rgb, Vec2, direction, exp, fract, noise, random, rgb, smoothstep }
 import ../world { World }
+import ./chart { Chart, Survey }
+import ./pose { Pose }
 
 const wisp_count = 12
 
 data Wisp { center: Vec2, radius: F32, thickness: F32, curl: F32 }
 
-pub fn draw_steam(edit pass: RenderPass, world: World) {
+pub fn draw_steam(edit pass: RenderPass, world: World, chart: Chart, pose: Pose) {
+  heart = world.pan.heart()
   pass.draw_quads(
     gpu.Buffer.of(List.filled_by(wisp_count, k => Wisp(world, k))),
     :alpha,
@@ -18,11 +21,13 @@ pub fn draw_steam(edit pass: RenderPass, world: World) {
       at = pixel.uv * 2 - 1
       threads =
         smoothstep(0.35, 0.95, noise(at * 2.5 + noise(at * 2 + wisp.curl) * 2.5 - wisp.curl))
-      rgb(1, 0.97, 0.92)
+      steam_color(chart.survey(heart + pose.part_at(pixel.position_2d() - pose.center)))
         .with_alpha(threads * smoothstep(1, 0.1, at.length()).powi(2) * wisp.thickness)
     },
   )
 }
+
+fn steam_color(_below: Survey) -> Rgb { rgb(1, 0.97, 0.92) }
 
 // Steam rises straight up, so from the tilted deck it's seen to drift uphill.
 fn Wisp.new(world: World, number: Int) -> Wisp {

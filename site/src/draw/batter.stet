@@ -3,6 +3,7 @@ import shading {
   Rgb, Rgba, Vec2, Vec3, fract, floor, mix, noise, rgb, sin, smoothstep, sqrt, transparent, vec2,
 }
 import ./chart { Survey }
+import ./land { stain_from_below }
 import ./paint { gleam, normal_of, to_lamp }
 
 const cream = rgb(0.95, 0.85, 0.6)
@@ -30,8 +31,8 @@ pub fn sea_color(survey: Survey, at: Vec2, time: F32) -> Rgba {
   color = custard.mix(cream, smoothstep(0, 4, survey.batter))
   edge = 0.22 + noise(at * 17) * 0.25
   cover = smoothstep(edge, edge + 0.02 + survey.liquid_slope.length() * 0.3, survey.batter)
-  glossy(color, normal).opaque()
-    * (cover * mix(1 - survey.cover * 0.5, 1, smoothstep(0.2, 2.6, survey.batter)))
+  (glossy(color, normal) * stain_from_below(survey)).opaque()
+    * (cover * (1 - survey.cover * survey.clearness() * 0.5))
 }
 
 // The slope of the pinhead bubbles that swell and vanish all over the sea.

@@ -20,6 +20,12 @@ pub data Survey {
   liquid_slope: Vec2,
 }
 
+// This is 1 where there's no batter, and 0 where it's deep enough to hide what's below.
+pub fn Survey.clearness(self) -> F32 { smoothstep(2.6, 0.2, @batter) }
+
+// This is 1 on dry land, and 0 on the iron or under deep batter.
+pub fn Survey.land_shown(self) -> F32 { @clearness() * smoothstep(0.35, 0.5, @cover) }
+
 // Which face is seen, and which way the lamp lies across the cells.
 pub data Outlook { is_underside: Bool, to_lamp: Vec2 }
 

@@ -25,6 +25,13 @@ pub fn crust_color(toast: F32) -> Rgb {
     .mix(mahogany, saturate(toast * 4 - 3))
 }
 
+// White that's laid thinly over brown looks mauve. So whatever pale thing lets the land show
+// through is multiplied by this, which is a few shades lighter than that land.
+pub fn stain_from_below(survey: Survey) -> Rgb {
+  darkness = max(survey.toast + survey.shade * 0.2, smoothstep(0.7, 0.95, survey.lake))
+  crust_color(darkness * survey.land_shown() * 0.6).over(just_set)
+}
+
 // `place` is measured from the pancake's heart, so that its crumb moves with it.
 pub fn land_color(survey: Survey, place: Vec2) -> Rgba {
   if survey.cover < 0.3 { return transparent }

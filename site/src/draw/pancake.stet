@@ -40,10 +40,13 @@ fn draw_sea(edit pass: RenderPass, world: World, chart: Chart) {
   // A new pan comes in empty.
   if pan_change(world.pan, world.cook) > 0.5 { return }
   (heading, back) = (direction(world.pan.heading), direction(-world.pan.heading))
-  time = F32(world.ship.seconds())
+  (time, has_land) = (F32(world.ship.seconds()), world.cook.flight is none)
   stamp(edit pass, pan_center(world.pan, world.cook), 1, at => {
     survey = chart.survey(at.rotate(back))
-    sea_color(Survey { ..survey, liquid_slope: survey.liquid_slope.rotate(heading) }, at, time)
+
+    // Land that's in the air doesn't show through the sea.
+    cover = if has_land { survey.cover } else { 0 }
+    sea_color(Survey { ..survey, cover, liquid_slope: survey.liquid_slope.rotate(heading) }, at, time)
       * inside(at.length() - 0.985)
   })
 }

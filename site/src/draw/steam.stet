@@ -5,6 +5,7 @@ import math { tau }
 import shading { Quad, Rgb, Vec2, direction, exp, fract, noise, random, rgb, smoothstep }
 import ../world { World }
 import ./chart { Chart, Survey }
+import ./land { stain_from_below }
 import ./pose { Pose }
 
 const wisp_count = 12
@@ -12,7 +13,7 @@ const wisp_count = 12
 data Wisp { center: Vec2, radius: F32, thickness: F32, curl: F32 }
 
 pub fn draw_steam(edit pass: RenderPass, world: World, chart: Chart, pose: Pose) {
-  heart = world.pan.heart()
+  (heart, is_airborne) = (world.pan.heart(), world.cook.flight is not none)
   pass.draw_quads(
     gpu.Buffer.of(List.filled_by(wisp_count, k => Wisp(world, k))),
     :alpha,
@@ -21,13 +22,17 @@ pub fn draw_steam(edit pass: RenderPass, world: World, chart: Chart, pose: Pose)
       at = pixel.uv * 2 - 1
       threads =
         smoothstep(0.35, 0.95, noise(at * 2.5 + noise(at * 2 + wisp.curl) * 2.5 - wisp.curl))
-      steam_color(chart.survey(heart + pose.part_at(pixel.position_2d() - pose.center)))
+      below = chart.survey(heart + pose.part_at(pixel.position_2d() - pose.center))
+      steam_color(Survey { ..below, batter: if is_airborne { 0 } else { below.batter } })
         .with_alpha(threads * smoothstep(1, 0.1, at.length()).powi(2) * wisp.thickness)
     },
   )
 }
 
-fn steam_color(_below: Survey) -> Rgb { rgb(1, 0.97, 0.92) }
+// Steam is white over the iron and the sea, and takes on the warmth of the land.
+fn steam_color(below: Survey) -> Rgb {
+  rgb(1, 0.97, 0.92).mix(rgb(1, 0.88, 0.62), below.land_shown()) * stain_from_below(below)
+}
 
 // Steam rises straight up, so from the tilted deck it's seen to drift uphill.
 fn Wisp.new(world: World, number: Int) -> Wisp {

@@ -36,3 +36,20 @@ test "the cook changes the pan only when the pancake fills it" {
   _ = until_catch(edit cook, edit pan, Vec2.zero())
   expect pan.pans_outgrown == changes
 }
+
+// The land that's raised by a landing after so many steps in the pan, in microns over all cells.
+fn raised_after(rest: Int) -> Int {
+  var cook = Cook { since_catch: rest - 1 }, pan = Pan(1)
+  cook.ask_for_toss(:viewer)
+  _ = until_catch(edit cook, edit pan, Vec2.zero())
+  before = total(pan, cell => cell.up.height)
+  for _ in 0..settled_at { _ = cook.step(edit pan, Ship(1)) }
+  total(pan, cell => cell.up.height) - before
+}
+
+test "every landing rumples, but a pancake that has barely rested rumples very little" {
+  (barely, briefly) = (raised_after(settled_at + 1), raised_after(2 * steps_per_second))
+  (rested, fully) = (raised_after(20 * steps_per_second), raised_after(54 * steps_per_second))
+  expect (F64(fully) / 53_220_663.0).is_near(1.0, 0.001)
+  expect 0 < barely < briefly < rested / 8 and rested < fully
+}

@@ -85,7 +85,21 @@ fn Cook.follow_flight(edit self, edit pan: Pan, ship: Ship) -> Tosser? {
 
 // A pancake rumples more in a rough sea, and less if it has had little time to rise.
 fn Cook.force_of_landing(self, ship: Ship) -> F32 {
-  mix(0.45, 1, ship.wind) * mix(0.5, 1, F32(@since_catch) / toss_at)
+  mix(0.45, 1, ship.wind) * (F32(rise_after(@since_catch)) / fully_risen)
+}
+
+const fully_risen = 2 * toss_at
+
+// How far a pancake has risen after some steps in the pan.
+fn rise_after(rest: Int) -> Int {
+  claim if rest > 0 { result > 0 }
+  claim if rest == toss_at { result == fully_risen }
+
+  // A toss every twenty seconds leaves 1,100 steps in the pan. However that time is cut up, it's
+  // worth no more than 67% of the cook's own toss.
+  claim if rest >= 0 { result * 1100 * 100 <= rest * fully_risen * 67 }
+
+  toss_at + rest
 }
 
 // The cook moves the pan no further than the catch needs, so the pancake lands off center.

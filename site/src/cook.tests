@@ -1,5 +1,6 @@
 import shading { vec2 }
 import ./helpers { land_area, total }
+import ./pan { tiny_pan }
 
 // Returns who tossed the pancake, and how many steps passed before it was caught.
 fn until_catch(edit cook: Cook, edit pan: Pan, helm: Vec2) -> (Tosser, Int) {
@@ -52,4 +53,41 @@ test "every landing rumples, but a pancake that has barely rested rumples very l
   (rested, fully) = (raised_after(20 * steps_per_second), raised_after(54 * steps_per_second))
   expect (F64(fully) / 53_220_663.0).is_near(1.0, 0.001)
   expect 0 < barely < briefly < rested / 8 and rested < fully
+}
+
+// How many steps a pancake can lie in the pan between two tosses.
+type Rest = Int where settled_at < it <= toss_at
+type Rests = List<Rest> where it.size <= 12
+
+// Taps so that the pancake leaves the pan after this rest, which it must do at once.
+fn toss_after(edit cook: Cook, edit pan: Pan, rest: Rest) {
+  ship = Ship(1)
+  while cook.since_catch < rest - 1 { _ = cook.step(edit pan, ship) }
+  cook.ask_for_toss(:viewer)
+  _ = cook.step(edit pan, ship)
+  expect cook.flight is not none
+}
+
+fn catch_it(edit cook: Cook, edit pan: Pan) {
+  ship = Ship(1)
+  while cook.step(edit pan, ship) is none {}
+}
+
+// The heights of the main ranges that some landings raise, added up.
+fn ranges_after(rests: [Rest]) -> F32 {
+  var cook = Cook { since_catch: 0 }, pan = tiny_pan(), heights: F32 = 0
+  for rest in rests {
+    toss_after(edit cook, edit pan, rest)
+    catch_it(edit cook, edit pan)
+    heights += pan.ranges[0].height
+  }
+
+  heights
+}
+
+test "no rhythm of tosses raises more than 67% of the cook's own in each twenty seconds" (
+  rests: Rests,
+) {
+  seconds = F32(rests.sum(rest => rest + 100)) / steps_per_second
+  expect ranges_after(rests) <= ranges_after([toss_at]) * 0.67 * seconds / 20
 }

@@ -89,8 +89,10 @@ fn Cook.force_of_landing(self, ship: Ship) -> F32 {
 }
 
 const fully_risen = 2 * toss_at
+const rested_at = 20 * steps_per_second
 
-// How far a pancake has risen after some steps in the pan.
+// How far a pancake has risen after some steps in the pan. It rises steadily from nothing until
+// it has rested, and then more slowly.
 fn rise_after(rest: Int) -> Int {
   claim if rest > 0 { result > 0 }
   claim if rest == toss_at { result == fully_risen }
@@ -99,7 +101,7 @@ fn rise_after(rest: Int) -> Int {
   // worth no more than 67% of the cook's own toss.
   claim if rest >= 0 { result * 1100 * 100 <= rest * fully_risen * 67 }
 
-  toss_at + rest
+  min(toss_at + rest, rest * (toss_at + rested_at) / rested_at)
 }
 
 // The cook moves the pan no further than the catch needs, so the pancake lands off center.

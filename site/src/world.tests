@@ -1,5 +1,7 @@
 import shading { vec2 }
+import ./grid { cells_across, is_in_pan }
 import ./helpers { cells_of, center_of, has_endured, is_within_reach, land_area, total }
+import ./pan { tiny_pan }
 import ./ship { view_outside }
 
 // Steps the world, and checks every cell of both faces each time.
@@ -82,6 +84,63 @@ test "a pancake that's tossed without a rest gets no nearer to a larger pan" {
 
   expect world.ship.is_tide_turning() and world.cook.flight is none
   expect world.ages.size == 3 and world.pan.lie.reach == 100
+}
+
+// The percentage of the bare iron that has enough batter on it to see.
+fn sea_in(pan: Pan) -> Int {
+  var iron = 0, sea = 0
+  for k, cell in cells_of(pan) {
+    if cell.is_land() or not is_in_pan(k % cells_across, k / cells_across) { continue }
+    iron += 1
+    if cell.batter > 400 { sea += 1 }
+  }
+
+  100 * sea / iron
+}
+
+// Taps twice a second until the pancake leaves the pan, and returns the sea that it left there.
+fn sea_as_age_ends(edit world: World) -> Int {
+  age = world.ages.size + 1
+  while world.ages.size < age or world.cook.flight is none {
+    if world.ship.steps % 30 == 29 { world.toss() }
+    world.step(Vec2.zero())
+  }
+
+  sea_in(world.pan)
+}
+
+test "with two taps a second, the pan keeps its sea, and a new age begins every two seconds" {
+  set_time_limit(20m)
+  var world = World(7)
+  for _ in 0..8 { expect sea_as_age_ends(edit world) >= 15 }
+  expect world.ages.size == 9 and world.ship.steps == 30 + 8 * 2 * steps_per_second
+}
+
+test "with two taps a second, a larger pan still gets its sea" {
+  set_time_limit(10m)
+  var world = World(7)
+  while not world.pan.lie.fills_pan() { world.pan.let_coast_spread() }
+  _ = sea_as_age_ends(edit world)
+  expect world.pan.pans_outgrown == 1
+  expect sea_as_age_ends(edit world) >= 15
+}
+
+test "a tap while the ladle is out tosses the pancake at once, and it's caught" {
+  var world = World(1)
+  world.pan = tiny_pan()
+  world.toss()
+  while world.ages.size == 1 or world.cook.since_catch < steps_per_second {
+    world.step(Vec2.zero())
+  }
+
+  expect world.cook.ladle.nearness > 0.5
+  world.toss()
+  world.step(Vec2.zero())
+  expect world.cook.flight is not none
+
+  for _ in 0..100 { world.step(Vec2.zero()) }
+  expect world.cook.flight is none
+  expect world.ages.map(age => age.tosser) == [none, some(:viewer), some(:viewer)]
 }
 
 test "a seed always begins with the same country, and another seed with another" {

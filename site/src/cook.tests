@@ -91,3 +91,36 @@ test "no rhythm of tosses raises more than 67% of the cook's own in each twenty 
   seconds = F32(rests.sum(rest => rest + 100)) / steps_per_second
   expect ranges_after(rests) <= ranges_after([toss_at]) * 0.67 * seconds / 20
 }
+
+// For each step of a voyage, how much of a ladleful was poured, and whether the pancake was caught.
+// The rests are repeated for as long as it takes.
+fn ladling_with(rests: [Rest], steps: Int) -> List<(F32, Bool)> {
+  var cook = Cook { since_catch: 0 }, pan = tiny_pan(), catches = 0, log = List<(F32, Bool)>()
+  ship = Ship(1)
+  for _ in 0..steps {
+    if cook.since_catch == rests[catches % rests.size] - 1 { cook.ask_for_toss(:viewer) }
+    (before, was_airborne) = (cook.ladle.poured(), cook.flight is not none)
+    is_caught = cook.step(edit pan, ship) is not none
+    poured = max(cook.ladle.poured() - before, 0)
+    expect poured == 0 or not was_airborne
+    if is_caught { catches += 1 }
+    log.push((poured, is_caught))
+  }
+
+  log
+}
+
+test "whatever the rhythm of the taps, a whole ladleful is poured within ten seconds of a catch" (
+  first: Rest,
+  others: Rests,
+  is_quick: Bool,
+) {
+  rests: List<Rest> = ([first] + others).map(rest => if is_quick { 17 + rest % 300 } else { rest })
+  ten_seconds = 10 * steps_per_second
+  log = ladling_with(rests, rests.sum(rest => rest + 100) + 2 * ten_seconds)
+  for step, (_, is_caught) in log[..log.size - ten_seconds] {
+    if is_caught {
+      expect log[step..step + ten_seconds].sum(entry => entry.0) > 0.999
+    }
+  }
+}

@@ -2,7 +2,7 @@
 import shading { Vec2, mix, smoothstep }
 import ./flight { Flight }
 import ./grid { pan_radius }
-import ./ladle { Ladle }
+import ./ladle { Ladle, approach_steps, slowest_pour }
 import ./lie { most_skew }
 import ./pan { Pan }
 import ./ship { Ship, steps_per_second }
@@ -11,18 +11,21 @@ import ./ship { Ship, steps_per_second }
 const settled_at = 16
 const first_ladle_at = 20
 const sea_poured_at = 4 * steps_per_second
+const ladle_empty_at = first_ladle_at + approach_steps + slowest_pour
 const second_ladle_at = 28 * steps_per_second
 const toss_at = 54 * steps_per_second
 
 pub type Tosser = cook | viewer
 
 // `pan_shift` is how far the cook has moved the pan off the burner. The voyage begins partway
-// through the routine, so that there's soon a toss to see.
+// through the routine, so that there's soon a toss to see. `last_rest` is how many steps the
+// pancake lay in the pan before the latest toss.
 pub type Cook {
   pub readonly flight: Flight? = none,
   pub readonly pan_shift: Vec2 = Vec2.zero(),
   pub readonly ladle: Ladle = Ladle(),
   pub readonly since_catch: Int = 20 * steps_per_second,
+  last_rest: Int = toss_at,
   tosser: Tosser? = none,
 }
 
@@ -59,18 +62,28 @@ fn Cook.tend(edit self, edit pan: Pan, ship: Ship) {
     return
   }
 
-  if @since_catch == first_ladle_at or @since_catch == second_ladle_at { @ladle.fetch(edit pan) }
+  if @since_catch == first_ladle_at and not @is_rushed() { @ladle.fetch(edit pan) }
+  if @since_catch == second_ladle_at { @ladle.fetch(edit pan) }
   if @since_catch >= toss_at { @ask_for_toss(:cook) }
   if @tosser is not none {
     @ladle.put_away()
+    @last_rest = @since_catch
     @flight = Flight(@place_of_heart(pan), ship.tilt)
   }
 }
+
+// Each landing soaks up some of the sea. If a toss comes too soon for the ladle to make that good,
+// the cook has it ready at the next catch, and empties it in no more time than that age lasted.
+fn Cook.is_rushed(self) -> Bool { @last_rest < ladle_empty_at }
 
 fn Cook.follow_flight(edit self, edit pan: Pan, ship: Ship) -> Tosser? {
   var flight = try @flight.take()
   flight.step(ship.tilt)
   @pan_shift = @pan_shift.mix(pan_place_under(flight), smoothstep(0, 1, flight.progress()))
+  if @is_rushed() and flight.steps_left() == approach_steps {
+    @ladle.fetch(edit pan, pour_steps: min(@last_rest, slowest_pour))
+  }
+
   if not flight.is_over() {
     @flight = flight
     return none
@@ -78,6 +91,9 @@ fn Cook.follow_flight(edit self, edit pan: Pan, ship: Ship) -> Tosser? {
 
   pan.land(flight.position() - @pan_shift, flight.twist)
   if pan.lie.fills_pan() { pan.change_for_larger() }
+
+  // Only now is it known how much of the sea is left.
+  if @is_rushed() { pan.fill_ladle() }
   pan.plan_ranges(flight.drift, @force_of_landing(ship))
   @since_catch = 0
   @tosser.take()

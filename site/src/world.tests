@@ -125,9 +125,14 @@ test "with two taps a second, a larger pan still gets its sea" {
   expect sea_as_age_ends(edit world) >= 15
 }
 
+fn tiny_world() -> World {
+  var world = World { ship: Ship(7), pan: tiny_pan() }
+  world.begin_age(none)
+  world
+}
+
 test "a tap while the ladle is out tosses the pancake at once, and it's caught" {
-  var world = World(1)
-  world.pan = tiny_pan()
+  var world = tiny_world()
   world.toss()
   while world.ages.size == 1 or world.cook.since_catch < steps_per_second {
     world.step(Vec2.zero())
@@ -141,6 +146,32 @@ test "a tap while the ladle is out tosses the pancake at once, and it's caught" 
   for _ in 0..100 { world.step(Vec2.zero()) }
   expect world.cook.flight is none
   expect world.ages.map(age => age.tosser) == [none, some(:viewer), some(:viewer)]
+}
+
+fn tap_every(edit world: World, seconds: Int, until_step: Int) {
+  while world.ship.steps < until_step {
+    if (world.ship.steps + 1) % (seconds * steps_per_second) == 0 { world.toss() }
+    world.step(Vec2.zero())
+  }
+}
+
+test "with a tap every 7 seconds, the pancake outgrows a pan in ten minutes" {
+  var world = tiny_world()
+  tap_every(edit world, 7, 600 * steps_per_second)
+  expect world.pan.pans_outgrown >= 1
+}
+
+// A bubble is due every 8 seconds too, and each of these taps comes just before one.
+test "with a tap every 8 seconds, an age still gets a lake and a glacier" {
+  set_time_limit(5m)
+  var world = tiny_world()
+  tap_every(edit world, 8, 26 * steps_per_second)
+  world.pan = Pan(7)
+  tap_every(edit world, 8, 32 * steps_per_second)
+
+  cells = cells_of(world.pan)
+  expect cells.count(cell => cell.up.lake > 700) > 20
+  expect cells.count(cell => cell.butter > 300) > 50
 }
 
 test "a seed always begins with the same country, and another seed with another" {

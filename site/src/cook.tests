@@ -56,8 +56,8 @@ test "every landing rumples, but a pancake that has barely rested rumples very l
 }
 
 // How many steps a pancake can lie in the pan between two tosses.
-type Rest = Int where settled_at < it <= toss_at
-type Rests = List<Rest> where it.size <= 12
+pub type Rest = Int where settled_at < it <= toss_at
+pub type Rests = List<Rest> where it.size <= 12
 
 // Taps so that the pancake leaves the pan after this rest, which it must do at once.
 fn toss_after(edit cook: Cook, edit pan: Pan, rest: Rest) {

@@ -1,4 +1,5 @@
 import shading { vec2 }
+import ./cook { Rest, Rests }
 import ./grid { cells_across, is_in_pan }
 import ./helpers { cells_of, center_of, has_endured, is_within_reach, land_area, total }
 import ./pan { tiny_pan }
@@ -172,6 +173,49 @@ test "with a tap every 8 seconds, an age still gets a lake and a glacier" {
   cells = cells_of(world.pan)
   expect cells.count(cell => cell.up.lake > 700) > 20
   expect cells.count(cell => cell.butter > 300) > 50
+}
+
+// Steps the world, and taps so that its ages last for each of these rests in turn.
+fn step_in_rhythm(edit world: World, rests: [Int]) {
+  if world.cook.since_catch >= rests[world.ages.size % rests.size] - 1 { world.toss() }
+  world.step(Vec2.zero())
+}
+
+// Growth is all that keeps mountains from filling the country, so it has to keep pace with the rise
+// that makes them. Nor may it be quicker, or the pans would outgrow the land.
+test "whatever the rhythm of the taps, the coast comes out a cell for each 5.5 seconds in the pan" (
+  first: Rest,
+  others: Rests,
+  is_quick: Bool,
+) {
+  rests = ([first] + others).map(rest => if is_quick { 17 + rest % 400 } else { Int(rest) })
+  var world = tiny_world(), steps_in_pan = 0
+  while world.ship.seconds() < 180.0 {
+    step_in_rhythm(edit world, rests)
+    if world.cook.flight is none { steps_in_pan += 1 }
+  }
+
+  expect world.pan.lie.reach - 100 == steps_in_pan / 330
+}
+
+test "with five seconds in the pan between tosses, the bubbles and the butter never stop" (
+  first: Rest,
+  others: Rests,
+  is_quick: Bool,
+) {
+  rests = ([first] + others).map(rest => 300 + (if is_quick { rest % 300 } else { rest % 2940 }))
+  var world = tiny_world(), last_burst = 0.0, last_glacier = 0.0
+  while world.ship.seconds() < 180.0 {
+    had_bubble = world.bubble is not none
+    step_in_rhythm(edit world, rests)
+    now = world.ship.seconds()
+    if had_bubble and world.bubble is none and world.cook.flight is none { last_burst = now }
+
+    // A pat has spread a glacier once it has been melting for two seconds.
+    if world.pats.any(pat => pat.melted * melting_steps >= 120) { last_glacier = now }
+    expect now - last_burst < 20.0
+    expect now - last_glacier < 60.0
+  }
 }
 
 test "a seed always begins with the same country, and another seed with another" {

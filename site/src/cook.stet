@@ -12,6 +12,8 @@ const settled_at = 16
 const first_ladle_at = 20
 const sea_poured_at = 4 * steps_per_second
 const ladle_empty_at = first_ladle_at + approach_steps + slowest_pour
+const soonest_butter_at = 2 * steps_per_second
+const butter_at = 7 * steps_per_second
 const second_ladle_at = 28 * steps_per_second
 const toss_at = 54 * steps_per_second
 
@@ -37,6 +39,13 @@ pub fn Cook.ask_for_toss(edit self, tosser: Tosser) {
 }
 
 pub fn Cook.has_poured_sea(self) -> Bool { @since_catch >= sea_poured_at }
+
+// The cook butters the new mountains once in each age, and sooner if the last age was a short one.
+pub fn Cook.is_buttering(self) -> Bool {
+  @since_catch == (@last_rest / 2).clamp(soonest_butter_at, butter_at)
+}
+
+pub fn Cook.is_tossing_for_viewer(self) -> Bool { @flight is not none and @tosser == some(:viewer) }
 
 // Where the pancake's heart is in the picture, while it lies in the pan.
 pub fn Cook.place_of_heart(self, pan: Pan) -> Vec2 { @pan_shift + pan.to_picture(pan.heart()) }

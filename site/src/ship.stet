@@ -47,9 +47,9 @@ fn Ship.ride_swell(edit self) {
 }
 
 // The batter has run as far as it will when the deck comes level again, twice in each roll.
-pub fn Ship.is_tide_turning(self) -> Bool {
-  @steps % (roll_seconds * F64(steps_per_second) / 2.0).to_int_clamped(1, 9999) == 0
-}
+pub const steps_per_tide = (roll_seconds * F64(steps_per_second) / 2.0).to_int_clamped(1, 9999)
+
+pub fn Ship.is_tide_turning(self) -> Bool { @steps % steps_per_tide == 0 }
 
 // Turns a place in the porthole, which looks over the bow, into one in the view outside, where the
 // horizon is at y = 0 and the sea is below it. The sea stands higher on the side that's downhill,

@@ -6,18 +6,18 @@ import ./bubble { Bubble }
 import ./butter { Pat }
 import ./cook { Cook, Tosser }
 import ./pan { Pan }
-import ./ship { Ship, steps_per_second }
+import ./ship { Ship, steps_per_second, steps_per_tide }
 import ./weather { Weather, chance }
 
 // The land changes slowly, so it needn't be worked out as often as the sea.
 const steps_per_bake = 10
 const steps_per_bubble = 480
 
-// The cook butters the new mountains this long after each catch.
-const butter_at = 7 * steps_per_second
 const melting_steps = 24 * steps_per_second
 const most_pats = 4
 
+// The coast and the bubbles go by `cooking_steps`, a clock that stops while a viewer's toss is in
+// the air. So no rhythm of taps can keep making them miss their turn.
 pub type World {
   pub readonly ship: Ship,
   pub readonly pan: Pan,
@@ -26,6 +26,8 @@ pub type World {
   pub readonly pats: List<Pat> = [],
   pub readonly ages: List<Age> = [],
   pub readonly berries: List<Berry> = handful(),
+  cooking_steps: Int = 0,
+  is_bubble_due: Bool = false,
 }
 
 pub fn World.new(seed: u32) -> World {
@@ -62,21 +64,26 @@ pub fn World.step(edit self, helm: Vec2) {
   if @cook.step(edit @pan, @ship) is some(tosser) { @begin_age(tosser) }
 
   @pan.flow(@ship.tilt, has_land: @cook.flight is none)
+  if not @cook.is_tossing_for_viewer() { @cooking_steps += 1 }
   if @cook.flight is not none {
+    // A bubble that a viewer's toss flattens rises again after the catch.
+    if @bubble is not none and @cook.is_tossing_for_viewer() { @is_bubble_due = true }
     (@bubble, @pats) = (none, [])
     return
   }
 
   if @ship.steps % steps_per_bake == 0 { @pan.bake(@ship.wind) }
-  if @ship.is_tide_turning() {
-    @pan.turn_tide()
-
-    // A pancake that's tossed too often to get its sea doesn't grow, and needs no larger pan.
-    if @cook.has_poured_sea() { @pan.let_coast_spread() }
-  }
-
+  if @ship.is_tide_turning() { @pan.turn_tide() }
+  @spread_coast()
   @swell_bubble()
   @melt_butter()
+}
+
+// After the cook's own toss, the coast waits for its new sea. It can't wait after a viewer's, since
+// another may come first, and only new land keeps the mountains from filling the country.
+fn World.spread_coast(edit self) {
+  if @cooking_steps % steps_per_tide != 0 { return }
+  if @cook.has_poured_sea() or @ages.last()?.tosser == some(:viewer) { @pan.let_coast_spread() }
 }
 
 fn World.begin_age(edit self, tosser: Tosser?) {
@@ -92,7 +99,7 @@ fn World.begin_age(edit self, tosser: Tosser?) {
 }
 
 fn World.melt_butter(edit self) {
-  if @cook.since_catch == butter_at { @add_butter() }
+  if @cook.is_buttering() { @add_butter() }
   for edit pat in @pats { pat.melted += 1 / F32(melting_steps) }
   @pats.retain(pat => pat.melted < 1)
 
@@ -101,8 +108,8 @@ fn World.melt_butter(edit self) {
 }
 
 fn World.swell_bubble(edit self) {
-  if @ship.steps % steps_per_bubble == 1 {
-    @bubble = Bubble(@ship.seed, @ship.steps / steps_per_bubble, @pan.heart(), @pan.reach())
+  if replace(edit @is_bubble_due, false) or @cooking_steps % steps_per_bubble == 1 {
+    @bubble = Bubble(@ship.seed, @cooking_steps / steps_per_bubble, @pan.heart(), @pan.reach())
   }
 
   var bubble = @bubble.take() else return

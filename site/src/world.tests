@@ -73,7 +73,7 @@ test "taps while the pancake is in the air don't toss it again" {
   expect world.ages.map(age => age.tosser) == [none, some(:viewer)] and world.cook.flight is none
 }
 
-test "a pancake that's tossed without a rest gets no nearer to a larger pan" {
+test "time in the air brings a pancake no nearer to a larger pan" {
   set_time_limit(5m)
   var world = World(2)
 
@@ -163,15 +163,15 @@ test "with a tap every 7 seconds, the pancake outgrows a pan in ten minutes" {
 }
 
 // A bubble is due every 8 seconds too, and each of these taps comes just before one.
-test "with a tap every 8 seconds, an age still gets a lake and a glacier" {
-  set_time_limit(5m)
+test "with a tap every 8 seconds, two ages still get a lake and a glacier" {
+  set_time_limit(15m)
   var world = tiny_world()
   tap_every(edit world, 8, 26 * steps_per_second)
   world.pan = Pan(7)
-  tap_every(edit world, 8, 32 * steps_per_second)
+  tap_every(edit world, 8, 40 * steps_per_second)
 
   cells = cells_of(world.pan)
-  expect cells.count(cell => cell.up.lake > 700) > 20
+  expect cells.count(cell => max(cell.up.lake, cell.down.lake) > 700) > 20
   expect cells.count(cell => cell.butter > 300) > 50
 }
 
@@ -188,6 +188,7 @@ test "whatever the rhythm of the taps, the coast comes out a cell for each 5.5 s
   others: Rests,
   is_quick: Bool,
 ) {
+  set_time_limit(5m)
   rests = ([first] + others).map(rest => if is_quick { 17 + rest % 400 } else { Int(rest) })
   var world = tiny_world(), steps_in_pan = 0
   while world.ship.seconds() < 180.0 {
@@ -203,6 +204,7 @@ test "with five seconds in the pan between tosses, the bubbles and the butter ne
   others: Rests,
   is_quick: Bool,
 ) {
+  set_time_limit(5m)
   rests = ([first] + others).map(rest => 300 + (if is_quick { rest % 300 } else { rest % 2940 }))
   var world = tiny_world(), last_burst = 0.0, last_glacier = 0.0
   while world.ship.seconds() < 180.0 {

@@ -89,7 +89,7 @@ fn Cook.follow_flight(edit self, edit pan: Pan, ship: Ship) -> Tosser? {
   var flight = try @flight.take()
   flight.step(ship.tilt)
   @pan_shift = @pan_shift.mix(pan_place_under(flight), smoothstep(0, 1, flight.progress()))
-  if @is_rushed() and flight.steps_left() == approach_steps {
+  if @is_rushed() and flight.lands_in(approach_steps) {
     @ladle.fetch(edit pan, pour_steps: min(@last_rest, slowest_pour))
   }
 

@@ -24,7 +24,9 @@ pub fn Flight.step(edit self, tilt: Vec2) {
 // This goes from 0 at the toss to 1 at the catch.
 pub fn Flight.progress(self) -> F32 { F32(@steps) / flight_steps }
 
-pub fn Flight.steps_left(self) -> Int { flight_steps - @steps }
+pub spec fn Flight.steps_left(self) -> Int { flight_steps - @steps }
+
+pub fn Flight.lands_in(self, steps: Int) -> Bool { @steps + steps == flight_steps }
 
 pub fn Flight.is_over(self) -> Bool { @steps >= flight_steps }
 

@@ -5,7 +5,14 @@ import ./helpers { cells_of, center_of, is_within_reach, land_area, land_of_heig
 // A pan of one cell. A test of the cook's timing can sail for minutes with it, and take no time.
 pub fn tiny_pan() -> Pan {
   cells = Grid.filled(1, 1, Cell.bare_iron())
-  var pan = Pan { seed: 1, cells, spare: cells, shortfall: gpu.Buffer.of([F32(0)]), pattern: Vec2.zero() }
+  var pan = Pan {
+    seed: 1,
+    cells,
+    spare: cells,
+    shortfall: gpu.Buffer.of([F32(0)]),
+    pattern: Vec2.zero(),
+  }
+
   pan.plan_ranges(vec2(1, 0), 0.8)
   pan
 }

@@ -46,7 +46,10 @@ fn draw_sea(edit pass: RenderPass, world: World, chart: Chart) {
 
     // Land that's in the air doesn't show through the sea.
     cover = if has_land { survey.cover } else { 0 }
-    sea_color(Survey { ..survey, cover, liquid_slope: survey.liquid_slope.rotate(heading) }, at, time)
-      * inside(at.length() - 0.985)
+    sea_color(
+      Survey { ..survey, cover, liquid_slope: survey.liquid_slope.rotate(heading) },
+      at,
+      time,
+    ) * inside(at.length() - 0.985)
   })
 }

@@ -260,6 +260,27 @@ test "a lake turns out of sight halfway through a toss, and comes back halfway t
   }
 }
 
+test "a tap while the ladle is out tosses again, and the ladle is pouring just after the catch" {
+  set_time_limit(60m)
+  var follower = Follower { ship: Ship(1), pan: Pan(1) }
+  tab = open_galley("/?seed=1")
+  for step in [18, 180] {
+    follower.watch_until(tab, step)
+    follower.toss(tab)
+  }
+
+  follower.watch_until(tab, 288)
+  expect tab.is_visible("Pancake Tides · Age 3") and follower.cook.since_catch < 10
+  splash = follower.cook.pan_shift + follower.cook.ladle.target()
+  steel = color_at(tab, splash + vec2(0.32, -0.21))
+  expect steel.r > 100 and (steel.b - steel.r).abs() < 25
+  expect is_batter(color_at(tab, splash + vec2(-0.06, 0.04)))
+
+  tab.set_gpu_drawing(false)
+  tab.click("Log")
+  expect tab.texts(css("dialog small")).count(entry => entry.starts_with("Tossed by you")) == 2
+}
+
 test "the buttons drop butter and toss the pancake" {
   set_time_limit(60m)
   range = world_after(0).pan.ranges[1]

@@ -60,12 +60,14 @@ fn Voyage.sail_until(edit self, time: Duration) {
   while @world.ship.steps < steps_in(time) { @live_an_age() }
 }
 
-// Taps that are 6.7 seconds apart leave the pancake five in the pan. At a quicker pace, the country
-// needn't form.
-fn Voyage.check_that_it_formed(edit self) {
-  (minutes, pans) = (@options.sail_for.ms() / 60_000, @world.pan.pans_outgrown)
-  if @options.tap_every is some(interval) and steps_in(interval) < steps_in(6.667s) { return }
+// Taps that are 6.7 seconds apart leave the pancake five in the pan.
+fn Options.taps_quickly(self) -> Bool {
+  @tap_every is some(interval) and steps_in(interval) < steps_in(6.667s)
+}
 
+fn Voyage.check_that_it_formed(edit self) {
+  if @options.taps_quickly() { return }
+  (minutes, pans) = (@options.sail_for.ms() / 60_000, @world.pan.pans_outgrown)
   pans_an_hour = if @options.tap_every is none { 10 } else { 8 }
   if pans < pans_an_hour * minutes / 60 { @faults.push("it outgrew only {pans} pans") }
   if @options.tap_every is none { return }
@@ -81,7 +83,8 @@ fn Voyage.check_that_it_formed(edit self) {
   }
 }
 
-// Sails the rest of the voyage, after the last tap.
+// Sails the rest of the voyage, after the last tap. The coarser cells of a larger pan add a little
+// to any area, so only a gain of a quarter counts.
 fn Voyage.ease_off(edit self) {
   tapped = copy @world.pan
   @sail_until(@options.sail_for)
@@ -156,14 +159,14 @@ fn Voyage.viewer(self) -> Viewer {
 }
 
 fn Voyage.taste(self, first: [Cell], last: [Cell]) -> List<Text> {
-  // A larger pan comes in empty, and may take ten seconds to get its sea.
+  // A larger pan comes in empty, and under quick taps may take ten seconds to get its sea.
   is_pan_new = @new_pan_at is some(step) and @world.ship.steps < step + steps_in(10s)
 
   var row = "{@world.ages.size}".pad_start(3), faults = List<Text>()
   for measure in Measure.all {
     value = measure.of_age(first, last)
     row.add(value.to_fixed(1).pad_start(11))
-    if measure == :sea and is_pan_new and @viewer() == :tapping { continue }
+    if measure == :sea and is_pan_new and @options.taps_quickly() { continue }
     if not measure.allows(value, @viewer()) {
       faults.push("{measure.name} was {value.to_fixed(1)}%")
     }

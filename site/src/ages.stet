@@ -1,6 +1,7 @@
 // The names of the ages. Each is a period of the galley's geology, and takes an epithet from the
 // weather that it began in, as in "The Howling Crêpetaceous".
 import ./cook { Tosser }
+import ./ship { steps_per_second }
 import ./weather { Weather, chance }
 
 const periods: List<Text> = [
@@ -18,8 +19,45 @@ fn epithets(weather: Weather) -> List<Text> {
   }
 }
 
+// What the log says of a picture. `step` is the ship's, at the toss that ended the age.
+pub data Picture { step: Int, pans_outgrown: Int, meters_across: F64 }
+
 // `number` counts from 1, and nobody tossed the pancake to begin the first age.
-pub data Age { key number: Int, name: Text, weather: Weather, tosser: Tosser?, minute: Int }
+pub data Age {
+  key number: Int,
+  name: Text,
+  weather: Weather,
+  tosser: Tosser?,
+  minute: Int,
+  picture: Picture? = none,
+}
+
+const steps_between_pictures = 30 * steps_per_second
+
+// A toss ends the present age, which gets this picture unless another got one too recently.
+pub fn end_age(edit ages: List<Age>, picture: Picture) {
+  require not ages.is_empty()
+
+  spec last = old ages.size - 1
+  spec is_due = every age in old ages {
+    if age.picture is some(other) { picture.step - other.step >= 30 * 60 }
+  }
+  claim if is_due and (old ages)[last].picture is none {
+    identical(ages[last], Age { ..(old ages)[last], picture })
+  }
+  claim if not is_due { identical(ages, old ages) }
+
+  // No age is lost or rewritten, and no picture is replaced.
+  claim ages.size == old ages.size
+  claim every k in 0..=last {
+    if k < last or (old ages)[k].picture is not none { identical(ages[k], (old ages)[k]) }
+  }
+
+  too_recent = picture.step - steps_between_pictures
+  if ages.any(age => age.picture is some(other) and other.step > too_recent) { return }
+  edit present = ages[ages.size - 1]
+  if present.picture is none { present.picture = picture }
+}
 
 pub fn name_of_age(seed: u32, number: Int, weather: Weather) -> Text {
   if number == 1 { return "The Pancambrian" }

@@ -1,6 +1,6 @@
 // The ferry and its galley. The page steps this, and draw/scene.stet draws it.
 import shading { Vec2 }
-import ./ages { Age, name_of_age }
+import ./ages { Age, Picture, end_age, name_of_age }
 import ./berries { Berry, handful, roll }
 import ./bubble { Bubble }
 import ./butter { Pat }
@@ -61,7 +61,9 @@ pub fn World.step(edit self, helm: Vec2) {
 
   @ship.step(helm)
   roll(edit @berries, @ship.tilt)
+  was_in_pan = @cook.flight is none
   if @cook.step(edit @pan, @ship) is some(tosser) { @begin_age(tosser) }
+  if was_in_pan and @cook.flight is not none { end_age(edit @ages, @picture()) }
 
   @pan.flow(@ship.tilt, has_land: @cook.flight is none)
   if not @cook.is_tossing_for_viewer() { @cooking_steps += 1 }
@@ -97,6 +99,17 @@ fn World.begin_age(edit self, tosser: Tosser?) {
     minute,
   })
 }
+
+fn World.picture(self) -> Picture {
+  Picture {
+    step: @ship.steps,
+    pans_outgrown: @pan.pans_outgrown,
+    meters_across: @pan.meters_across(),
+  }
+}
+
+// Whether the latest step ended an age that gets a picture. The land still lies as it did.
+pub fn World.is_posing(self) -> Bool { @ages.last()?.picture?.step == some(@ship.steps) }
 
 fn World.melt_butter(edit self) {
   if @cook.is_buttering() { @add_butter() }

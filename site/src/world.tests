@@ -126,7 +126,7 @@ test "with two taps a second, a larger pan still gets its sea" {
   expect sea_as_age_ends(edit world) >= 15
 }
 
-fn tiny_world() -> World {
+pub fn tiny_world() -> World {
   var world = World { ship: Ship(7), pan: tiny_pan() }
   world.begin_age(none)
   world
@@ -149,7 +149,7 @@ test "a tap while the ladle is out tosses the pancake at once, and it's caught" 
   expect world.ages.map(age => age.tosser) == [none, some(:viewer), some(:viewer)]
 }
 
-fn tap_every(edit world: World, seconds: Int, until_step: Int) {
+pub fn tap_every(edit world: World, seconds: Int, until_step: Int) {
   while world.ship.steps < until_step {
     if (world.ship.steps + 1) % (seconds * steps_per_second) == 0 { world.toss() }
     world.step(Vec2.zero())
@@ -229,4 +229,39 @@ test "there's only so much butter" {
   var world = World(1)
   for _ in 0..50 { world.add_butter() }
   expect world.pats.size == 4
+}
+
+fn pictured_ages(world: World) -> List<Int> {
+  world.ages.filter(age => age.picture is not none).map(age => age.number)
+}
+
+test "with a tap every 7 seconds for 115, just ages 1, 6, 11 and 16 of the 17 get pictures" {
+  var world = tiny_world()
+  tap_every(edit world, 7, 115 * steps_per_second)
+  expect world.ages.size == 17 and pictured_ages(world) == [1, 6, 11, 16]
+}
+
+test "an age gets a picture 30 seconds after the last one, but not a step sooner" {
+  (gap, pictures) = each((1799, 1), (1800, 2))
+  var world = tiny_world(), poses = 0
+  for step in 0..2000 {
+    if step == 0 or step == gap { world.toss() }
+    world.step(Vec2.zero())
+    if world.is_posing() { poses += 1 }
+  }
+
+  expect world.ages.size == 3 and pictured_ages(world) == [1, 2][..pictures] and poses == pictures
+}
+
+test "left alone for 570 seconds, ten ages have pictures, each of the pan that it was tossed from" {
+  var world = tiny_world(), pans = List<Int>()
+  while world.ship.seconds() < 570.0 {
+    world.step(Vec2.zero())
+    if world.is_posing() { pans.push(world.pan.pans_outgrown) }
+  }
+
+  expect world.ages.size == 11 and world.pan.pans_outgrown == 2
+  expect pictured_ages(world) == List.filled_by(10, k => k + 1)
+  expect world.ages.filter_map(age => age.picture?.pans_outgrown) == pans
+  expect world.ages[0].picture?.meters_across == some(0.28) and pans.last() == some(2)
 }

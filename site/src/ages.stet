@@ -42,9 +42,11 @@ pub fn end_age(edit ages: List<Age>, picture: Picture) {
   spec is_due = every age in old ages {
     if age.picture is some(other) { picture.step - other.step >= 30 * 60 }
   }
+
   claim if is_due and (old ages)[last].picture is none {
     identical(ages[last], Age { ..(old ages)[last], picture })
   }
+
   claim if not is_due { identical(ages, old ages) }
 
   // No age is lost or rewritten, and no picture is replaced.

@@ -165,3 +165,39 @@ spec fn is_only_rescaled(before: Face, after: Face) -> Bool {
   (if 3 * before.height >= 4 * solid_height { is_three_quarters } else { is_spared })
     and after == Face { ..before, height: after.height }
 }
+
+// A cell is kept as four words, since none of its eight numbers needs more than half of one.
+pub const words_per_cell = 4
+
+pub inline fn Cell.word(self, place: Int) -> u32 {
+  match place {
+    0 => pair(@batter, @butter)
+    1 => pair(@up.height, @down.height)
+    2 => pair(@up.toast, @down.toast)
+    else => pair(@up.lake, @down.lake)
+  }
+}
+
+inline fn pair(low: Depth, high: Depth) -> u32 { u32(low) + u32(high) * 0x10000 }
+
+// This is none if no cell has those words.
+pub fn Cell.from_words(liquids: u32, heights: u32, toasts: u32, lakes: u32) -> Cell? {
+  (batter, butter) = try halves(liquids)
+  (height, toast, lake) = (try halves(heights), try halves(toasts), try halves(lakes))
+  if (height.0 > 0) != (height.1 > 0) { return none }
+  Cell {
+    batter,
+    butter,
+    up: Face { height: height.0, toast: toast.0, lake: lake.0 },
+    down: Face { height: height.1, toast: toast.1, lake: lake.1 },
+  }
+}
+
+fn halves(word: u32) -> (Depth, Depth)? {
+  (try Depth.of(word % 0x10000), try Depth.of(word / 0x10000))
+}
+
+// Any cell comes back with the sea, the butter and both faces that it was kept with.
+pub proof fn comes_back_exactly(cell: Cell) {
+  claim Cell.from_words(cell.word(0), cell.word(1), cell.word(2), cell.word(3)) == some(cell)
+}

@@ -33,3 +33,12 @@ test "only land can be browned, raised or given a lake" {
   cell.fill_lake(70)
   expect cell.up == Face { height: 600, lake: 70 }
 }
+
+test "words that no cell has aren't read as one" {
+  expect Cell.from_words(0, 0, 0, 0) == Cell.bare_iron()
+  expect Cell.from_words(60_001, 0, 0, 0) is none
+  expect Cell.from_words(0, 0, 0, 60_001 * 0x10000) is none
+
+  // Only one of the faces is land.
+  expect Cell.from_words(0, 5, 0, 0) is none
+}

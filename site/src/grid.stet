@@ -1,8 +1,9 @@
 // The squares that the pan is divided into. A spot is a place that's measured from the middle of
 // the pan, in units of its radius.
-import graphics { Grid }
+import gpu
+import graphics { Extent, Grid }
 import shading { Vec2, vec2 }
-import ./cell { Cell }
+import ./cell { Cell, words_per_cell }
 
 pub const cells_across = 320
 pub const middle = cells_across / 2
@@ -35,3 +36,27 @@ pub inline fn cell_at(cells: Cells, spot: Vec2) -> Cell {
 
 // Where a spot is on a texture that has a pixel for each cell.
 pub inline fn uv_of(spot: Vec2) -> Vec2 { (spot * pan_radius + middle + 0.5) / cells_across }
+
+// The cells as they're kept, in rows from the top.
+pub data KeptCells { width: Extent, height: Extent, words: List<u32> }
+
+// The GPU packs the cells, so that the page has only a list of numbers to fetch.
+pub fn KeptCells.of_grid(cells: Cells) -> KeptCells {
+  words = gpu.Buffer.filled_by(cells.cells.size * words_per_cell, k => {
+    cells.cells.items()[k / words_per_cell].word(k % words_per_cell)
+  })
+
+  KeptCells { width: cells.width, height: cells.height, words: await words.read() }
+}
+
+pub fn KeptCells.to_grid(self) -> Cells? {
+  if @words.size != @width * @height * words_per_cell { return none }
+  var items = List<Cell>()
+  for words in @words.chunks(words_per_cell) {
+    items.push(try Cell.from_words(words[0], words[1], words[2], words[3]))
+  }
+
+  var cells = Grid.filled(@width, @height, Cell.bare_iron())
+  cells.cells = gpu.Buffer.of(items)
+  cells
+}

@@ -7,7 +7,9 @@ import ./butter { Pat, crept }
 import ./cell { Cell }
 import ./coast { Climate, baked, first_land, with_shoreline }
 import ./flow { depth_of }
-import ./grid { Cells, bare_cells, cell_at, cells_across, is_in_pan, middle, pan_radius, spot_of }
+import ./grid {
+  Cells, KeptCells, bare_cells, cell_at, cells_across, is_in_pan, middle, pan_radius, spot_of,
+}
 import ./ground { Ground }
 import ./lie { Lie }
 import ./ranges { Landing, Range }
@@ -192,3 +194,49 @@ pub fn Pan.change_for_larger(edit self) {
 }
 
 pub fn Pan.meters_across(self) -> F64 { 0.28 * (4.0 / 3.0).powi(@pans_outgrown) }
+
+// A pan that has been fetched from the GPU. It needs no `spare`, which is written before it's read.
+pub data KeptPan {
+  cells: KeptCells,
+  lie: Lie,
+  heading: F32,
+  side: F32,
+  ranges: List<Range>,
+  pans_outgrown: Int,
+  seed: u32,
+  tosses: Int,
+  shortfall: List<F32>,
+  pattern: Vec2,
+}
+
+pub fn Pan.kept(self) -> KeptPan {
+  KeptPan {
+    cells: await KeptCells.of_grid(@cells),
+    lie: @lie,
+    heading: @heading,
+    side: @side,
+    ranges: @ranges,
+    pans_outgrown: @pans_outgrown,
+    seed: @seed,
+    tosses: @tosses,
+    shortfall: await @shortfall.read(),
+    pattern: @pattern,
+  }
+}
+
+pub fn KeptPan.resumed(self) -> Pan? {
+  cells = try @cells.to_grid()
+  Pan {
+    cells,
+    lie: @lie,
+    heading: @heading,
+    side: @side,
+    ranges: @ranges,
+    pans_outgrown: @pans_outgrown,
+    seed: @seed,
+    tosses: @tosses,
+    spare: cells,
+    shortfall: gpu.Buffer.of(@shortfall),
+    pattern: @pattern,
+  }
+}

@@ -5,7 +5,7 @@ import ./berries { Berry, handful, roll }
 import ./bubble { Bubble }
 import ./butter { Pat }
 import ./cook { Cook, Tosser }
-import ./pan { Pan }
+import ./pan { KeptPan, Pan }
 import ./ship { Ship, steps_per_second, steps_per_tide }
 import ./weather { Weather, chance }
 
@@ -128,4 +128,51 @@ fn World.swell_bubble(edit self) {
   var bubble = @bubble.take() else return
   bubble.steps += 1
   if bubble.swelling() < 1 { @bubble = bubble } else { @pan.burst(bubble) }
+}
+
+// A world as plain values, which can be stored, and which outlast the GPU.
+pub data KeptWorld {
+  ship: Ship,
+  pan: KeptPan,
+  cook: Cook,
+  bubble: Bubble?,
+  pats: List<Pat>,
+  ages: List<Age>,
+  berries: List<Berry>,
+  cooking_steps: Int,
+  is_bubble_due: Bool,
+}
+
+pub fn World.kept(self) -> KeptWorld {
+  // Nothing around the pan is left out, even a field that's added later.
+  claim identical(result.around(@pan), self)
+
+  KeptWorld {
+    ship: @ship,
+    pan: await @pan.kept(),
+    cook: @cook,
+    bubble: @bubble,
+    pats: @pats,
+    ages: @ages,
+    berries: @berries,
+    cooking_steps: @cooking_steps,
+    is_bubble_due: @is_bubble_due,
+  }
+}
+
+// This is none if its cells aren't those of any pan.
+pub fn KeptWorld.resumed(self) -> World? { @around(try @pan.resumed()) }
+
+fn KeptWorld.around(self, take pan: Pan) -> World {
+  World {
+    ship: @ship,
+    pan,
+    cook: @cook,
+    bubble: @bubble,
+    pats: @pats,
+    ages: @ages,
+    berries: @berries,
+    cooking_steps: @cooking_steps,
+    is_bubble_due: @is_bubble_due,
+  }
 }

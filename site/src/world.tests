@@ -265,3 +265,83 @@ test "left alone for 570 seconds, ten ages have pictures, each of the pan that i
   expect world.ages.filter_map(age => age.picture?.pans_outgrown) == pans
   expect world.ages[0].picture?.meters_across == some(0.28) and pans.last() == some(2)
 }
+
+pub type Juncture = top_of_toss | change_of_pan | ladle_pouring | bubble_swelling | butter_melting
+
+fn World.is_at(self, juncture: Juncture) -> Bool {
+  is_at_top = @cook.flight?.progress() == some(0.5)
+  match juncture {
+    :top_of_toss => is_at_top
+    :change_of_pan => is_at_top and @pan.lie.fills_pan()
+    :ladle_pouring => @cook.ladle.is_pouring() and @cook.ladle.poured() > 0.05
+    :bubble_swelling => @bubble is some(bubble) and bubble.swelling() > 0.2
+    :butter_melting => @pats.any(pat => pat.melted > 0.02)
+  }
+}
+
+// Voyage 7 at such a moment, which it's hurried toward with a tap.
+pub fn world_at(juncture: Juncture) -> World {
+  var world = World(7)
+  while juncture == :change_of_pan and not world.pan.lie.fills_pan() {
+    world.pan.let_coast_spread()
+  }
+
+  if juncture is :top_of_toss | :change_of_pan | :ladle_pouring { world.toss() }
+  while not world.is_at(juncture) { world.step(vec2(0.5, -1)) }
+  world
+}
+
+// Sails both on with the same taps, butter and leans, and expects that they end alike.
+pub fn expect_same_future(take world: World, take resumed: World, steps: Int) {
+  for step in 0..steps {
+    world.meddle(step)
+    resumed.meddle(step)
+  }
+
+  expect cells_of(resumed.pan) == cells_of(world.pan)
+  expect resumed.kept() == world.kept()
+}
+
+fn World.meddle(edit self, step: Int) {
+  if step % 500 == 499 { @toss() }
+  if step % 300 == 20 { @add_butter() }
+  @step(vec2(F32(step / 40 % 3 - 1), 0.3))
+}
+
+pub fn brought_back(world: World) -> World {
+  world.kept().resumed() else panic("a kept world can be resumed")
+}
+
+// A second takes in the catch. slow/keeping.tests sails on for twenty.
+test "a world that's kept at any of five moments goes on as if it had never stopped" {
+  set_time_limit(10m)
+  world = world_at(each(Juncture.all))
+  resumed = brought_back(world)
+  expect cells_of(resumed.pan) == cells_of(world.pan)
+  expect_same_future(world, resumed, steps_per_second)
+}
+
+test "whatever the taps, a world that's kept at any step has the same next twenty seconds" (
+  first: Rest,
+  others: Rests,
+  steps: u16,
+) {
+  set_time_limit(5m)
+  rests = ([first] + others).map(rest => 17 + rest % 900)
+  var world = tiny_world()
+  for _ in 0..steps % 4000 { step_in_rhythm(edit world, rests) }
+  expect_same_future(world, brought_back(world), 20 * steps_per_second)
+}
+
+test "a pancake that's kept in the air is caught on its return, and begins one age" {
+  var world = tiny_world()
+  world.toss()
+  for _ in 0..each(1, 50, 100) { world.step(Vec2.zero()) }
+  expect world.cook.flight is not none
+
+  var resumed = brought_back(world)
+  while resumed.ship.steps < 101 { resumed.step(Vec2.zero()) }
+  expect resumed.cook.flight is none and resumed.ages.size == 2
+  for _ in 0..600 { resumed.step(Vec2.zero()) }
+  expect resumed.ages.map(age => age.tosser) == [none, some(:viewer)]
+}

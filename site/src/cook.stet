@@ -1,4 +1,5 @@
 // The cook, who tosses the pancake, catches it and keeps the sea topped up.
+import bytes { Bytes }
 import shading { Vec2, mix, smoothstep }
 import ./flight { Flight }
 import ./grid { pan_radius }
@@ -30,6 +31,8 @@ pub type Cook {
   last_rest: Int = toss_at,
   tosser: Tosser? = none,
 }
+
+pub Cook is Bytes
 
 pub fn Cook.new() -> Cook { Cook {} }
 

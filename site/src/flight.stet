@@ -1,4 +1,5 @@
 // The pancake in the air. The cook throws it straight, but the ship moves under it.
+import bytes { Bytes }
 import shading { Vec2 }
 
 const flight_steps = 100
@@ -12,6 +13,8 @@ pub type Flight {
   pub readonly drift: Vec2 = Vec2.zero(),
   pub readonly twist: F32 = 0.0,
 }
+
+pub Flight is Bytes
 
 pub fn Flight.new(start: Vec2, tilt: Vec2) -> Flight { Flight { start, first_tilt: tilt } }
 

@@ -1,4 +1,5 @@
 // The ladle, which comes in over the pan and pours a sea along its edge.
+import bytes { Bytes }
 import shading { Vec2, direction, mix, saturate, smoothstep }
 import ./pan { Pan }
 
@@ -13,6 +14,8 @@ pub type Ladle {
   steps_poured: Int = 0,
   pour_steps: Int = slowest_pour,
 }
+
+pub Ladle is Bytes
 
 pub fn Ladle.new() -> Ladle { Ladle {} }
 

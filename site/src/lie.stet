@@ -1,4 +1,5 @@
 // Where the pancake lies in the pan, in whole cells. However it lies, it's inside the pan.
+import bytes { Bytes }
 import ./grid { Cells, cells_across, is_full_size, middle, pan_radius }
 
 pub const most_skew = 11
@@ -15,6 +16,8 @@ pub type Lie {
   pub readonly y: Skew = 0,
   pub readonly reach: Reach = first_reach,
 }
+
+pub Lie is Bytes
 
 pub fn Lie.new() -> Lie { Lie {} }
 

@@ -1,4 +1,5 @@
 // The ferry's motion. Its bow is at the top of the picture, and starboard is on the right.
+import bytes { Bytes }
 import math { tau }
 import shading { Vec2, direction, mix, vec2 }
 import ./weather { chance, wind_at }
@@ -20,6 +21,8 @@ pub type Ship {
   pub readonly tilt: Vec2 = Vec2.zero(),
   heel: Vec2 = Vec2.zero(),
 }
+
+pub Ship is Bytes
 
 pub fn Ship.new(seed: u32) -> Ship {
   var ship = Ship { seed }

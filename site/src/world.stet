@@ -1,4 +1,5 @@
 // The ferry and its galley. The page steps this, and draw/scene.stet draws it.
+import bytes { Bytes }
 import shading { Vec2 }
 import ./ages { Age, Picture, end_age, name_of_age }
 import ./berries { Berry, handful, roll }
@@ -142,6 +143,8 @@ pub data KeptWorld {
   cooking_steps: Int,
   is_bubble_due: Bool,
 }
+
+pub KeptWorld is Bytes
 
 pub fn World.kept(self) -> KeptWorld {
   // Nothing around the pan is left out, even a field that's added later.

@@ -3,6 +3,7 @@ import ./cook { Rest, Rests }
 import ./grid { cells_across, is_in_pan }
 import ./helpers { cells_of, center_of, has_endured, is_within_reach, land_area, total }
 import ./pan { tiny_pan }
+import ./record { record_for, voyage_in }
 import ./ship { view_outside }
 
 // Steps the world, and checks every cell of both faces each time.
@@ -309,7 +310,8 @@ fn World.meddle(edit self, step: Int) {
 }
 
 pub fn brought_back(world: World) -> World {
-  world.kept().resumed() else panic("a kept world can be resumed")
+  (_, kept) = voyage_in(record_for(world), world.ship.seed) else panic("a record can be read")
+  kept.resumed() else panic("a kept world can be resumed")
 }
 
 // A second takes in the catch. slow/keeping.tests sails on for twenty.

@@ -1,0 +1,56 @@
+// The file that a voyage is kept in. It's one file, so it's replaced whole or not at all. It begins
+// with a short label, which is all that the shelf has to read.
+import bytes { Bytes }
+import ./seal { seal_size, sealed, unsealed }
+import ./world { KeptWorld }
+
+pub const label_size = 256
+
+// `steps` is the ship's clock, and `last_pictured` is the latest age that has a picture.
+pub data Label {
+  seed: u32,
+  kept_at: Moment,
+  steps: Int,
+  age_number: Int,
+  age_name: Text,
+  last_pictured: Int?,
+}
+
+Label is Bytes
+
+pub fn Label.new(world: KeptWorld, kept_at: Moment) -> Label {
+  claim result.seed == world.ship.seed and result.steps == world.ship.steps
+
+  age = world.ages.last() else panic("a voyage begins with an age")
+  Label {
+    seed: world.ship.seed,
+    kept_at,
+    steps: world.ship.steps,
+    age_number: age.number,
+    age_name: age.name,
+    last_pictured: world.ages.last_where(past => past.picture is not none)?.number,
+  }
+}
+
+pub fn record_of(label: Label, world: KeptWorld) -> List<u8> {
+  var padded = bytes.encode(label)
+  padded.grow_by(label_size - seal_size - padded.size, 0)
+  sealed(padded) + sealed(bytes.encode(world))
+}
+
+// These two are none if what they read is damaged, or is of another voyage.
+pub fn label_in(record: [u8], seed: u32) -> Label? {
+  if record.size < label_size { return none }
+  var at = 0
+  label = try bytes.try_decode_at<Label>(try unsealed(record[..label_size]), edit at)
+  if label.seed == seed { label } else { none }
+}
+
+pub fn voyage_in(record: [u8], seed: u32) -> (Label, KeptWorld)? {
+  claim if result is not none {
+    unsealed(record[..label_size]) is not none and unsealed(record[label_size..]) is not none
+  }
+
+  label = try label_in(record, seed)
+  (label, try bytes.try_decode<KeptWorld>(try unsealed(record[label_size..])))
+}

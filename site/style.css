@@ -6,6 +6,24 @@ html, body { height: 100%; overflow: hidden; background: #17404e; }
 main { color: #f8ecd0; }
 canvas { position: fixed; inset: 0; width: 100%; height: 100%; touch-action: none; cursor: pointer; }
 .notice { position: fixed; inset: 40% 1rem auto; text-align: center; }
+.toasts { --toasts-inset: 1rem 1rem auto auto; }
+
+.unkept {
+  position: fixed;
+  inset: auto 1rem 1rem auto;
+  margin: 0;
+  padding: 0.4rem 0.8rem;
+  border-radius: 0.4rem;
+  font-size: 0.85rem;
+  color: #fff4dc;
+  background: #8c2f14;
+  pointer-events: none;
+}
+
+.stopped { position: fixed; inset: 0; display: grid; place-content: center; padding: 1.5rem; overflow: auto; text-align: center; background: #17404e; }
+.stopped > div { max-width: 28rem; }
+.stopped h1 { font: italic 600 1.8rem / 1.2 var(--font-heading); }
+.stopped .row { justify-content: center; }
 
 /* The text lies on the wall that draw/layout.stet places. */
 .age, .controls {
@@ -41,6 +59,7 @@ dialog h2 { font-family: var(--font-heading); }
   .age { top: 0; left: 47vw; width: 51vw; height: 26%; align-content: center; font-size: clamp(11px, 2.4vw, 18px); }
   .age h1 { font-size: min(5.2vw, 3.6vh); }
   .controls { left: 0; bottom: 0; width: 100vw; padding: 0.7rem 0.5rem; font-size: 13px; background: #17404e; }
+  .unkept { inset: auto 1rem 6rem; text-align: center; }
 }
 
 @media (orientation: landscape) and (max-width: 1200px) {

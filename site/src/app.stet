@@ -1,19 +1,29 @@
 // The page: a canvas that fills the window, with the ship's log on its wall.
 import browser
 import icons { Icon }
+import router
+import widgets/toasts
 import ./helm
+import ./keeper
 import ./logbook { Heading, LogButton }
+import ./troubles { Stopped, Unkept }
 import ./voyage
 
-// The address `/?seed=12` sails voyage 12, and one with no seed sails a voyage at random.
+// The address `/?seed=12` sails voyage 12, and one with no seed goes on to the last that was
+// sailed.
 view Page(seed: u32? = none) at "/" {
   var screen: HTMLCanvasElement? = none
 
   task play {
-    run while voyage.has_gpu == true and @screen is some(canvas)
+    run while @screen is some(canvas)
     restart on seed
 
-    await voyage.sail(canvas, seed else u32(Random.below(10_000)))
+    if seed is some(number) {
+      voyage.go_to(canvas, number)
+    } else {
+      await until voyage.has_gpu == true
+      router.replace("/?seed={await voyage.last_sailed()}")
+    }
   }
 
   <title>"Pancake Tides"</title>
@@ -33,10 +43,18 @@ view Page(seed: u32? = none) at "/" {
     ></canvas>
     if voyage.has_gpu == false {
       <p class="notice">"This page needs WebGPU."</p>
+    } else if keeper.trouble is some(trouble) and seed is some(number) {
+      <Stopped
+        seed={number}
+        trouble={trouble}
+        on.retry={if @screen is some(canvas) { voyage.go_to(canvas, number) }}
+      />
     } else if voyage.report is some(report) {
       <Heading report={report}/>
       <Controls report={report}/>
+      if keeper.is_unkept { <Unkept/> }
     }
+    <toasts.ToastList/>
   </main>
 }
 

@@ -299,7 +299,7 @@ test "the buttons drop butter and toss the pancake" {
   expect tab.is_visible("Pancake Tides · Age 2")
 }
 
-test "a voyage with no seed stops when the GPU is taken away, and another begins when it's back" {
+test "a voyage with no seed stops when the GPU is taken away, and resumes when it's back" {
   set_time_limit(60m)
   tab = open_galley("/")
   watch(tab, 300ms)
@@ -309,6 +309,10 @@ test "a voyage with no seed stops when the GPU is taken away, and another begins
   expect tab.is_visible("This page needs WebGPU.")
   watch(tab, 4s)
   expect tab.is_visible("The Pancambrian") and is_iron(color_at(tab, vec2(1.04, 0)))
+  expect tab.has_text(
+    css(".toast"),
+    "Voyage {tab.address()["/?seed=".size..]}, resumed in minute 1",
+  )
 }
 
 test "the hint isn't printed over the heading on a phone that's held sideways" {

@@ -54,3 +54,26 @@ pub fn voyage_in(record: [u8], seed: u32) -> (Label, KeptWorld)? {
   label = try label_in(record, seed)
   (label, try bytes.try_decode<KeptWorld>(try unsealed(record[label_size..])))
 }
+
+// What the browser has under a voyage's number, going by the label alone.
+pub type Stored = nothing | damaged | labeled(Label)
+
+// Whether a tab may keep `next` in place of what's stored. `known` is the label that it last read
+// or wrote there. Once it has had one, it holds a whole voyage that's no older than a damaged one.
+pub fn may_replace(stored: Stored, known: Label?, next: Label) -> Bool {
+  // No kept voyage is set back, and none is overwritten by a tab that didn't sail on from it.
+  claim if result and stored is :labeled(label) { next.steps >= label.steps and known == label }
+  claim if result and known is none { stored == :nothing }
+
+  // A voyage that has sailed on from what's kept is never refused.
+  claim if stored == :nothing { result }
+  claim if known is some(label) and stored == :labeled(label) and next.steps >= label.steps {
+    result
+  }
+
+  match stored {
+    :nothing => true
+    :damaged => known is not none
+    :labeled(label) => known == label and next.steps >= label.steps
+  }
+}

@@ -1,4 +1,3 @@
-import shading { Vec2 }
 import ./world { World, tap_every, tiny_world }
 
 pub fn record_for(world: World) -> List<u8> {

@@ -32,6 +32,9 @@ pub fn Ship.new(seed: u32) -> Ship {
 
 pub fn Ship.seconds(self) -> F64 { F64(@steps) / F64(steps_per_second) }
 
+// The minute of the voyage that a step falls in, counting from 1.
+pub fn minute_at(steps: Int) -> Int { 1 + steps / (60 * steps_per_second) }
+
 // `helm` is the way that someone is leaning the ship, and has its full effect at a length of 1.
 pub fn Ship.step(edit self, helm: Vec2) {
   @steps += 1

@@ -2,16 +2,23 @@
 import browser
 import gpu
 import graphics
+import tab
+import widgets/toasts
 import ./ages { Age }
 import ./draw/scene
 import ./helm
-import ./ship { steps_per_second }
+import ./keeper
+import ./locker
+import ./ship { minute_at, steps_per_second }
 import ./weather { Weather }
 import ./world { World }
 
 // A hidden tab gets no frames, and a slow GPU few, so no frame makes up more steps than this.
 const most_steps_behind = 6.25
 const hurried_pace = 4
+
+// A sudden end may lose ten seconds, and this leaves half of those for the storing.
+const keep_every = 5s
 
 pub data Report {
   seed: u32,
@@ -27,6 +34,10 @@ pub var is_hurried = false
 
 var wants_toss = false
 var wants_butter = false
+var is_keep_due = false
+
+// Each call of `go_to` has a turn, which ends at the next call.
+var turns = 0
 
 pub fn toss() { @wants_toss = true }
 pub fn add_butter() { @wants_butter = true }
@@ -39,20 +50,76 @@ task find_gpu {
     if @has_gpu == true {
       await gpu.lost()
       @has_gpu = none
+      keeper.forget_gpu()
     }
 
     await sleep(2s)
   }
 }
 
-pub fn sail(canvas: HTMLCanvasElement, seed: u32) {
-  var world = World(seed)
-  var last_frame = await Window.next_frame(), steps_due = 0.25
+task keep_regularly {
   loop {
-    now = await Window.next_frame()
-    steps_due =
-      min(steps_due + (now - last_frame) / 1000.0 * F64(steps_per_second), most_steps_behind)
-    last_frame = now
+    await sleep(keep_every)
+    @is_keep_due = true
+  }
+}
+
+task keep_when_hidden {
+  run while not tab.visible
+
+  @is_keep_due = true
+}
+
+pub fn last_sailed() -> u32 {
+  (await locker.shelf()).first()?.seed else u32(Random.below(10_000))
+}
+
+// Keeps the present voyage, and then resumes or begins this one.
+pub fn go_to(canvas: HTMLCanvasElement, seed: u32) {
+  @turns += 1
+  sail(canvas, seed, @turns)
+}
+
+fn is_on(turn: Int) -> Bool { @turns == turn and keeper.trouble is none }
+
+action sail(canvas: HTMLCanvasElement, seed: u32, turn: Int) {
+  queue if running
+
+  // A tab that can't sail a voyage leaves it alone.
+  await until @has_gpu == true or @turns != turn
+  if @turns != turn { return }
+  await keeper.open(seed)
+
+  loop {
+    await until @has_gpu == true or not is_on(turn)
+    if not is_on(turn) { break }
+    var world = embark(seed) else break
+    await run(edit world, canvas, turn)
+    if @has_gpu == true { keeper.keep(world) }
+  }
+
+  @report = none
+  await keeper.close()
+}
+
+fn embark(seed: u32) -> World? {
+  (@wants_toss, @wants_butter, @is_keep_due) = (false, false, true)
+  if not keeper.can_resume() { return World(seed) }
+  world = try keeper.resume()
+  toasts.show("Voyage {seed}, resumed in minute {minute_at(world.ship.steps)}")
+  world
+}
+
+// Sails until the voyage is left or stopped, or the GPU is lost.
+fn run(edit world: World, canvas: HTMLCanvasElement, turn: Int) {
+  var last_frame: F64? = none, steps_due = 0.25
+  loop {
+    frame = await next_frame(turn)
+    if not is_on(turn) or @has_gpu != true { return }
+    if replace(edit @is_keep_due, false) { keeper.keep(world) }
+    now = frame else continue
+    before = replace(edit last_frame, now) else continue
+    steps_due = min(steps_due + (now - before) / 1000.0 * F64(steps_per_second), most_steps_behind)
     while steps_due >= 1.0 {
       step(edit world)
       steps_due -= 1.0
@@ -62,6 +129,17 @@ pub fn sail(canvas: HTMLCanvasElement, seed: u32) {
     graphics.resize_to_display(canvas, most_pixels: 3_000_000)
     scene.draw(world, canvas)
   }
+}
+
+// A hidden tab gets no frames, so this gives none if there's something else to do first.
+fn next_frame(turn: Int) -> F64? {
+  await race(
+    () => some(await Window.next_frame()),
+    () => {
+      await until (@is_keep_due and not tab.visible) or not is_on(turn) or @has_gpu != true
+      none
+    },
+  )
 }
 
 fn step(edit world: World) {

@@ -7,7 +7,7 @@ import ./bubble { Bubble }
 import ./butter { Pat }
 import ./cook { Cook, Tosser }
 import ./pan { KeptPan, Pan }
-import ./ship { Ship, steps_per_second, steps_per_tide }
+import ./ship { Ship, minute_at, steps_per_second, steps_per_tide }
 import ./weather { Weather, chance }
 
 // The land changes slowly, so it needn't be worked out as often as the sea.
@@ -91,7 +91,7 @@ fn World.spread_coast(edit self) {
 
 fn World.begin_age(edit self, tosser: Tosser?) {
   (number, weather) = (@ages.size + 1, Weather.of_wind(@ship.wind))
-  minute = 1 + @ship.steps / (60 * steps_per_second)
+  minute = minute_at(@ship.steps)
   @ages.push(Age {
     number,
     name: name_of_age(@ship.seed, number, weather),

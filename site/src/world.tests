@@ -127,8 +127,8 @@ test "with two taps a second, a larger pan still gets its sea" {
   expect sea_as_age_ends(edit world) >= 15
 }
 
-pub fn tiny_world() -> World {
-  var world = World { ship: Ship(7), pan: tiny_pan() }
+pub fn tiny_world(seed: u32 = 7) -> World {
+  var world = World { ship: Ship(seed), pan: tiny_pan() }
   world.begin_age(none)
   world
 }

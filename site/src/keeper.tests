@@ -1,0 +1,194 @@
+import test_tabs { BrowserTab, css, open_blank_tab, wait }
+import ./record { record_for, voyage_in }
+import ./world { tap_every, tiny_world }
+
+with test_tabs
+
+// The software GPU takes most of a minute over a second of a real pan, so most of these tests sail
+// a pan of one cell, which they put in storage first. slow/keeping.tests has real ones.
+pub fn open_browser() -> BrowserTab {
+  tab = open_blank_tab()
+  tab.add_gpu()
+  tab.resize(640, 400)
+  tab.set_frame_rate(10)
+  tab.set_gpu_drawing(false)
+  tab
+}
+
+// Storage can only be filled while the page is open, and this address sails nothing.
+pub fn with_kept(worlds: [World]) -> BrowserTab {
+  tab = open_browser()
+  tab.visit("/nowhere")
+  for world in worlds {
+    tab.store_file("voyage/{world.ship.seed}", record_for(world))
+  }
+
+  tab
+}
+
+pub fn sail_tiny_voyage() -> BrowserTab {
+  tab = with_kept([tiny_world()])
+  tab.visit("/?seed=7")
+  wait(300ms)
+  tab
+}
+
+pub fn file_of(tab: BrowserTab, key: Str) -> List<u8> {
+  (tab.stored_file(key) else panic("nothing is stored as {key}")).body
+}
+
+pub fn kept_world(tab: BrowserTab, seed: u32) -> KeptWorld {
+  (voyage_in(file_of(tab, "voyage/{seed}"), seed) else panic("voyage {seed} can't be read")).1
+}
+
+pub fn kept_seconds(tab: BrowserTab, seed: u32) -> F64 { kept_world(tab, seed).ship.seconds() }
+
+pub fn is_in_age(tab: BrowserTab, number: Int) -> Bool {
+  tab.texts(css(".eyebrow")) == ["Pancake Tides · Age {number}"]
+}
+
+pub fn toasts_of(tab: BrowserTab) -> List<Text> {
+  tab.texts(css(".toast")).map(text => text.replace("×", "").trim())
+}
+
+const unkept = "This voyage isn't being kept. Storage is full or refused."
+
+test "a reload after 50 seconds resumes the voyage, and so does an address with no seed" {
+  set_time_limit(20m)
+  tab = sail_tiny_voyage()
+  wait(49700ms)
+  tab.reload()
+  wait(300ms)
+  expect toasts_of(tab) == ["Voyage 7, resumed in minute 1"] and is_in_age(tab, 2)
+  expect 40.0 <= kept_seconds(tab, 7) <= 50.0
+
+  for address in ["/", "/?seed=pancake", "/?seed=4294967296"] {
+    tab.visit(address)
+    wait(300ms)
+    expect tab.address() == "/?seed=7" and is_in_age(tab, 2)
+    expect toasts_of(tab) == ["Voyage 7, resumed in minute 1"]
+  }
+
+  wait(6s)
+  expect toasts_of(tab) == []
+}
+
+test "a real pan comes back from storage to the GPU exactly, and a fresh one isn't called resumed" {
+  set_time_limit(20m)
+  tab = open_browser()
+  tab.visit("/?seed=7")
+  wait(400ms)
+  expect is_in_age(tab, 1) and toasts_of(tab) == []
+  tab.hide()
+  wait(100ms)
+  (record, world) = (file_of(tab, "voyage/7"), kept_world(tab, 7))
+  expect world.ship.steps > 0 and world.pan.cells.words.size == 4 * 320 * 320
+
+  // It's kept afresh as it's resumed, from the GPU.
+  wait(1m)
+  tab.reload()
+  tab.show()
+  wait(150ms)
+  expect file_of(tab, "voyage/7") != record and kept_world(tab, 7) == world
+}
+
+test "a voyage is kept at least every ten seconds, and at once when its tab is hidden" {
+  set_time_limit(20m)
+  tab = sail_tiny_voyage()
+  for second in 1..=22 {
+    wait(1s)
+    expect kept_seconds(tab, 7) > F64(second - 10)
+  }
+
+  tab.hide()
+  wait(100ms)
+  expect 22.0 <= kept_seconds(tab, 7) <= 22.3
+}
+
+test "a voyage resumes by itself after a lost GPU, even if storage is full" {
+  set_time_limit(20m)
+  tab = sail_tiny_voyage()
+  tab.set_storage_full(each(false, true))
+  tab.click("Toss")
+  wait(6s)
+  tab.lose_gpu()
+  wait(2500ms)
+  expect tab.is_visible("This page needs WebGPU.")
+  wait(4s)
+  expect toasts_of(tab) == ["Voyage 7, resumed in minute 1"] and is_in_age(tab, 2)
+  tab.click("Toss")
+  wait(2s)
+  expect is_in_age(tab, 3)
+}
+
+// Keeps a voyage, fills the storage, tosses, and sails 30 seconds more.
+fn sail_with_storage_full() -> BrowserTab {
+  tab = sail_tiny_voyage()
+  wait(5s)
+  expect not tab.is_visible(unkept)
+  before = file_of(tab, "voyage/7")
+  tab.set_storage_full(true)
+  tab.click("Toss")
+  wait(30s)
+  expect tab.is_visible(unkept) and is_in_age(tab, 2) and file_of(tab, "voyage/7") == before
+  tab
+}
+
+test "with storage full the voyage sails on, and a reload gives it as it was last kept" {
+  set_time_limit(20m)
+  tab = sail_with_storage_full()
+  tab.reload()
+  wait(300ms)
+  expect is_in_age(tab, 1) and toasts_of(tab) == ["Voyage 7, resumed in minute 1"]
+}
+
+test "once storage is freed the notice goes, even in a hidden tab, and the later voyage is kept" {
+  set_time_limit(20m)
+  tab = sail_with_storage_full()
+  if each(false, true) { tab.hide() }
+  wait(100ms)
+  tab.set_storage_full(false)
+  wait(10s)
+  expect not tab.is_visible(unkept) and kept_seconds(tab, 7) > 35.0
+  tab.reload()
+  tab.show()
+  wait(300ms)
+  expect is_in_age(tab, 2)
+}
+
+test "a damaged voyage is neither sailed nor overwritten, and another still resumes" {
+  set_time_limit(20m)
+  tab = with_kept([tiny_world(seed: 8)])
+  var damaged = record_for(tiny_world())
+  match each(0, 1, 2) {
+    0 => damaged.truncate(damaged.size - 1)
+    1 => damaged[damaged.size / 2] ^= 1
+    else => damaged.clear()
+  }
+
+  tab.store_file("voyage/7", damaged)
+  tab.visit("/?seed=7")
+  wait(1m)
+  tab.hide()
+  tab.show()
+  expect tab.texts(css("h1")) == ["Voyage 7 can't be read"]
+
+  tab.visit("/?seed=8")
+  wait(300ms)
+  expect toasts_of(tab) == ["Voyage 8, resumed in minute 1"] and file_of(tab, "voyage/7") == damaged
+}
+
+test "a copy that a tab didn't sail on from is never overwritten, and can be sailed instead" {
+  set_time_limit(20m)
+  tab = sail_tiny_voyage()
+  var other = tiny_world()
+  tap_every(edit other, 7, 70 * 60)
+  tab.store_file("voyage/7", record_for(other))
+  wait(10s)
+  expect tab.texts(css("h1")) == ["Voyage 7 has stopped here"]
+  expect kept_world(tab, 7) == other.kept()
+
+  tab.click("Sail it here")
+  wait(300ms)
+  expect toasts_of(tab) == ["Voyage 7, resumed in minute 2"] and is_in_age(tab, 10)
+}

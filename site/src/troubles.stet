@@ -1,0 +1,28 @@
+// What the page says when a voyage isn't being kept, or can't be sailed here.
+import ./keeper { Trouble }
+
+pub view Unkept() {
+  <p class="unkept" role="alert">"This voyage isn't being kept. Storage is full or refused."</p>
+}
+
+pub view Stopped(seed: u32, trouble: Trouble, on.retry) {
+  <section class="stopped">
+    <div class="stack" role="alert">
+      match trouble {
+        :unreadable => {
+          <h1>"Voyage {seed} can't be read"</h1>
+          <p>
+            "What was kept of it is damaged, or the browser won't open it. It's been left as it is."
+          </p>
+        }
+        :superseded => {
+          <h1>"Voyage {seed} has stopped here"</h1>
+          <p>"The browser has kept another copy of it, which this one mustn't replace."</p>
+        }
+      }
+      if trouble != :unreadable {
+        <div class="row"><button class="primary" on.click={on.retry()}>"Sail it here"</button></div>
+      }
+    </div>
+  </section>
+}

@@ -43,11 +43,11 @@ view Page(seed: u32? = none) at "/" {
     ></canvas>
     if voyage.has_gpu == false {
       <p class="notice">"This page needs WebGPU."</p>
-    } else if keeper.trouble is some(trouble) and seed is some(number) {
+    } else if keeper.trouble is some(trouble) {
       <Stopped
-        seed={number}
+        seed={keeper.number}
         trouble={trouble}
-        on.retry={if @screen is some(canvas) { voyage.go_to(canvas, number) }}
+        on.retry={if @screen is some(canvas) { voyage.go_to(canvas, keeper.number) }}
       />
     } else if voyage.report is some(report) {
       <Heading report={report}/>

@@ -192,3 +192,69 @@ test "a copy that a tab didn't sail on from is never overwritten, and can be sai
   wait(300ms)
   expect toasts_of(tab) == ["Voyage 7, resumed in minute 2"] and is_in_age(tab, 10)
 }
+
+fn open_second_tab(seed: u32) -> BrowserTab {
+  tab = open_browser()
+  tab.visit("/?seed={seed}")
+  wait(300ms)
+  tab
+}
+
+const taken_over = "Another tab has taken it over."
+
+test "a second tab takes a voyage over, and the first can take it back with the second's toss" {
+  set_time_limit(20m)
+  first = sail_tiny_voyage()
+  wait(6s)
+  second = open_second_tab(7)
+  expect toasts_of(second) == ["Voyage 7, resumed in minute 1"] and kept_seconds(first, 7) > 4.0
+  expect first.is_visible(taken_over) and not second.is_visible(taken_over)
+  second.click("Toss")
+  wait(7s)
+
+  // Both tabs lose the GPU, and only the second goes on with the new one.
+  first.lose_gpu()
+  wait(8s)
+  record = file_of(first, "voyage/7")
+  first.hide()
+  wait(100ms)
+  first.show()
+  expect file_of(first, "voyage/7") == record and is_in_age(second, 2)
+
+  first.click("Sail it here")
+  wait(300ms)
+  expect is_in_age(first, 2) and second.is_visible(taken_over)
+  expect kept_world(first, 7).ages[1].tosser == some(:viewer)
+}
+
+test "a tab that's taken over in the middle of keeping doesn't set the voyage back" {
+  set_time_limit(20m)
+  first = sail_tiny_voyage()
+  wait(3s)
+
+  // The record is still with the worker, and storage may be too full for the second tab to write.
+  first.hide()
+  is_full = each(false, true)
+  first.set_storage_full(is_full)
+  second = open_second_tab(7)
+  second.set_storage_full(false)
+  var seconds = kept_seconds(second, 7)
+  for _ in 0..7 {
+    wait(1s)
+    expect kept_seconds(second, 7) >= seconds
+    seconds = kept_seconds(second, 7)
+  }
+
+  expect seconds > 4.0 and is_in_age(second, 1) and first.is_visible(taken_over)
+}
+
+test "different voyages sail side by side" {
+  set_time_limit(20m)
+  first = with_kept([tiny_world(), tiny_world(seed: 8)])
+  first.visit("/?seed=7")
+  second = open_second_tab(8)
+  first.click("Toss")
+  wait(11s)
+  expect is_in_age(first, 2) and is_in_age(second, 1)
+  expect kept_world(first, 7).ages.size == 2 and kept_seconds(first, 8) > 9.0
+}

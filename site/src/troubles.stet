@@ -15,6 +15,10 @@ pub view Stopped(seed: u32, trouble: Trouble, on.retry) {
             "What was kept of it is damaged, or the browser won't open it. It's been left as it is."
           </p>
         }
+        :taken_over => {
+          <h1>"Voyage {seed} has stopped here"</h1>
+          <p>"Another tab has taken it over."</p>
+        }
         :superseded => {
           <h1>"Voyage {seed} has stopped here"</h1>
           <p>"The browser has kept another copy of it, which this one mustn't replace."</p>

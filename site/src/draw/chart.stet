@@ -1,6 +1,6 @@
 // Surveys the cells once in each frame, into textures that the other shaders can read smoothly.
-import graphics { Frame, Output, Texture }
-import shading { Rgba, Vec2, exp, floor, rgba, saturate, smoothstep, vec2 }
+import graphics { Frame, Grid, Output, Texture }
+import shading { Rgba, Vec2, exp, floor, rgba, saturate, smoothstep, transparent, vec2 }
 import ../cell { Cell, Face, max_toast, solid_height }
 import ../grid { Cells, cell_at, cells_across, spot_of, uv_of }
 
@@ -19,6 +19,8 @@ pub data Survey {
   land_slope: Vec2,
   liquid_slope: Vec2,
 }
+
+pub Survey is vector
 
 // This is 1 where there's no batter, and 0 where it's deep enough to hide what's below.
 pub fn Survey.clearness(self) -> F32 { smoothstep(2.6, 0.2, @batter) }
@@ -96,7 +98,10 @@ pub inline fn Chart.blurred_cover(self, spot: Vec2) -> F32 {
 
 pub inline fn Chart.survey(self, spot: Vec2) -> Survey {
   uv = uv_of(spot)
-  (land, liquids, slopes) = (smoothly(@land, uv), smoothly(@liquids, uv), smoothly(@slopes, uv))
+  survey_of(smoothly(@land, uv), smoothly(@liquids, uv), smoothly(@slopes, uv))
+}
+
+inline fn survey_of(land: Rgba, liquids: Rgba, slopes: Rgba) -> Survey {
   Survey {
     height: land.r,
     toast: land.g,
@@ -110,11 +115,37 @@ pub inline fn Chart.survey(self, spot: Vec2) -> Survey {
   }
 }
 
-// Four samples a little apart round off the corners of the cells.
+// Four samples that are this far apart round off the corners of the cells.
+const rounding = vec2(0.42, 0.18) / cells_across
+
 inline fn smoothly(texture: Texture, uv: Vec2, blur: F32 = 1) -> Rgba {
-  apart = vec2(0.42, 0.18) * blur / cells_across
+  apart = rounding * blur
   (
     texture.sample(uv + apart) + texture.sample(uv - apart)
       + texture.sample(uv + apart.perpendicular()) + texture.sample(uv - apart.perpendicular())
   ) / 4
+}
+
+// A chart of the upper face with no batter or butter on it. It's made by a loop, and needs no frame.
+pub type DryChart { surveys: Grid<Survey> }
+
+pub fn DryChart.new(cells: Cells, to_lamp: Vec2) -> DryChart {
+  var surveys = Grid.filled(cells_across, cells_across, survey_of(transparent, transparent, transparent))
+  surveys.update((x, y, edit survey) => {
+    measured = measure(cells, x, y, Outlook { is_underside: false, to_lamp })
+    wet = survey_of(measured.color, measured.second, measured.third)
+    survey = Survey { ..wet, batter: 0, butter: 0, liquid_slope: Vec2.zero() }
+  })
+
+  DryChart { surveys }
+}
+
+pub inline fn DryChart.survey(self, spot: Vec2) -> Survey {
+  var sum = survey_of(transparent, transparent, transparent), apart = rounding
+  for _ in 0..4 {
+    sum += @surveys.sample(uv_of(spot) + apart, (a, b, t) => a + (b - a) * t)
+    apart = apart.perpendicular()
+  }
+
+  sum / 4
 }

@@ -7,7 +7,7 @@ import ./paint {
 
 const iron = rgb(0.026, 0.022, 0.021)
 const walnut = rgb(0.3, 0.105, 0.035)
-const rim_radius = 1.1
+pub const rim_radius = 1.1
 const handle_way = vec2(0.77, 0.638)
 
 pub fn draw_pan(edit pass: RenderPass, center: Vec2) {
@@ -20,7 +20,7 @@ pub fn draw_pan(edit pass: RenderPass, center: Vec2) {
   })
 }
 
-fn bowl(at: Vec2) -> Rgb {
+pub fn bowl(at: Vec2) -> Rgb {
   (radius, outward) = (at.length(), at.normalize_or_zero())
   climb = smoothstep(0.975, 1.03, radius) * 1.1
     - smoothstep(1.05, 1.068, radius) * 1.1

@@ -32,6 +32,11 @@ pub data Age {
   picture: Picture? = none,
 }
 
+// The numbers of the ages that have pictures.
+pub fn pictured(ages: [Age]) -> List<Int> {
+  ages.filter(age => age.picture is not none).map(age => age.number)
+}
+
 const steps_between_pictures = 30 * steps_per_second
 
 // A toss ends the present age, which gets this picture unless another got one too recently.

@@ -1,5 +1,7 @@
 // Keeps the voyage that this tab is sailing. All of its work is done beside the world's, on a copy.
 import worker
+import ./ages { pictured }
+import ./album
 import ./locker
 import ./locks
 import ./record { Label, record_of }
@@ -17,6 +19,7 @@ pub var is_unkept = false
 // The newest world that's off the GPU, whether or not it has been stored.
 var latest: KeptWorld? = none
 var has_news = false
+var unstored_pictures = Map<Int, File>()
 var has_helm = false
 
 // The label that this tab last found or stored, and the ship's clock when it last began to keep.
@@ -27,18 +30,28 @@ var last_kept_at: Moment? = none
 // Takes a voyage over from any other tab, and reads what's kept of it.
 pub fn open(seed: u32) {
   (@number, @trouble, @is_unkept, @has_helm) = (seed, none, false, false)
-  (@latest, @known, @steps_taken) = (none, none, none)
+  (@latest, @known, @steps_taken, @unstored_pictures) = (none, none, none, Map())
+  album.clear()
   hold_helm(seed)
   await until @has_helm or not hold_helm.running
 
   // The other tab may be in the middle of storing, and what it stores is then what's read.
-  _ = await locks.alone(seed, () => {
-    match await locker.find(seed) {
-      :nothing => {}
-      :unreadable => @trouble = :unreadable
-      :voyage(label, world) => (@known, @latest) = (label, world)
+  _ = await locks.alone(seed, () => await take_out(seed))
+}
+
+fn take_out(seed: u32) {
+  match await locker.find(seed) {
+    :nothing => await locker.sweep_pictures(seed, [])
+
+    // It begins afresh, and `may_replace` guards any voyage that's there after all.
+    :refused => {}
+    :unreadable => @trouble = :unreadable
+    :voyage(label, world) => {
+      (@known, @latest) = (label, world)
+      await locker.sweep_pictures(seed, pictured(world.ages))
+      album.load(pictured(world.ages), await locker.picture_files(seed))
     }
-  })
+  }
 }
 
 action hold_helm(seed: u32) {
@@ -69,12 +82,15 @@ pub fn resume() -> World? {
 // This returns at once. A world that hasn't moved is only stored again if the last try failed.
 pub fn keep(world: World) {
   if replace(edit @steps_taken, world.ship.steps) != world.ship.steps {
-    fetch(world)
+    fetch(world, with_picture: false)
   } else if @is_unkept {
     @has_news = true
     store()
   }
 }
+
+// Keeps a world whose age has just ended, along with a picture of it.
+pub fn keep_with_picture(world: World) { fetch(world, with_picture: true) }
 
 // Whatever was still on a lost GPU has gone with it.
 pub fn forget_gpu() {
@@ -82,10 +98,15 @@ pub fn forget_gpu() {
   @steps_taken = none
 }
 
-action fetch(world: World) {
+action fetch(world: World, with_picture: Bool) {
   queue if running
 
+  picture = if with_picture { await album.develop(world.pan) } else { none }
+
+  // Nothing waits after this, so a lost GPU can't part a picture from the log that tells of it.
   @latest = await world.kept()
+  if with_picture { album.add(world.ages.size, picture) }
+  if picture is some(file) { @unstored_pictures[world.ages.size] = file }
   @has_news = true
   store()
 }
@@ -95,16 +116,19 @@ action store() {
 
   while replace(edit @has_news, false) {
     world = @latest else return
-    label = Label(world, next_moment())
+    (label, pictures) = (Label(world, next_moment()), @unstored_pictures)
     record = await worker.run(() => record_of(label, world)) else record_of(label, world)
-    if not await locks.alone(label.seed, () => await hand_in(label, record)) { @is_unkept = true }
+    if not await locks.alone(label.seed, () => await hand_in(label, record, pictures)) { @is_unkept = true }
   }
 }
 
-fn hand_in(label: Label, record: [u8]) {
+fn hand_in(label: Label, record: [u8], pictures: Map<Int, File>) {
   if @trouble is not none { return }
-  match await locker.store(label, record, @known) {
-    :kept => (@known, @is_unkept) = (label, false)
+  match await locker.store(label, record, pictures, @known) {
+    :kept => {
+      (@known, @is_unkept) = (label, false)
+      @unstored_pictures.retain((age, _) => not pictures.has(age))
+    }
     :refused => @is_unkept = true
     :superseded => @trouble = :superseded
   }

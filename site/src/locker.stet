@@ -1,4 +1,4 @@
-// The browser's storage, where each voyage has a file under its number.
+// The browser's storage, where each voyage has a file under its number, and one for each picture.
 import ./record { Label, Stored, label_in, label_size, may_replace, voyage_in }
 import ./world { KeptWorld }
 
@@ -6,15 +6,16 @@ const voyage_prefix = "voyage/"
 
 fn key_of(seed: u32) -> Text { "{voyage_prefix}{seed}" }
 
-pub type Found = nothing | unreadable | voyage(Label, KeptWorld)
+fn picture_prefix(seed: u32) -> Text { "picture/{seed}/" }
 
-// A browser that refuses all access has nothing to resume. If it turns out to have had a voyage
-// after all, `store` won't replace that.
+pub type Found = nothing | refused | unreadable | voyage(Label, KeptWorld)
+
+// It's `refused` if the browser won't even say whether it has the voyage.
 pub fn find(seed: u32) -> Found {
   file = match await Storage.get_file(key_of(seed)) {
     :found(found) => found
     :missing => return :nothing
-    :failed(_) => return if (await voyage_files()).has(seed) { :unreadable } else { :nothing }
+    :failed(_) => return if (await voyage_files()).has(seed) { :unreadable } else { :refused }
   }
 
   record = await Files.read_bytes(file) else return :unreadable
@@ -24,17 +25,30 @@ pub fn find(seed: u32) -> Found {
 
 pub type Outcome = kept | refused | superseded
 
-// `known` is the label that this tab last found or stored.
-pub fn store(label: Label, record: [u8], known: Label?) -> Outcome {
-  claim before put(_, _) { may_replace(known: known, next: label) returned true }
+// `known` is the label that this tab last found or stored. The new pictures go first, so that no
+// kept log tells of one that wasn't stored.
+pub fn store(label: Label, record: [u8], pictures: Map<Int, File>, known: Label?) -> Outcome {
+  claim before Storage.set_file(_, _) { may_replace(known: known, next: label) returned true }
 
   stored = await look_up(label.seed) else return :refused
   if not may_replace(stored, known, label) { return :superseded }
-  if await put(key_of(label.seed), record) { :kept } else { :refused }
+  for age, picture in pictures {
+    if not await Storage.set_file("{picture_prefix(label.seed)}{age}", picture) { return :refused }
+  }
+
+  file = Files.from_bytes("voyage", "application/octet-stream", record)
+  if await Storage.set_file(key_of(label.seed), file) { :kept } else { :refused }
 }
 
-fn put(key: Str, bytes: [u8]) -> Bool {
-  await Storage.set_file(key, Files.from_bytes("kept", "application/octet-stream", bytes))
+// A voyage's sealed pictures, by the numbers of their ages.
+pub fn picture_files(seed: u32) -> Map<Int, File> { await numbered_files(picture_prefix(seed)) }
+
+// A tab that ends suddenly can leave pictures that the kept log doesn't tell of. This removes any
+// that aren't of these ages.
+pub fn sweep_pictures(seed: u32, ages: [Int]) {
+  for age, _ in await picture_files(seed) {
+    if not ages.has(age) { _ = await Storage.set_file("{picture_prefix(seed)}{age}", none) }
+  }
 }
 
 // These two are none if the browser won't say.
@@ -67,9 +81,17 @@ pub fn shelf() -> List<Shelved> {
 
 fn voyage_files() -> Map<u32, File> {
   var files = Map<u32, File>()
-  for (key, file) in await Storage.files(voyage_prefix) else [] {
-    number = key[voyage_prefix.size..].to_int() else continue
+  for number, file in await numbered_files(voyage_prefix) {
     if u32.of(number) is some(seed) { files[seed] = file }
+  }
+
+  files
+}
+
+fn numbered_files(prefix: Str) -> Map<Int, File> {
+  var files = Map<Int, File>()
+  for (key, file) in await Storage.files(prefix) else [] {
+    if key.strip_prefix(prefix)?.to_int() is some(number) { files[number] = file }
   }
 
   files

@@ -1,7 +1,8 @@
 // What the page says about the voyage: the present age, and the log of those before it.
 import icons { Icon }
 import widgets/dialog
-import ./ages { Age, name_of_pan }
+import ./ages { Age, Picture, name_of_pan }
+import ./album
 import ./voyage { Report }
 
 pub view Heading(report: Report) {
@@ -44,12 +45,30 @@ pub view LogButton(report: Report) {
         </div>
         <ul class="list">
           for age in report.ages.reversed() {
-            <li><div>"{age.number}. {age.name}"<small>{entry_for(age)}</small></div></li>
+            <Entry age={age}/>
           }
         </ul>
       </div>
     </dialog.Sheet>
   }
+}
+
+view Entry(age: Age) {
+  <li>
+    <div>"{age.number}. {age.name}"<small>{entry_for(age)}</small></div>
+    if age.picture is some(picture) and album.pictures.get(age.number) is some(file) {
+      <figure>
+        <img file={file} loading="lazy" alt="The land as age {age.number} ended"/>
+        <figcaption>{caption_for(picture)}</figcaption>
+      </figure>
+    } else if album.lost.has(age.number) {
+      <p class="lost">"Its picture has been lost."</p>
+    }
+  </li>
+}
+
+fn caption_for(picture: Picture) -> Text {
+  "In {name_of_pan(picture.pans_outgrown)}, {width(picture.meters_across)}"
 }
 
 fn entry_for(age: Age) -> Text {

@@ -1,6 +1,7 @@
 // The file that a voyage is kept in. It's one file, so it's replaced whole or not at all. It begins
 // with a short label, which is all that the shelf has to read.
 import bytes { Bytes }
+import ./ages { pictured }
 import ./seal { seal_size, sealed, unsealed }
 import ./world { KeptWorld }
 
@@ -28,7 +29,7 @@ pub fn Label.new(world: KeptWorld, kept_at: Moment) -> Label {
     steps: world.ship.steps,
     age_number: age.number,
     age_name: age.name,
-    last_pictured: world.ages.last_where(past => past.picture is not none)?.number,
+    last_pictured: pictured(world.ages).last(),
   }
 }
 

@@ -1,3 +1,5 @@
+import shading { Vec2 }
+import ./album { most_picture_bytes }
 import ./world { World, tap_every, tiny_world }
 
 pub fn record_for(world: World) -> List<u8> {
@@ -39,4 +41,21 @@ test "a record can't be read if it's cut short anywhere, or any one byte is chan
 
 test "one voyage's record isn't read as another's" {
   expect voyage_in(record_for(tiny_world()), 8) is none
+}
+
+test "an hour takes under 40 MB to keep, however often it's tossed" {
+  set_time_limit(5m)
+  steps_between_taps = each(1, 7 * 60, 30 * 60)
+  var world = tiny_world()
+  for step in 0..60 * 3600 {
+    if step % steps_between_taps == 0 { world.toss() }
+    world.step(Vec2.zero())
+  }
+
+  pictures = pictured(world.ages).size
+  expect 100 < pictures <= 120
+  expect record_for(World(7)).size
+      + record_for(world).size
+      + pictures * (most_picture_bytes + seal_size)
+    < 40_000_000
 }

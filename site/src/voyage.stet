@@ -5,6 +5,7 @@ import graphics
 import tab
 import widgets/toasts
 import ./ages { Age }
+import ./draw/portrait { portrait_of }
 import ./draw/scene
 import ./helm
 import ./keeper
@@ -94,6 +95,9 @@ action sail(canvas: HTMLCanvasElement, seed: u32, turn: Int) {
     await until @has_gpu == true or not is_on(turn)
     if not is_on(turn) { break }
     var world = embark(seed) else break
+
+    // Otherwise the first toss would wait for these shaders.
+    gpu.rehearse(() => { _ = portrait_of(world.pan) })
     await run(edit world, canvas, turn)
     if @has_gpu == true { keeper.keep(world) }
   }
@@ -145,7 +149,10 @@ fn next_frame(turn: Int) -> F64? {
 fn step(edit world: World) {
   if replace(edit @wants_toss, false) { world.toss() }
   if replace(edit @wants_butter, false) { world.add_butter() }
-  for _ in 0..(if @is_hurried { hurried_pace } else { 1 }) { world.step(helm.lean) }
+  for _ in 0..(if @is_hurried { hurried_pace } else { 1 }) {
+    world.step(helm.lean)
+    if world.is_posing() { keeper.keep_with_picture(world) }
+  }
 }
 
 fn publish(world: World) {

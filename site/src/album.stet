@@ -26,8 +26,17 @@ pub action load(ages: List<Int>, files: Map<Int, File>) {
   }
 }
 
+// The newest whole picture of a kept voyage, whose log has pictures up to an age.
+pub fn latest_picture(files: Map<Int, File>, last_pictured: Int) -> File? {
+  for age in files.keys().filter(age => age <= last_pictured).sorted().reversed() {
+    if files.get(age) is some(file) and await picture_in(file) is some(whole) { return whole }
+  }
+
+  none
+}
+
 // This is none if the file is damaged.
-pub fn picture_in(file: File) -> File? {
+fn picture_in(file: File) -> File? {
   bytes = try await Files.read_bytes(file)
   if unsealed(bytes) is none { none } else { without_seal(file) }
 }

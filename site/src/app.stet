@@ -2,24 +2,36 @@
 import browser
 import icons { Icon }
 import router
+import widgets/dialog
 import widgets/toasts
 import ./helm
 import ./keeper
+import ./locker
+import ./locks
 import ./logbook { Heading, LogButton }
 import ./troubles { Stopped, Unkept }
 import ./voyage
 
+// No voyage is deleted unless the viewer agrees, and only these three change what's stored. The
+// browser's locks count as `Storage.call`.
+claim before locker.eat(_) { dialog.confirm returned true }
+
+claim never uses Storage.set_file except [
+  locker.store,
+  locker.sweep_pictures,
+  locker.eat,
+  locks.take_helm,
+  locks.alone,
+]
+
 // The address `/?seed=12` sails voyage 12, and one with no seed goes on to the last that was
 // sailed.
 view Page(seed: u32? = none) at "/" {
-  var screen: HTMLCanvasElement? = none
-
   task play {
-    run while @screen is some(canvas)
     restart on seed
 
     if seed is some(number) {
-      voyage.go_to(canvas, number)
+      voyage.go_to(number)
     } else {
       await until voyage.has_gpu == true
       router.replace("/?seed={await voyage.last_sailed()}")
@@ -35,7 +47,7 @@ view Page(seed: u32? = none) at "/" {
     <canvas
       role="img"
       aria-label="A pancake country in a pan, washed by tides of batter as a ferry rolls."
-      on.mount={@screen = element}
+      on.mount={voyage.show_on(element)}
       on.pointerdown={helm.press(event)}
       on.pointermove={helm.move(event)}
       on.pointerup={if helm.release(event) { voyage.toss() }}
@@ -44,16 +56,13 @@ view Page(seed: u32? = none) at "/" {
     if voyage.has_gpu == false {
       <p class="notice">"This page needs WebGPU."</p>
     } else if keeper.trouble is some(trouble) {
-      <Stopped
-        seed={keeper.number}
-        trouble={trouble}
-        on.retry={if @screen is some(canvas) { voyage.go_to(canvas, keeper.number) }}
-      />
+      <Stopped seed={keeper.number} trouble={trouble}/>
     } else if voyage.report is some(report) {
       <Heading report={report}/>
       <Controls report={report}/>
       if keeper.is_unkept { <Unkept/> }
     }
+    <dialog.ConfirmDialog/>
     <toasts.ToastList/>
   </main>
 }

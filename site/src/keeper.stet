@@ -118,7 +118,9 @@ action store() {
     world = @latest else return
     (label, pictures) = (Label(world, next_moment()), @unstored_pictures)
     record = await worker.run(() => record_of(label, world)) else record_of(label, world)
-    if not await locks.alone(label.seed, () => await hand_in(label, record, pictures)) { @is_unkept = true }
+    if not await locks.alone(label.seed, () => await hand_in(label, record, pictures)) {
+      @is_unkept = true
+    }
   }
 }
 

@@ -15,7 +15,7 @@ pub fn find(seed: u32) -> Found {
   file = match await Storage.get_file(key_of(seed)) {
     :found(found) => found
     :missing => return :nothing
-    :failed(_) => return if (await voyage_files()).has(seed) { :unreadable } else { :refused }
+    :failed(_) => return if (await kept_numbers()).has(seed) { :unreadable } else { :refused }
   }
 
   record = await Files.read_bytes(file) else return :unreadable
@@ -47,8 +47,18 @@ pub fn picture_files(seed: u32) -> Map<Int, File> { await numbered_files(picture
 // that aren't of these ages.
 pub fn sweep_pictures(seed: u32, ages: [Int]) {
   for age, _ in await picture_files(seed) {
-    if not ages.has(age) { _ = await Storage.set_file("{picture_prefix(seed)}{age}", none) }
+    if not ages.has(age) {
+      _ = await Storage.set_file("{picture_prefix(seed)}{age}", none)
+    }
   }
+}
+
+// Returns false if the browser refuses. The voyage goes first, so none is left without its
+// pictures.
+pub fn eat(seed: u32) -> Bool {
+  if not await Storage.set_file(key_of(seed), none) { return false }
+  await sweep_pictures(seed, [])
+  true
 }
 
 // These two are none if the browser won't say.
@@ -78,6 +88,8 @@ pub fn shelf() -> List<Shelved> {
 
   voyages.sorted_by(voyage => voyage.label?.kept_at.ms() else 0).reversed()
 }
+
+pub fn kept_numbers() -> List<u32> { (await voyage_files()).keys() }
 
 fn voyage_files() -> Map<u32, File> {
   var files = Map<u32, File>()

@@ -5,7 +5,11 @@ import browser
 // Takes a voyage from whichever tab has it, and holds it during `work`. This returns true as soon
 // as another tab takes it in turn.
 pub fn take_helm(seed: u32, work: fn()) -> Bool {
-  _ = await navigator.locks.request("helm/{seed}", LockOptions(steal: true), _ => await work()) catch e {
+  _ = await navigator.locks.request(
+    "helm/{seed}",
+    LockOptions(steal: true),
+    _ => await work(),
+  ) catch e {
     return e.name == "AbortError"
   }
 

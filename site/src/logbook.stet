@@ -3,6 +3,7 @@ import icons { Icon }
 import widgets/dialog
 import ./ages { Age, Picture, name_of_pan }
 import ./album
+import ./shelf { Shelf }
 import ./voyage { Report }
 
 pub view Heading(report: Report) {
@@ -41,8 +42,10 @@ pub view LogButton(report: Report) {
         <h2>"The log of voyage {report.seed}"</h2>
         <div class="row">
           <button on.click={@is_open = false}>"Close"</button>
-          <a class="button ghost" href="/?seed={report.seed +% 1}">"Sail a new voyage"</a>
+          <button on.click={voyage.sail_new()}>"Sail a new voyage"</button>
         </div>
+        <Shelf report={report} on.stay={@is_open = false}/>
+        <h3>"The ages"</h3>
         <ul class="list">
           for age in report.ages.reversed() {
             <Entry age={age}/>

@@ -1,11 +1,12 @@
 // What the page says when a voyage isn't being kept, or can't be sailed here.
 import ./keeper { Trouble }
+import ./voyage
 
 pub view Unkept() {
   <p class="unkept" role="alert">"This voyage isn't being kept. Storage is full or refused."</p>
 }
 
-pub view Stopped(seed: u32, trouble: Trouble, on.retry) {
+pub view Stopped(seed: u32, trouble: Trouble) {
   <section class="stopped">
     <div class="stack" role="alert">
       match trouble {
@@ -24,9 +25,14 @@ pub view Stopped(seed: u32, trouble: Trouble, on.retry) {
           <p>"The browser has kept another copy of it, which this one mustn't replace."</p>
         }
       }
-      if trouble != :unreadable {
-        <div class="row"><button class="primary" on.click={on.retry()}>"Sail it here"</button></div>
-      }
+      <div class="row">
+        if trouble == :unreadable {
+          <button class="primary" on.click={voyage.sail_new()}>"Sail a new voyage"</button>
+          <button on.click={voyage.eat(seed)}>"Eat it"</button>
+        } else {
+          <button class="primary" on.click={voyage.go_to(seed)}>"Sail it here"</button>
+        }
+      </div>
     </div>
   </section>
 }

@@ -2,7 +2,9 @@
 import browser
 import gpu
 import graphics
+import router
 import tab
+import widgets/dialog
 import widgets/toasts
 import ./ages { Age }
 import ./draw/portrait { portrait_of }
@@ -10,6 +12,8 @@ import ./draw/scene
 import ./helm
 import ./keeper
 import ./locker
+import ./locks
+import ./numbers { next_unkept }
 import ./ship { minute_at, steps_per_second }
 import ./weather { Weather }
 import ./world { World }
@@ -23,6 +27,7 @@ const keep_every = 5s
 
 pub data Report {
   seed: u32,
+  minute: Int,
   ages: List<Age>,
   weather: Weather,
   pans_outgrown: Int,
@@ -33,6 +38,7 @@ pub var has_gpu: Bool? = none
 pub var report: Report? = none
 pub var is_hurried = false
 
+var screen: HTMLCanvasElement? = none
 var wants_toss = false
 var wants_butter = false
 var is_keep_due = false
@@ -40,6 +46,7 @@ var is_keep_due = false
 // Each call of `go_to` has a turn, which ends at the next call.
 var turns = 0
 
+pub fn show_on(canvas: HTMLCanvasElement) { @screen = canvas }
 pub fn toss() { @wants_toss = true }
 pub fn add_butter() { @wants_butter = true }
 pub fn switch_pace() { @is_hurried = not @is_hurried }
@@ -76,18 +83,57 @@ pub fn last_sailed() -> u32 {
 }
 
 // Keeps the present voyage, and then resumes or begins this one.
-pub fn go_to(canvas: HTMLCanvasElement, seed: u32) {
+pub fn go_to(seed: u32) {
   @turns += 1
-  sail(canvas, seed, @turns)
+  sail(seed, @turns)
+}
+
+pub action sail_new() {
+  skip if running
+
+  router.push("/?seed={next_unkept(keeper.number, await locker.kept_numbers())}")
+}
+
+// Asks first. Eating the present voyage begins that number afresh.
+pub action eat(seed: u32) {
+  queue if running
+
+  is_agreed = await dialog.confirm(
+    "Eat voyage {seed}?",
+    detail: "Its country, its log and its pictures will be gone for good.",
+    accept: "Eat it",
+    decline: "Keep it",
+    is_destructive: true,
+  )
+  if not is_agreed { return }
+
+  is_present = seed == keeper.number
+  if is_present { @turns += 1 }
+  turn = @turns
+  await until not is_present or not sail.running or @turns != turn
+
+  // A tab that's sailing it has to stop, or it would keep it again.
+  _ = await locks.take_helm(seed, () => {})
+  is_allowed = await locks.alone(seed, () => {
+    if not await locker.eat(seed) { report_uneaten(seed) }
+  })
+
+  if not is_allowed { report_uneaten(seed) }
+  if is_present and @turns == turn { go_to(seed) }
+}
+
+fn report_uneaten(seed: u32) {
+  toasts.show("The browser wouldn't delete voyage {seed}.", kind: :error)
 }
 
 fn is_on(turn: Int) -> Bool { @turns == turn and keeper.trouble is none }
 
-action sail(canvas: HTMLCanvasElement, seed: u32, turn: Int) {
+action sail(seed: u32, turn: Int) {
   queue if running
 
   // A tab that can't sail a voyage leaves it alone.
-  await until @has_gpu == true or @turns != turn
+  await until (@has_gpu == true and @screen is not none) or @turns != turn
+  canvas = @screen else return
   if @turns != turn { return }
   await keeper.open(seed)
 
@@ -158,6 +204,7 @@ fn step(edit world: World) {
 fn publish(world: World) {
   latest = Report {
     seed: world.ship.seed,
+    minute: minute_at(world.ship.steps),
     ages: world.ages,
     weather: Weather.of_wind(world.ship.wind),
     pans_outgrown: world.pan.pans_outgrown,

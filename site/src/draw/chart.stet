@@ -126,11 +126,13 @@ inline fn smoothly(texture: Texture, uv: Vec2, blur: F32 = 1) -> Rgba {
   ) / 4
 }
 
-// A chart of the upper face with no batter or butter on it. It's made by a loop, and needs no frame.
+// A chart of the upper face with no batter or butter on it. It's made by a loop, and needs no
+// frame.
 pub type DryChart { surveys: Grid<Survey> }
 
 pub fn DryChart.new(cells: Cells, to_lamp: Vec2) -> DryChart {
-  var surveys = Grid.filled(cells_across, cells_across, survey_of(transparent, transparent, transparent))
+  var surveys =
+    Grid.filled(cells_across, cells_across, survey_of(transparent, transparent, transparent))
   surveys.update((x, y, edit survey) => {
     measured = measure(cells, x, y, Outlook { is_underside: false, to_lamp })
     wet = survey_of(measured.color, measured.second, measured.third)

@@ -1,0 +1,152 @@
+import test_tabs { BrowserTab, css, in_row, wait }
+import ./keeper {
+  file_of, is_in_age, kept_seconds, kept_world, open_browser, sail_tiny_voyage, toasts_of,
+  with_kept,
+}
+import ./record { record_for }
+import ./world { tap_every, tiny_world }
+
+with test_tabs
+
+fn shelved(tab: BrowserTab) -> List<Text> {
+  if tab.count(css(".shelf")) == 0 { tab.click("Log") }
+  tab.texts(css(".shelf strong"))
+}
+
+fn choose(tab: BrowserTab, seed: u32) {
+  tab.click(css(".shelf a", showing: "Voyage {seed}"))
+  wait(300ms)
+}
+
+fn answer(tab: BrowserTab, button: Str) {
+  tab.click(css("dialog.confirm button", text: button))
+  wait(300ms)
+}
+
+test "a new voyage takes the next free number, and Back returns to the moment that I left" {
+  set_time_limit(20m)
+  tab = with_kept([tiny_world(), tiny_world(seed: 8)])
+  tab.visit("/?seed=8")
+  wait(1s)
+  tab.visit("/?seed=7")
+  wait(3s)
+  tab.click("Log")
+  tab.click("Sail a new voyage")
+  wait(200ms)
+  expect tab.address() == "/?seed=9" and shelved(tab) == ["Voyage 9", "Voyage 7", "Voyage 8"]
+  left = kept_world(tab, 7)
+  expect 2.7 <= left.ship.seconds() <= 3.0
+
+  tab.back()
+  wait(100ms)
+  expect tab.address() == "/?seed=7" and kept_world(tab, 7) == left
+  wait(300ms)
+  expect toasts_of(tab).last() == "Voyage 7, resumed in minute 1"
+  expect shelved(tab) == ["Voyage 7", "Voyage 9", "Voyage 8"]
+}
+
+test "the shelf shows each voyage's age, minute and picture, and choosing one resumes it" {
+  set_time_limit(20m)
+  var older = tiny_world(seed: 8)
+  tap_every(edit older, 7, 130 * 60)
+  tab = with_kept([tiny_world(), older])
+  tab.visit("/?seed=7")
+  wait(300ms)
+  tab.click("Toss")
+  wait(2s)
+  tab.click("Log")
+  expect tab.texts(css(".shelf a > span:not(.plate)")) == ["Age 2, minute 1", "Age 19, minute 3"]
+  expect tab.texts(css(".shelf em"))[1] == older.ages[18].name
+  expect tab.count(css(".shelf li:first-child img")) == 1 and tab.count(css(".shelf img")) == 1
+
+  choose(tab, 8)
+  expect tab.address() == "/?seed=8" and is_in_age(tab, 19)
+  expect shelved(tab) == ["Voyage 8", "Voyage 7"]
+  expect tab.count(css(".shelf li:last-child img")) == 1 and tab.count(css(".shelf img")) == 1
+
+  // Choosing the present voyage only closes the log.
+  choose(tab, 8)
+  expect tab.count(css(".shelf")) == 0 and is_in_age(tab, 19)
+}
+
+test "a voyage is only eaten if I agree, and then begins afresh with the same weather" {
+  set_time_limit(20m)
+  tab = with_kept([tiny_world(), tiny_world(seed: 8)])
+  tab.visit("/?seed=8")
+  wait(300ms)
+  weather = tab.texts(css(".conditions"))
+  tab.click("Toss")
+  wait(6s)
+  tab.visit("/?seed=7")
+  wait(300ms)
+  tab.click("Log")
+  tab.click(in_row("Voyage 8", "Eat it"))
+  answer(tab, "Keep it")
+  expect shelved(tab) == ["Voyage 7", "Voyage 8"] and tab.stored_file("picture/8/1") is not none
+
+  tab.click(in_row("Voyage 8", "Eat it"))
+  answer(tab, "Eat it")
+  expect shelved(tab) == ["Voyage 7"] and tab.stored_file("picture/8/1") is none
+  tab.reload()
+  wait(300ms)
+  expect shelved(tab) == ["Voyage 7"]
+
+  tab.visit("/?seed=8")
+  wait(200ms)
+  expect tab.texts(css("h1")) == ["The Pancambrian"] and toasts_of(tab) == []
+  expect tab.texts(css(".conditions")) == weather
+}
+
+test "eating the voyage that I'm sailing begins that number afresh, even if storage is full" {
+  set_time_limit(20m)
+  tab = sail_tiny_voyage()
+  tab.click("Toss")
+  wait(6s)
+  is_full = each(false, true)
+  tab.set_storage_full(is_full)
+  tab.click("Log")
+  tab.click("Eat it")
+  answer(tab, "Eat it")
+  expect tab.address() == "/?seed=7" and is_in_age(tab, 1) and toasts_of(tab) == []
+  expect tab.stored_file("picture/7/1") is none
+  if is_full {
+    expect tab.stored_file("voyage/7") is none
+  } else {
+    expect kept_seconds(tab, 7) == 0.0
+  }
+}
+
+test "a voyage that's eaten in one tab stops in another, which doesn't keep it again" {
+  set_time_limit(20m)
+  first = with_kept([tiny_world(), tiny_world(seed: 8)])
+  first.visit("/?seed=8")
+  second = open_browser()
+  second.visit("/?seed=7")
+  wait(300ms)
+  second.click("Log")
+  second.click(in_row("Voyage 8", "Eat it"))
+  answer(second, "Eat it")
+  wait(10s)
+  expect first.is_visible("Voyage 8 has stopped here") and first.stored_file("voyage/8") is none
+}
+
+test "a voyage that can't be read can be eaten, or left on the shelf for a new one" {
+  set_time_limit(20m)
+  tab = with_kept([])
+  damaged = record_for(tiny_world())[..100]
+  tab.store_file("voyage/7", damaged)
+  tab.visit("/")
+  expect tab.address() == "/?seed=7" and tab.is_visible("Voyage 7 can't be read")
+
+  tab.click("Sail a new voyage")
+  wait(200ms)
+  expect shelved(tab) == ["Voyage 8", "Voyage 7"] and tab.is_visible("It can't be read.")
+  choose(tab, 7)
+  tab.click("Eat it")
+  answer(tab, "Keep it")
+  expect file_of(tab, "voyage/7") == damaged
+
+  tab.click("Eat it")
+  answer(tab, "Eat it")
+  expect is_in_age(tab, 1) and kept_seconds(tab, 7) == 0.0
+}

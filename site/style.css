@@ -53,6 +53,10 @@ dialog { text-align: start; font-size: 1rem; background: #0e2c37; pointer-events
 dialog::backdrop { background: transparent; }
 dialog h2 { font-family: var(--font-heading); }
 
+.viewer { width: min(100vw - 1rem, max(100dvh - 11rem, 20rem)); max-width: none; max-height: calc(100dvh - 1rem); padding: 0.75rem; text-align: center; }
+.viewer img { display: block; width: 100%; aspect-ratio: 1; }
+.viewer > .row { justify-content: center; }
+
 @keyframes dawn { from { opacity: 0; } }
 
 @media (max-aspect-ratio: 1/1) {

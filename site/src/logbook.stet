@@ -4,6 +4,7 @@ import widgets/dialog
 import ./ages { Age, Picture, name_of_pan }
 import ./album
 import ./shelf { Shelf }
+import ./viewer { Viewer }
 import ./voyage { Report }
 
 pub view Heading(report: Report) {
@@ -34,6 +35,7 @@ expect width(0.28) == "28\u{a0}cm"
 
 pub view LogButton(report: Report) {
   var is_open = false
+  var enlarged: Int? = none
 
   <button on.click={@is_open = true}><Icon name={icons.scroll_text}/>"Log"</button>
   if @is_open {
@@ -48,20 +50,25 @@ pub view LogButton(report: Report) {
         <h3>"The ages"</h3>
         <ul class="list">
           for age in report.ages.reversed() {
-            <Entry age={age}/>
+            <Entry age={age} on.enlarge={@enlarged = age.number}/>
           }
         </ul>
       </div>
     </dialog.Sheet>
   }
+  if @enlarged is some(first) {
+    <Viewer ages={report.ages} first={first} on.close={@enlarged = none}/>
+  }
 }
 
-view Entry(age: Age) {
+view Entry(age: Age, on.enlarge) {
   <li>
     <div>"{age.number}. {age.name}"<small>{entry_for(age)}</small></div>
     if age.picture is some(picture) and album.pictures.get(age.number) is some(file) {
       <figure>
-        <img file={file} loading="lazy" alt="The land as age {age.number} ended"/>
+        <button class="plain" on.click={on.enlarge()}>
+          <img file={file} loading="lazy" alt="The land as age {age.number} ended"/>
+        </button>
         <figcaption>{caption_for(picture)}</figcaption>
       </figure>
     } else if album.lost.has(age.number) {
@@ -70,7 +77,7 @@ view Entry(age: Age) {
   </li>
 }
 
-fn caption_for(picture: Picture) -> Text {
+pub fn caption_for(picture: Picture) -> Text {
   "In {name_of_pan(picture.pans_outgrown)}, {width(picture.meters_across)}"
 }
 

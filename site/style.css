@@ -7,6 +7,8 @@ main { color: #f8ecd0; }
 canvas { position: fixed; inset: 0; width: 100%; height: 100%; touch-action: none; cursor: pointer; }
 .notice { position: fixed; inset: 40% 1rem auto; text-align: center; }
 .toasts { --toasts-inset: 1rem 1rem auto auto; }
+.toast, dialog.confirm { color: #f8ecd0; background: #0e2c37; border-color: #4a7280; }
+.toast button { color: inherit; }
 
 .unkept {
   position: fixed;
@@ -49,13 +51,93 @@ canvas { position: fixed; inset: 0; width: 100%; height: 100%; touch-action: non
 .controls > .row > button { padding-inline: 0.6rem; pointer-events: auto; }
 .controls > .row > button:not(.primary) { color: #f8ecd0; background: #0e2c37; border-color: #4a7280; }
 .controls > .row > button[aria-pressed="true"] { color: #0e2c37; background: #f8ecd0; }
-dialog { text-align: start; font-size: 1rem; background: #0e2c37; pointer-events: auto; user-select: text; }
-dialog::backdrop { background: transparent; }
-dialog h2 { font-family: var(--font-heading); }
 
-.viewer { width: min(100vw - 1rem, max(100dvh - 11rem, 20rem)); max-width: none; max-height: calc(100dvh - 1rem); padding: 0.75rem; text-align: center; }
-.viewer img { display: block; width: 100%; aspect-ratio: 1; }
-.viewer > .row { justify-content: center; }
+/* The log is a teak-bound book of ruled paper, with a ring where someone stood the syrup. */
+dialog {
+  --ink: #2b2118;
+  --faded-ink: #64503a;
+  --red-ink: #9c3418;
+  --paper: #f6ead0;
+  --teak: #6b3d1b;
+  --brass: #c99a42;
+  text-align: start;
+  text-wrap: wrap;
+  font-size: 1rem;
+  pointer-events: auto;
+  user-select: text;
+}
+.log, .viewer { color: var(--ink); font-family: var(--font-heading); background-color: var(--paper); }
+.log :is(h2, h3, h4, p, figure, ul, ol), .viewer :is(h2, p) { margin: 0; }
+.log h2, .viewer h2 { font: italic 600 1.6rem / 1.2 var(--font-heading); }
+:is(.log, .viewer) .row { --gap: 0.4rem; justify-content: center; }
+:is(.log, .viewer) .row > button, .shelf button { color: var(--ink); font-family: inherit; background: #fdf6e4; border: 1px solid #a8875a; }
+:is(.log, .viewer) :focus-visible { outline-color: var(--red-ink); }
+.lost { color: var(--red-ink); font-style: italic; }
+
+dialog.log {
+  width: min(29rem, 100vw);
+  max-width: none;
+  padding: 0 0 2rem;
+  scroll-padding-top: 3.5rem;
+  border: 0;
+  border-left: 0.9rem solid var(--teak);
+  border-right: 3px double #b89c6c;
+  border-radius: 0;
+  background-image:
+    radial-gradient(circle at calc(100% - 1.6rem) 2rem, transparent 2.9rem, #c9640a30 3rem 3.2rem, transparent 3.35rem),
+    linear-gradient(to right, #6b3d1b40, transparent 1.2rem);
+  background-attachment: local;
+  box-shadow: 0 0 2rem #000a;
+}
+.log::backdrop { background: transparent; }
+.log > header { display: grid; gap: 0.4rem; margin: 0; padding: 1.2rem 1rem 0; text-align: center; }
+.log > .row { position: sticky; top: 0; z-index: 1; padding: 0.6rem; pointer-events: none; }
+.log > .row > button { pointer-events: auto; box-shadow: 0 1px 3px #2b211855; }
+.bookplate, .log h3 { display: flex; gap: 0.6rem; align-items: center; justify-content: center; color: var(--red-ink); font: 600 0.75rem / 1.4 var(--font-heading); letter-spacing: 0.16em; text-transform: uppercase; }
+.log h3 { padding: 0.8rem 1rem 0.6rem; }
+.log h3::before, .log h3::after { content: ""; flex: 1; border-top: 3px double #b89c6c; }
+
+/* Each voyage's pan stands on a teak plank, by a brass rail. The last in sight is cut off, to
+   show that the shelf scrolls. */
+.shelf {
+  display: flex;
+  gap: 0.4rem;
+  padding: 0.25rem 1rem 0.6rem;
+  overflow-x: auto;
+  list-style: none;
+  background:
+    linear-gradient(var(--brass), var(--brass)) 0 4.3rem / 100% 2px no-repeat,
+    linear-gradient(#96602e, var(--teak)) 0 5.25rem / 100% 0.55rem no-repeat;
+}
+.shelf li { flex: 0 0 7rem; display: grid; gap: 0.35rem; align-content: space-between; justify-items: center; }
+.shelf a { display: grid; justify-items: center; color: inherit; font-size: 0.8rem; line-height: 1.3; text-align: center; text-decoration: none; }
+.shelf strong { font-size: 1rem; text-decoration: underline; text-underline-offset: 0.15em; }
+.shelf [aria-current] strong { color: var(--red-ink); text-decoration: none; }
+.plate { width: 5rem; height: 5rem; margin-bottom: 0.9rem; border-radius: 50%; background: radial-gradient(closest-side, #3a332e 86%, #211c19 90%, #57504a); }
+.plate img, .entries img { display: block; width: 100%; aspect-ratio: 1; border-radius: 50%; }
+
+.entries { padding: 0; list-style: none; border-top: 1px solid #4f86b880; background: linear-gradient(#9c341870, #9c341870) 3.3rem 0 / 1px 100% no-repeat; }
+.entries li { display: grid; grid-template-columns: 3.3rem minmax(0, 1fr) auto; border-bottom: 1px solid #4f86b880; }
+.entries li > * { padding-block: 0.6rem; }
+.entries li > div { padding-inline: 0.7rem; }
+.entries h4 { font: italic 600 1.1rem / 1.3 var(--font-heading); overflow-wrap: anywhere; }
+.entries small, .entries figcaption, .viewer p { color: var(--faded-ink); font-size: 0.85rem; line-height: 1.35; }
+.entries figure, .entries .lost { width: min(10rem, 32vw); padding-right: 0.7rem; font-size: 0.85rem; text-align: center; }
+.entries figure button { display: block; width: 100%; margin-bottom: 0.3rem; padding: 0; border-radius: 50%; box-shadow: 2px 3px 5px #2b211866; cursor: zoom-in; }
+.margin { color: var(--red-ink); font-size: 0.7rem; line-height: 1.2; text-align: center; }
+.margin b { display: block; font-size: 1.1rem; }
+
+dialog.viewer { width: min(100vw - 0.5rem, 100dvh - 9.5rem); max-width: none; max-height: calc(100dvh - 0.5rem); padding: 0.6rem; border: 3px solid var(--teak); text-align: center; }
+.viewer > header { display: block; margin: 0 0 0.5rem; }
+.viewer h2 { font-size: 1.25rem; }
+.viewer img { display: block; width: 100%; aspect-ratio: 1; clip-path: circle(50%); }
+.viewer > .row { margin-top: 0.5rem; }
+
+/* In a low window, the words and the buttons go beside the picture. */
+@media (orientation: landscape) and (max-height: 560px) {
+  dialog.viewer { display: grid; width: fit-content; grid-template-columns: calc(100dvh - 2.2rem) 11rem; gap: 0 0.6rem; align-items: center; }
+  .viewer > :not(header, .row) { grid-area: 1 / 1 / 3; }
+}
 
 @keyframes dawn { from { opacity: 0; } }
 
@@ -67,7 +149,7 @@ dialog h2 { font-family: var(--font-heading); }
 }
 
 @media (orientation: landscape) and (max-width: 1200px) {
-  .controls svg { display: none; }
+  .controls > .row > button svg { display: none; }
 }
 
 @media (max-height: 480px), (orientation: landscape) and (max-width: 900px) {

@@ -39,21 +39,27 @@ pub view LogButton(report: Report) {
 
   <button on.click={@is_open = true}><Icon name={icons.scroll_text}/>"Log"</button>
   if @is_open {
-    <dialog.Sheet side={:left} aria-label="Ship's log" on.close={@is_open = false}>
-      <div class="stack">
+    <dialog.Sheet
+      class="log light"
+      side={:left}
+      aria-label="Ship's log"
+      on.close={@is_open = false}
+    >
+      <header>
+        <p class="bookplate"><Icon name={icons.anchor}/>"From the ferry's galley"</p>
         <h2>"The log of voyage {report.seed}"</h2>
-        <div class="row">
-          <button on.click={@is_open = false}>"Close"</button>
-          <button on.click={voyage.sail_new()}>"Sail a new voyage"</button>
-        </div>
-        <Shelf report={report} on.stay={@is_open = false}/>
-        <h3>"The ages"</h3>
-        <ul class="list">
-          for age in report.ages.reversed() {
-            <Entry age={age} on.enlarge={@enlarged = age.number}/>
-          }
-        </ul>
+      </header>
+      <div class="row">
+        <button on.click={@is_open = false}>"Close"</button>
+        <button on.click={voyage.sail_new()}>"Sail a new voyage"</button>
       </div>
+      <Shelf report={report} on.stay={@is_open = false}/>
+      <h3>"The ages"</h3>
+      <ol class="entries" reversed>
+        for age in report.ages.reversed() {
+          <Entry age={age} on.enlarge={@enlarged = age.number}/>
+        }
+      </ol>
     </dialog.Sheet>
   }
   if @enlarged is some(first) {
@@ -63,7 +69,8 @@ pub view LogButton(report: Report) {
 
 view Entry(age: Age, on.enlarge) {
   <li>
-    <div>"{age.number}. {age.name}"<small>{entry_for(age)}</small></div>
+    <span class="margin">"Age" <b>{age.number}</b></span>
+    <div><h4>{age.name}</h4><small>{entry_for(age)}</small></div>
     if age.picture is some(picture) and album.pictures.get(age.number) is some(file) {
       <figure>
         <button class="plain" on.click={on.enlarge()}>

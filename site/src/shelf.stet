@@ -24,7 +24,7 @@ pub view Shelf(report: Report, on.stay) {
   age = report.ages.last() else return
   newest = album.pictures.keys().max() else 0
 
-  <h3>"The shelf"</h3>
+  <h3>"The shelf · {(@voyages.size + 1).with_noun("voyage", "voyages")}"</h3>
   <ul class="shelf" tabindex="-1">
     <Plate seed={report.seed} picture={album.pictures.get(newest)} is_present on.choose={on.stay()}>
       <Progress number={age.number} name={age.name} minute={report.minute}/>

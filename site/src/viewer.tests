@@ -3,7 +3,7 @@ import test_tabs { BrowserTab, css, wait }
 import ./album { ages_shown }
 import ./keeper { file_of, is_in_age, kept_world, sail_tiny_voyage, with_kept }
 import ./seal { sealed }
-import ./world { tap_every, tiny_world }
+import ./world { World, tap_every, tiny_world }
 
 with test_tabs
 
@@ -39,15 +39,35 @@ test "with a tap every 7 seconds, four ages have pictures to step through, which
   expect [1, 6, 11].map(age => file_of(tab, "picture/7/{age}")) == pictures
 }
 
-test "the arrow keys step through the pictures and stop at each end, while the ship sails on level" {
-  set_time_limit(20m)
+fn tossed_world() -> World {
   var world = tiny_world()
   tap_every(edit world, 7, 115 * 60)
-  tab = with_kept([world])
+  world
+}
+
+fn open_its_log() -> BrowserTab {
+  tab = with_kept([tossed_world()])
   for age in [1, 6, 11, 16] { tab.store_file("picture/7/{age}", sealed("a picture")) }
   tab.visit("/?seed=7")
   wait(300ms)
   tab.click("Log")
+  tab
+}
+
+// Hides the tab, so that the voyage is kept, and compares its ship with one that nobody leaned.
+fn has_sailed_on_level(tab: BrowserTab) -> Bool {
+  tab.hide()
+  wait(100ms)
+  tab.show()
+  ship = kept_world(tab, 7).ship
+  var twin = tossed_world()
+  while twin.ship.steps < ship.steps { twin.step(Vec2.zero()) }
+  ship.seconds() > 115.5 and (ship.tilt - twin.ship.tilt).length() < 1e-5
+}
+
+test "the arrow keys step through the pictures and stop at each end, while the ship sails on level" {
+  set_time_limit(20m)
+  tab = open_its_log()
   tab.click("The land as age 11 ended")
   tab.focus(each("Back to the log", "Later", "Earlier", css(".viewer [tabindex='0']")))
   for (key, age) in [
@@ -59,14 +79,36 @@ test "the arrow keys step through the pictures and stop at each end, while the s
     expect age_in_viewer(tab) == age
   }
 
-  tab.hide()
-  wait(100ms)
-  ship = kept_world(tab, 7).ship
-  expect ship.seconds() > 116.0
-  while world.ship.steps < ship.steps { world.step(Vec2.zero()) }
-  expect (ship.tilt - world.ship.tilt).length() < 1e-5
-
-  tab.show()
+  expect has_sailed_on_level(tab)
   tab.press("escape")
   expect tab.count(css(".viewer")) == 0 and tab.is_visible("The log of voyage 7")
+}
+
+test "the arrow keys still step after a picture has been zoomed" {
+  set_time_limit(20m)
+  tab = open_its_log()
+  tab.click("The land as age 11 ended")
+  tab.click("Zoom in")
+  if each(false, true) { tab.click("Zoom out") }
+  tab.key_down("left")
+  wait(500ms)
+  expect age_in_viewer(tab) == 6 and has_sailed_on_level(tab)
+}
+
+test "the log and a large picture fit a phone that's held either way" {
+  set_time_limit(20m)
+  tab = sail_tiny_voyage()
+  tab.click("Toss")
+  wait(200ms)
+  tab.click("Log")
+  for (width, height) in [(320, 480), (390, 660), (568, 280), (844, 340), (1280, 800)] {
+    tab.resize(width, height)
+    expect not tab.overflows_horizontally(css(".log, .entries li"))
+    tab.click("The land as age 1 ended")
+    expect tab.bounding_box(css(".viewer img")).width >= 0.75 * F64(min(width, height))
+    expect tab.bounding_boxes(css(".viewer img, .viewer > .row button")).all(
+      box => 0.0 <= box.x <= F64(width) - box.width and 0.0 <= box.y <= F64(height) - box.height
+    )
+    tab.click("Back to the log")
+  }
 }

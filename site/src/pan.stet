@@ -210,6 +210,9 @@ pub data KeptPan {
 }
 
 pub fn Pan.kept(self) -> KeptPan {
+  // Nothing that's off the GPU is left out, even a field that's added later.
+  claim identical(result.around(@cells, @spare, @shortfall), self)
+
   KeptPan {
     cells: await KeptCells.of_grid(@cells),
     lie: @lie,
@@ -226,6 +229,15 @@ pub fn Pan.kept(self) -> KeptPan {
 
 pub fn KeptPan.resumed(self) -> Pan? {
   cells = try @cells.to_grid()
+  @around(cells, cells, gpu.Buffer.of(@shortfall))
+}
+
+fn KeptPan.around(
+  self,
+  take cells: Cells,
+  take spare: Cells,
+  take shortfall: gpu.Buffer<F32>,
+) -> Pan {
   Pan {
     cells,
     lie: @lie,
@@ -235,8 +247,8 @@ pub fn KeptPan.resumed(self) -> Pan? {
     pans_outgrown: @pans_outgrown,
     seed: @seed,
     tosses: @tosses,
-    spare: cells,
-    shortfall: gpu.Buffer.of(@shortfall),
+    spare,
+    shortfall,
     pattern: @pattern,
   }
 }

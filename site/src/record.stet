@@ -34,9 +34,18 @@ pub fn Label.new(world: KeptWorld, kept_at: Moment) -> Label {
 }
 
 pub fn record_of(label: Label, world: KeptWorld) -> List<u8> {
+  // Behind the label is a whole seal, and in that is this very world.
+  claim unsealed(result[label_size..]) is some(body)
+    and identical(bytes.try_decode<KeptWorld>(body), some(world))
+
   var padded = bytes.encode(label)
+  if padded.size > label_size - seal_size { panic("no age has so long a name") }
   padded.grow_by(label_size - seal_size - padded.size, 0)
-  sealed(padded) + sealed(bytes.encode(world))
+  rest = sealed(bytes.encode(world))
+  var record = sealed(padded)
+  record.extend(rest)
+  prove record[label_size..] == rest
+  record
 }
 
 // These two are none if what they read is damaged, or is of another voyage.

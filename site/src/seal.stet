@@ -4,7 +4,7 @@ import crc
 pub const seal_size = 4
 
 pub fn sealed(contents: [u8]) -> List<u8> {
-  claim unsealed(result) == some(contents)
+  claim unsealed(result) == some(contents) and result.size == seal_size + contents.size
 
   var bytes = List<u8>()
   bytes.put_le32(crc.crc32(0, contents))

@@ -11,7 +11,7 @@ pub fn ages_shown(tab: BrowserTab) -> List<Int> {
 }
 
 // A voyage in age 3, whose first two ages have pictures.
-pub fn sail_for_two_pictures() -> BrowserTab {
+fn sail_for_two_pictures() -> BrowserTab {
   tab = sail_tiny_voyage()
   tab.click("Hurry")
   tab.click("Toss")

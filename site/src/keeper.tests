@@ -5,7 +5,7 @@ import ./world { tap_every, tiny_world }
 with test_tabs
 
 // The software GPU takes most of a minute over a second of a real pan, so most of these tests sail
-// a pan of one cell, which they put in storage first. slow/keeping.tests has real ones.
+// a pan of one cell, which they put in storage first. Real ones are sailed on the CPU.
 pub fn open_browser() -> BrowserTab {
   tab = open_blank_tab()
   tab.add_gpu()

@@ -267,7 +267,7 @@ test "left alone for 570 seconds, ten ages have pictures, each of the pan that i
   expect world.ages[0].picture?.meters_across == some(0.28) and pans.last() == some(2)
 }
 
-pub type Juncture = top_of_toss | change_of_pan | ladle_pouring | bubble_swelling | butter_melting
+type Juncture = top_of_toss | change_of_pan | ladle_pouring | bubble_swelling | butter_melting
 
 fn World.is_at(self, juncture: Juncture) -> Bool {
   is_at_top = @cook.flight?.progress() == some(0.5)
@@ -281,7 +281,7 @@ fn World.is_at(self, juncture: Juncture) -> Bool {
 }
 
 // Voyage 7 at such a moment, which it's hurried toward with a tap.
-pub fn world_at(juncture: Juncture) -> World {
+fn world_at(juncture: Juncture) -> World {
   var world = World(7)
   while juncture == :change_of_pan and not world.pan.lie.fills_pan() {
     world.pan.let_coast_spread()
@@ -293,7 +293,7 @@ pub fn world_at(juncture: Juncture) -> World {
 }
 
 // Sails both on with the same taps, butter and leans, and expects that they end alike.
-pub fn expect_same_future(take world: World, take resumed: World, steps: Int) {
+fn expect_same_future(take world: World, take resumed: World, steps: Int) {
   for step in 0..steps {
     world.meddle(step)
     resumed.meddle(step)
@@ -309,12 +309,12 @@ fn World.meddle(edit self, step: Int) {
   @step(vec2(F32(step / 40 % 3 - 1), 0.3))
 }
 
-pub fn brought_back(world: World) -> World {
+fn brought_back(world: World) -> World {
   (_, kept) = voyage_in(record_for(world), world.ship.seed) else panic("a record can be read")
   kept.resumed() else panic("a kept world can be resumed")
 }
 
-// A second takes in the catch. slow/keeping.tests sails on for twenty.
+// A second takes in the catch. slow/keeping.stet sails on for twenty.
 test "a world that's kept at any of five moments goes on as if it had never stopped" {
   set_time_limit(10m)
   world = world_at(each(Juncture.all))

@@ -186,7 +186,7 @@ fn next_frame(turn: Int) -> F64? {
   await race(
     () => some(await Window.next_frame()),
     () => {
-      await until (@is_keep_due and not tab.visible) or not is_on(turn) or @has_gpu != true
+      await until @is_keep_due or not is_on(turn) or @has_gpu != true
       none
     },
   )

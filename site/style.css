@@ -91,8 +91,8 @@ dialog.log {
 }
 .log::backdrop { background: transparent; }
 .log > header { display: grid; gap: 0.4rem; margin: 0; padding: 1.2rem 1rem 0; text-align: center; }
-.log > .row { position: sticky; top: 0; z-index: 1; padding: 0.6rem; pointer-events: none; }
-.log > .row > button { pointer-events: auto; box-shadow: 0 1px 3px #2b211855; }
+.log > .row { position: sticky; top: 0; z-index: 1; margin-top: 0.8rem; padding: 0.45rem; border-block: 2px solid var(--brass); background: var(--teak); }
+.log > .row > button:focus-visible { outline-color: var(--paper); }
 .bookplate, .log h3 { display: flex; gap: 0.6rem; align-items: center; justify-content: center; color: var(--red-ink); font: 600 0.75rem / 1.4 var(--font-heading); letter-spacing: 0.16em; text-transform: uppercase; }
 .log h3 { padding: 0.8rem 1rem 0.6rem; }
 .log h3::before, .log h3::after { content: ""; flex: 1; border-top: 3px double #b89c6c; }

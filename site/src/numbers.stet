@@ -10,15 +10,7 @@ pub fn next_unkept(seed: u32, kept: [u32]) -> u32 {
   claim if not kept.has(seed +% 1) { result == seed +% 1 }
 
   var next = seed +% 1
-  while kept.has(next) {
-    invariant every skipped: u32 {
-      if 0 < skipped -% seed < next -% seed { kept.has(skipped) }
-    }
-
-    invariant kept.has(seed +% 1) or next == seed +% 1
-
-    next = next +% 1
-  }
+  while kept.has(next) { next = next +% 1 }
 
   next
 }

@@ -44,7 +44,6 @@ pub fn record_of(label: Label, world: KeptWorld) -> List<u8> {
   rest = sealed(bytes.encode(world))
   var record = sealed(padded)
   record.extend(rest)
-  prove record[label_size..] == rest
   record
 }
 

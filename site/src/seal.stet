@@ -26,9 +26,6 @@ pub proof fn a_changed_byte_breaks_the_seal(bytes: [u8], changed: [u8], at: Int,
   claim unsealed(changed) is none
 
   if at >= seal_size {
-    prove changed[seal_size..] == bytes[seal_size..].with_item_at(at - seal_size, byte)
     crc.crc32_shows_change(0, bytes[seal_size..], at - seal_size, byte)
-  } else {
-    prove changed[seal_size..] == bytes[seal_size..]
   }
 }

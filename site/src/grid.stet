@@ -1,7 +1,7 @@
 // The squares that the pan is divided into. A spot is a place that's measured from the middle of
 // the pan, in units of its radius.
 import gpu
-import graphics { Extent, Grid }
+import graphics { Grid }
 import shading { Vec2, vec2 }
 import ./cell { Cell, words_per_cell }
 
@@ -36,6 +36,9 @@ pub inline fn cell_at(cells: Cells, spot: Vec2) -> Cell {
 
 // Where a spot is on a texture that has a pixel for each cell.
 pub inline fn uv_of(spot: Vec2) -> Vec2 { (spot * pan_radius + middle + 0.5) / cells_across }
+
+// This is the same as `graphics.Extent`. Stet can't compare saved types that import that module.
+pub type Extent = Int where 1 <= it <= 16384
 
 // The cells as they're kept, in rows from the top.
 pub data KeptCells { width: Extent, height: Extent, words: List<u32> }

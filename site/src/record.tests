@@ -1,3 +1,4 @@
+import codec
 import shading { Vec2 }
 import ./album { most_picture_bytes }
 import ./world { World, tap_every, tiny_world }
@@ -58,4 +59,30 @@ test "an hour takes under 40 MB to keep, however often it's tossed" {
       + record_for(world).size
       + pictures * (most_picture_bytes + seal_size)
     < 40_000_000
+}
+
+// A pan of one cell at step 600 of voyage 7, as the page kept it before there was any sugar.
+const record_without_sugar = """
+  p6q83YYBnS2/C9OG6ensAP8ZWAIBV1RoZSBHb2xkZW4gV2hpc2tvdmljaWFuHvwECD6haAYHAgAAAAAAAAAAAAAA
+  AAAAAAAAAAAAAAAAAAAAAAAAAAAAAAAAAAAAAAAAAAAAAAAAAAAAAAAAAAAAAAAAAAAAAAAAAAAAAAAAAAAAAAAA
+  AAAAAAAAAAAAAAAAAAAAAAAAAAAAAAAAAAAAAAAAAAAAAAAAAAAAAAAAAAAAAAAAAAAAAAAAAAAAAAAAAAAAAAAA
+  AAAAAAAAAAAAAAAAAAAAAAAAAAAAAAAAAAAAAAAAAAAAAAAAAAAAAAAAAAAAAAAAAAAAAAAAAAAAAL5zBk2JjERQ
+  Tildr2P0dEF2uaEXxvr6YIMJQQGdeNXhnEp1PRSCi634suFGlPk94UFnyz6FPAL/MQGdE+Xp7IKLrfiy4So4rr3h
+  6N0ovYKLrfiy4QAAAADhAAAAABlYAuFRe7U+Bxn0AQCpAkYurUKCi634suGYUf834fxLyjiCi634suGg4Ki94Wua
+  17yCi634suHQHw434R64kjiCi634suFx5QS94TFQn72Ci634suHALps34TiVkTiCi634suFntxq+4TnvvruCi634
+  suGIBQ444VJeZDaCi634suE0WZK84QPAGL6Ci634suEB0qo44cTjyDiCi634suFtpYu94a4kMj2Ci634suEoxPo3
+  4WAZZziCi634suEauQi+4XuRmL2Ci634suHqNG044cIcdDiCi634suEI9ly84Y1BDLyCi634suHykXw44cYlnDiC
+  i634suEL+Qu+4WXFgj2Ci634suGA8Pg34eaixzeCi634suGlMK694YmvAL6K+BLkScBKFGjoehSGXYjEjVWP6eyD
+  /2499pj7AUQAAAAAAeEAAIC/AaIF/24UhlqXFqKawOHFRqZGgout+LLhtSFpQuEOsApBgout+LLhTlP9vOEI8dK+
+  gout+LLhHGp/P+H/boo94YhlkD7heWQ1RoKLrfiy4RjKskHhQO9PQYKLrfiy4d2E6L3hlAJHPoKLrfiy4cqpf7/h
+  KAdSveGaEj8+8AFG7C5Ngout+LLhAAAAAOEAAAAA4Sihs0AAg4Uci634shhlIykBhokCYBA3SYu7FOZ+7eCCi634
+  suFHUnS64XbSFrrghIcNjjiYoIq14QAAgD8YyAEPGVQGGFCiBt8wjjc3SXZr03Gm4k9UaGUgUGFuY2FtYnJpYW4B
+  4AHAbMmDxI1L3TLtABmkAeLsUbgehevRP1dUaGUgR29sZGVuIFdoaXNrb3ZpY2lhbgHAunYCwGzJ4A==
+  """
+
+test "a voyage that was kept before there was sugar still opens, with none" {
+  record = codec.from_base64(record_without_sugar.replace("\n", "")) else panic("it's base64")
+  (_, kept) = voyage_in(record, 7) else panic("an old record can't be read")
+  expect kept.ship.steps == 600 and kept.ages.size == 2 and kept.pan.tosses == 1
+  expect kept.resumed()?.sugar.lying.is_gone() == some(true)
 }

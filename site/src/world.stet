@@ -8,6 +8,7 @@ import ./butter { Pat }
 import ./cook { Cook, Tosser }
 import ./pan { KeptPan, Pan }
 import ./ship { Ship, minute_at, steps_per_second, steps_per_tide }
+import ./sugar { Sugar }
 import ./weather { Weather, chance }
 
 // The land changes slowly, so it needn't be worked out as often as the sea.
@@ -27,6 +28,7 @@ pub type World {
   pub readonly pats: List<Pat> = [],
   pub readonly ages: List<Age> = [],
   pub readonly berries: List<Berry> = handful(),
+  pub readonly sugar: Sugar = Sugar(),
   cooking_steps: Int = 0,
   is_bubble_due: Bool = false,
 }
@@ -51,6 +53,17 @@ pub fn World.add_butter(edit self) {
   })
 }
 
+pub fn World.add_sugar(edit self) {
+  // A press does nothing in the air or while the sieve is out, and otherwise starts again.
+  spec was = old @sugar.lying
+  spec is_ignored = (old @cook).flight is not none or was.steps < 2 * 60
+  claim if is_ignored { identical(self, old self) }
+  claim if not is_ignored { @sugar.lying.steps == 0 and @sugar.lying.older == was.steps }
+  claim identical(self, World { ..old self, sugar: @sugar })
+
+  if @cook.flight is none { @sugar.sift() }
+}
+
 pub fn World.step(edit self, helm: Vec2) {
   // The batter runs in every step, by the very tilt that the porthole is then drawn from.
   claim Pan.flow called
@@ -60,11 +73,20 @@ pub fn World.step(edit self, helm: Vec2) {
   claim every Pan.bake(_, wind) returned _ { identical(wind, @ship.wind) }
   claim if @ship.is_tide_turning() and @cook.flight is none { Pan.turn_tide called }
 
+  // The snow keeps the ship's time, no toss leaves any, and no step brings the sieve.
+  claim @ship.steps == old @ship.steps + 1
+  claim if @cook.flight is none {
+    @sugar.lying.steps == min(old @sugar.lying.steps + 1, 40 * 60)
+  }
+
+  claim if @cook.flight is not none { @sugar.lying.steps == 40 * 60 }
+
   @ship.step(helm)
   roll(edit @berries, @ship.tilt)
   was_in_pan = @cook.flight is none
   if @cook.step(edit @pan, @ship) is some(tosser) { @begin_age(tosser) }
   if was_in_pan and @cook.flight is not none { end_age(edit @ages, @picture()) }
+  @sugar.step(is_in_pan: @cook.flight is none)
 
   @pan.flow(@ship.tilt, has_land: @cook.flight is none)
   if not @cook.is_tossing_for_viewer() { @cooking_steps += 1 }
@@ -142,6 +164,7 @@ pub data KeptWorld {
   berries: List<Berry>,
   cooking_steps: Int,
   is_bubble_due: Bool,
+  sugar: Sugar = Sugar(),
 }
 
 pub KeptWorld is Bytes
@@ -160,6 +183,7 @@ pub fn World.kept(self) -> KeptWorld {
     berries: @berries,
     cooking_steps: @cooking_steps,
     is_bubble_due: @is_bubble_due,
+    sugar: @sugar,
   }
 }
 
@@ -177,5 +201,6 @@ fn KeptWorld.around(self, take pan: Pan) -> World {
     berries: @berries,
     cooking_steps: @cooking_steps,
     is_bubble_due: @is_bubble_due,
+    sugar: @sugar,
   }
 }

@@ -292,7 +292,7 @@ fn world_at(juncture: Juncture) -> World {
   world
 }
 
-// Sails both on with the same taps, butter and leans, and expects that they end alike.
+// Sails both on with the same taps, butter, sugar and leans, and expects that they end alike.
 fn expect_same_future(take world: World, take resumed: World, steps: Int) {
   for step in 0..steps {
     world.meddle(step)
@@ -306,10 +306,11 @@ fn expect_same_future(take world: World, take resumed: World, steps: Int) {
 fn World.meddle(edit self, step: Int) {
   if step % 500 == 499 { @toss() }
   if step % 300 == 20 { @add_butter() }
+  if step % 700 == 30 { @add_sugar() }
   @step(vec2(F32(step / 40 % 3 - 1), 0.3))
 }
 
-fn brought_back(world: World) -> World {
+pub fn brought_back(world: World) -> World {
   (_, kept) = voyage_in(record_for(world), world.ship.seed) else panic("a record can be read")
   kept.resumed() else panic("a kept world can be resumed")
 }

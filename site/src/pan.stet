@@ -6,7 +6,7 @@ import ./bubble { Bubble }
 import ./butter { Pat, crept }
 import ./cell { Cell }
 import ./coast { Climate, baked, first_land, with_shoreline }
-import ./flow { depth_of }
+import ./flow { Depth, depth_of }
 import ./grid {
   Cells, KeptCells, bare_cells, cell_at, cells_across, is_in_pan, middle, pan_radius, spot_of,
 }
@@ -134,6 +134,21 @@ pub fn Pan.fill_ladle(edit self) {
   @shortfall.each((_, edit total) => {
     total = 0
     for missing in rows.items() { total += missing }
+  })
+}
+
+// The height of the highest land, as one number that stays on the GPU.
+pub fn Pan.summit(self) -> gpu.Buffer<Depth> {
+  rows = gpu.Buffer.filled_by(cells_across, y => {
+    var highest: Depth = 0
+    for x in 0..cells_across { highest = max(highest, @cells.at(x, y).up.height) }
+    highest
+  })
+
+  gpu.Buffer.filled_by(1, _ => {
+    var highest: Depth = 0
+    for height in rows.items() { highest = max(highest, height) }
+    highest
   })
 }
 

@@ -1,4 +1,6 @@
 import shading { Vec2 }
+import ./helpers { cells_of, land_area, land_of_height }
+import ./pan { Pan }
 import ./world { World, brought_back, tiny_world }
 
 pub fn sail_to(edit world: World, seconds: F64) {
@@ -108,4 +110,51 @@ test "whatever the presses and taps, the sugar follows the ticket and changes no
   var kept = world.kept()
   kept.sugar = Sugar()
   expect kept == unsugared.kept()
+}
+
+// The lowest height that has snow on it, under a summit of 35 mm.
+fn line_of(world: World) -> Int? {
+  List
+    .filled_by(351, k => k * 100)
+    .first_where(height => world.sugar.lying.on(land_of_height(Depth(height)), 35_000) > 0)
+}
+
+test "after presses at 40 and 45, the peaks stay white until 65, and melt upward until 85" {
+  var world = pressed_at([40.0, 45.0])
+  while world.ship.seconds() <= 65.0 {
+    expect line_of(world) == 15_100 and world.sugar.lying.on(land_of_height(22_000), 35_000) == 7000
+    world.step(Vec2.zero())
+  }
+
+  for (seconds, line) in [(70.0, some(16_300)), (75.0, 20_100), (84.9, 34_900), (85.0, none)] {
+    sail_to(edit world, seconds)
+    expect line_of(world) == line
+  }
+}
+
+test "a press in the thaw keeps what's left, and brings back the rest only as the sugar falls" {
+  var world = pressed_at([40.0, 70.0])
+  expect line_of(world) == 20_100
+  sail_to(edit world, 71.0)
+  expect 0 < world.sugar.lying.on(land_of_height(20_000), 35_000) < 5000
+  sail_to(edit world, 72.0)
+  expect world.sugar.lying.on(land_of_height(20_000), 35_000) == 5000
+}
+
+fn snowy_cells(pan: Pan, seconds: i32) -> List<Cell> {
+  (snow, summit) = (Snow { ..no_snow, steps: seconds * 60 }, pan.summit().items()[0])
+  cells_of(pan).filter(cell => snow.on(cell, summit) > 0)
+}
+
+// slow/sugar.stet sails the whole voyage.
+test "in a real pan, under a tenth of the land has snow, and the summit keeps it longest" {
+  pan = Pan(7)
+  summit = pan.summit().items()[0]
+  expect cells_of(pan).map(cell => cell.up.height).max() == summit
+  expect snowy_cells(pan, 5) == cells_of(pan).filter(cell => cell.up.height > 15_000)
+  expect 0 < snowy_cells(pan, 5).size < land_area(pan) / 10
+  expect snowy_cells(pan, 19) == snowy_cells(pan, 5)
+  expect snowy_cells(pan, 30).all(cell => cell.up.height > 20_000)
+  expect snowy_cells(pan, 39).any(cell => cell.up.height == summit)
+  expect snowy_cells(pan, 40).is_empty()
 }

@@ -1,13 +1,17 @@
 // Surveys the cells once in each frame, into textures that the other shaders can read smoothly.
+import gpu
 import graphics { Frame, Grid, Output, Texture }
 import shading { Rgba, Vec2, exp, floor, rgba, saturate, smoothstep, transparent, vec2 }
 import ../cell { Cell, Face, max_toast, solid_height }
+import ../flow { Depth }
 import ../grid { Cells, cell_at, cells_across, spot_of, uv_of }
+import ../pan { Pan }
+import ../sugar { Snow, full_snow }
 
 pub type Chart { land: Texture, liquids: Texture, slopes: Texture }
 
 // What the chart shows at one spot. Heights and depths are in millimeters. `cover` passes 0.5 at
-// the coast, and `shade` is 1 where a hill hides the lamp.
+// the coast, `shade` is 1 where a hill hides the lamp, and `snow` is 1 where it lies thickest.
 pub data Survey {
   height: F32,
   toast: F32,
@@ -16,6 +20,7 @@ pub data Survey {
   batter: F32,
   butter: F32,
   shade: F32,
+  snow: F32 = 0,
   land_slope: Vec2,
   liquid_slope: Vec2,
 }
@@ -31,17 +36,23 @@ pub fn Survey.land_shown(self) -> F32 { @clearness() * smoothstep(0.35, 0.5, @co
 // Which face is seen, and which way the lamp lies across the cells.
 pub data Outlook { is_underside: Bool, to_lamp: Vec2 }
 
-pub fn Chart.new(edit frame: Frame, cells: Cells, outlook: Outlook) -> Chart {
+pub fn Chart.new(edit frame: Frame, pan: Pan, outlook: Outlook, snow: Snow) -> Chart {
+  summit = summit_under(snow, pan)
   textures = frame.render_to_textures(
     cells_across,
     cells_across,
     [:rgba16_float, :rgba16_float, :rgba16_float],
-    (edit pass) => pass.fill_with_output(
-      :replace,
-      pixel => measure(cells, pixel.column(), pixel.row(), outlook),
-    ),
+    (edit pass) => pass.fill_with_output(:replace, pixel => {
+      (x, y) = (pixel.column(), pixel.row())
+      measure(pan.cells, x, y, outlook, snow.on(pan.cells.at(x, y), summit.items()[0]))
+    }),
   )
   Chart { land: textures[0], liquids: textures[1], slopes: textures[2] }
+}
+
+// With no snow, there's no need to look for it.
+pub fn summit_under(snow: Snow, pan: Pan) -> gpu.Buffer<Depth> {
+  if snow.is_gone() { gpu.Buffer.of([Depth(0)]) } else { pan.summit() }
 }
 
 fn millimeters(microns: i32) -> F32 { F32(microns) / 1000 }
@@ -58,7 +69,7 @@ inline fn Outlook.face_of(self, cell: Cell) -> Face {
 
 inline fn Outlook.height_of(self, cell: Cell) -> F32 { millimeters(@face_of(cell).height) }
 
-inline fn measure(cells: Cells, x: Int, y: Int, outlook: Outlook) -> Output {
+inline fn measure(cells: Cells, x: Int, y: Int, outlook: Outlook, snow: i32) -> Output {
   cell = cells.at(x, y)
   (left, right) = (cells.at(x -% 1, y), cells.at(x +% 1, y))
   (above, below) = (cells.at(x, y -% 1), cells.at(x, y +% 1))
@@ -81,7 +92,7 @@ inline fn measure(cells: Cells, x: Int, y: Int, outlook: Outlook) -> Output {
       millimeters(cell.batter),
       if outlook.is_underside { 0 } else { millimeters(cell.butter) },
       shade,
-      0,
+      F32(snow) / full_snow,
     ),
     third: rgba(
       outlook.height_of(right) - outlook.height_of(left),
@@ -110,6 +121,7 @@ inline fn survey_of(land: Rgba, liquids: Rgba, slopes: Rgba) -> Survey {
     batter: liquids.r,
     butter: liquids.g,
     shade: liquids.b,
+    snow: liquids.a,
     land_slope: slopes.rg(),
     liquid_slope: slopes.ba(),
   }
@@ -126,7 +138,7 @@ inline fn smoothly(texture: Texture, uv: Vec2, blur: F32 = 1) -> Rgba {
   ) / 4
 }
 
-// A chart of the upper face with no batter or butter on it. It's made by a loop, and needs no
+// A chart of the upper face with no batter, butter or snow on it. It's made by a loop, and needs no
 // frame.
 pub type DryChart { surveys: Grid<Survey> }
 
@@ -134,7 +146,7 @@ pub fn DryChart.new(cells: Cells, to_lamp: Vec2) -> DryChart {
   var surveys =
     Grid.filled(cells_across, cells_across, survey_of(transparent, transparent, transparent))
   surveys.update((x, y, edit survey) => {
-    measured = measure(cells, x, y, Outlook { is_underside: false, to_lamp })
+    measured = measure(cells, x, y, Outlook { is_underside: false, to_lamp }, 0)
     wet = survey_of(measured.color, measured.second, measured.third)
     survey = Survey { ..wet, batter: 0, butter: 0, liquid_slope: Vec2.zero() }
   })

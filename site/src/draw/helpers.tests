@@ -50,6 +50,11 @@ pub fn Look.has_hue_between(self, one: Look, other: Look, degrees_to_spare: F32)
   min(one.hue, other.hue) - degrees_to_spare <= @hue <= max(one.hue, other.hue) + degrees_to_spare
 }
 
+// White is neither, and anything darker has to be the more golden for it.
+pub fn Look.is_gray_or_mauve(self) -> Bool {
+  not (15 <= @hue <= 60) or @saturation < min((1 - @brightness) * 1.5, 0.4)
+}
+
 // A color between brown and cream looks gray if it has lost more of the brown's saturation than it
 // has gained of the cream's lightness. This is by how much. Pale land has no brown to lose.
 pub fn Look.grayness(self, land: Look, cream: Look) -> F32 {

@@ -15,6 +15,10 @@ const glowing_syrup = srgb(0xc9640a)
 const dark_syrup = srgb(0x7c2a04)
 const lit_butter = srgb(0xffeb86)
 const shaded_butter = srgb(0xeeb42c)
+pub const lit_snow = srgb(0xfffefb)
+const half_lit_snow = srgb(0xf5e7c8)
+const shaded_snow = srgb(0xe2c592)
+const thin_snow = srgb(0xffd98f)
 
 // The pancake's own color, which gets darker all the way from a toast of 0 to 1.
 pub fn crust_color(toast: F32) -> Rgb {
@@ -51,8 +55,25 @@ pub fn land_color(survey: Survey, place: Vec2) -> Rgba {
   // Light passes into a pancake and comes out warm, so its shadows are never gray.
   shaded = lit(color, normal) * white.mix(rgb(0.82, 0.68, 0.6), survey.shade)
   dry = shaded + gleam(normal, 28) * rgb(0.09, 0.07, 0.035)
-  with_glacier(with_lake(dry, survey, place), survey, place).opaque()
+  with_glacier(with_lake(with_snow(dry, survey, place), survey, place), survey, place).opaque()
     * smoothstep(0.35, 0.5, survey.cover)
+}
+
+// The chart blurs each cell into the next, so the snow is cut off again where the picture has low
+// land, a lake, batter or butter.
+fn with_snow(bare: Rgb, survey: Survey, place: Vec2) -> Rgb {
+  if survey.snow <= 0 or survey.height <= 15 { return bare }
+  if survey.lake >= 0.7 or survey.batter >= 0.1 or survey.butter >= 0.01 { return bare }
+  grain =
+    vec2(noise(place.rotate(vec2(0.6, 0.8)) * 230), noise(place.rotate(vec2(0.96, 0.28)) * 370))
+  cover = smoothstep(0, 0.4, sqrt(survey.snow) * 1.35 - smoothstep(0.3, 1.6, grain.x + grain.y))
+
+  // Powder has no gleam. The crust glows through it, so it's warm in shadow and where it's thin.
+  normal = normal_of(survey.land_slope * 0.8 + (grain - 0.5) * 0.55)
+  light = smoothstep(-0.35, 0.9, normal.dot(to_lamp)) * (1 - survey.shade * 0.2)
+  powder =
+    shaded_snow.mix(half_lit_snow, saturate(light * 2)).mix(lit_snow, saturate(light * 2 - 1))
+  bare.mix(thin_snow.mix(powder, cover * cover), cover)
 }
 
 // A crater's lake is syrup, which glows in the middle and is shaded by the rim.

@@ -1,5 +1,6 @@
 import shading { Vec2, saturate, vec2 }
 import ../cell { solid_height }
+import ./helpers { Look, Place, level_land }
 
 test "more toast is never drawn paler" {
   for k in 0..120 {
@@ -43,5 +44,52 @@ test "in the same light, land is never drawn paler as it thickens and browns" (
     after = drawn(microns, toast, place)
     expect after.r <= before.r and after.g <= before.g and after.b <= before.b
     before = after
+  }
+}
+
+fn under_snow(land: Survey, snow: F32, at: Vec2) -> Look {
+  Look(land_color(Survey { ..land, height: 30, snow }, at), white)
+}
+
+// How a patch of golden land looks at 400 places.
+fn patch(snow: F32, land_slope: Vec2 = Vec2.zero()) -> List<Look> {
+  land = Survey { ..level_land(0.4), land_slope }
+  List.filled_by(400, k => under_snow(land, snow, vec2(F32(k % 20), F32(k / 20)) * 0.0137))
+}
+
+fn is_white(look: Look) -> Bool { look.saturation < 0.1 and look.brightness > 0.95 }
+
+test "thick snow is white, and thin snow is a speckle on the crust" {
+  expect patch(1).count(is_white) > 380 and patch(0).count(is_white) == 0
+  expect 10 < patch(0.15).count(is_white) < 150
+  expect patch(0.15).count(look => look.saturation > 0.5) > 150
+}
+
+test "snow is brighter on the side of a ridge that faces the lamp" {
+  (sunny, shaded) = (patch(1, land_slope: vec2(1, 1)), patch(1, land_slope: vec2(-1, -1)))
+  expect sunny.sum(look => look.lightness) / 400 > shaded.sum(look => look.lightness) / 400 + 0.08
+}
+
+test "no depth of snow is gray or mauve, whatever the land's shade, its slope and its light" (
+  place: Place,
+) {
+  land = Survey { ..place.land(), lake: 0 }
+  for k in 0..=200 {
+    expect not under_snow(land, F32(k) / 200, place.at()).is_gray_or_mauve()
+  }
+}
+
+test "snow that the chart has blurred doesn't show on low land, a lake, batter, butter or iron" (
+  place: Place,
+) {
+  peak = Survey { ..place.land(), height: 30, lake: 0 }
+  for bare in [
+    Survey { ..peak, height: 15 },
+    Survey { ..peak, lake: 0.71 },
+    Survey { ..peak, batter: 0.1 },
+    Survey { ..peak, butter: 0.01 },
+    Survey { ..peak, cover: 0.2 },
+  ] {
+    expect land_color(Survey { ..bare, snow: 1 }, place.at()) == land_color(bare, place.at())
   }
 }

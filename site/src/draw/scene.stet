@@ -25,7 +25,7 @@ pub fn draw(world: World, canvas: HTMLCanvasElement) {
     to_lamp: pose.from_picture(to_lamp.xy()),
   }
 
-  chart = Chart(edit frame, world.pan.cells, outlook)
+  chart = Chart(edit frame, world.pan, outlook, world.sugar.lying)
 
   frame.render_to_screen(black, (edit pass) => {
     pass.camera = layout.camera

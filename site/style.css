@@ -148,7 +148,12 @@ dialog.viewer { width: min(100vw - 0.5rem, 100dvh - 9.5rem); max-width: none; ma
   .unkept { inset: auto 1rem 6rem; text-align: center; }
 }
 
-@media (orientation: landscape) and (max-width: 1200px) {
+/* The wall has room for three buttons in a row, and two below them. */
+@media (orientation: landscape) {
+  .controls > .row > button { min-width: 28%; }
+}
+
+@media (max-width: 385px), (orientation: landscape) and (max-width: 1200px) {
   .controls > .row > button svg { display: none; }
 }
 
@@ -157,10 +162,15 @@ dialog.viewer { width: min(100vw - 0.5rem, 100dvh - 9.5rem); max-width: none; ma
   .age, .controls { gap: 0.25em; line-height: 1.25; }
 }
 
-/* A phone that's held sideways has no room for the hint, or for a second row of buttons. */
+/* A phone that's held sideways has no room for a second row of buttons, or perhaps for the hint. */
+@media (orientation: landscape) and (max-height: 400px) {
+  .controls { left: 0.5vw; width: 28.5vw; min-width: min-content; }
+  .controls > .row { flex-wrap: nowrap; --gap: 2px; }
+  .controls > .row > button { flex: 1 0 auto; min-width: 24px; padding: 0 2px; }
+}
+
 @media (orientation: landscape) and (max-height: 340px) {
   .hint { display: none; }
   .controls { bottom: 1.5%; }
-  .controls > .row { flex-wrap: nowrap; --gap: 2px; }
-  .controls > .row > button { min-height: 24px; padding: 0 3px; font-size: 11px; }
+  .controls > .row > button { min-height: 24px; font-size: 11px; }
 }

@@ -75,6 +75,7 @@ view Controls(report: voyage.Report) {
         <Icon name={icons.refresh_cw}/>"Toss"
       </button>
       <button on.click={voyage.add_butter()}><Icon name={icons.cuboid}/>"Butter"</button>
+      <button on.click={voyage.add_sugar()}><Icon name={icons.snowflake}/>"Sugar"</button>
       <button aria-pressed={voyage.is_hurried} on.click={voyage.switch_pace()}>
         <Icon name={icons.fast_forward}/>"Hurry"
       </button>

@@ -4,9 +4,12 @@ import ./cook { Cook }
 import ./draw/layout { Layout }
 import ./draw/porthole { glass_radius }
 import ./draw/pose { Pose }
+import ./helpers { land_of_height }
+import ./keeper { sail_tiny_voyage, with_kept }
 import ./pan { Pan }
 import ./ship { Ship }
-import ./world { World }
+import ./sugar { sail_to }
+import ./world { World, tiny_world }
 
 with test_tabs
 
@@ -299,6 +302,68 @@ test "the buttons drop butter and toss the pancake" {
   expect tab.is_visible("Pancake Tides · Age 2")
 }
 
+fn is_snow(color: TestColor) -> Bool { color.r >= color.g >= color.b > 225 }
+
+// It takes the page 300 ms to open a kept world.
+fn resume(world: World) -> BrowserTab {
+  tab = with_kept([world])
+  tab.visit("/?seed=7")
+  wait(300ms)
+  tab
+}
+
+// Voyage 7 at this time, in a pan of one cell. That's 30 mm high, and is drawn as a wide plateau.
+fn open_plateau(seconds: F64) -> BrowserTab {
+  var world = tiny_world()
+  sail_to(edit world, seconds - 0.2)
+  var kept = world.kept()
+  kept.pan.cells.words = List.filled_by(4, place => land_of_height(30_000).word(place))
+  resume(kept.resumed() else panic("a plateau is a cell"))
+}
+
+// How many of nine places on the plateau are white.
+fn white_places(tab: BrowserTab) -> Int {
+  List
+    .filled_by(9, k => vec2(F32(k % 3 - 2), F32(k / 3 - 1)) * 0.05)
+    .count(at => is_snow(color_at(tab, at)))
+}
+
+test "Sugar whitens high land, which is brown again 40 seconds on, or ten when it's hurried" {
+  set_time_limit(60m)
+  pace = each(1, 4)
+  tab = open_plateau(39.8)
+  watch(tab, 200ms)
+  expect white_places(tab) == 0
+  if pace == 4 { tab.click("Hurry") }
+  tab.click("Sugar")
+
+  // This second press comes while the sieve is out.
+  wait(1200ms / pace)
+  tab.click("Sugar")
+  for (time, white) in [(4s, 9), (24800ms, 9), (10s, 0)] {
+    watch(tab, time / pace)
+    expect white_places(tab) == white
+  }
+
+  expect is_crust(color_at(tab, vec2(0, 0)))
+}
+
+test "a press after the sieve has left brings fresh snow, which a reload keeps" {
+  set_time_limit(60m)
+  tab = open_plateau(40.0)
+  tab.click("Sugar")
+  wait(5s)
+  tab.click("Sugar")
+  watch(tab, 200ms)
+  expect white_places(tab) == 9
+
+  tab.set_gpu_drawing(false)
+  wait(20s)
+  tab.reload()
+  watch(tab, 1s)
+  expect white_places(tab) == 9
+}
+
 test "a voyage with no seed stops when the GPU is taken away, and resumes when it's back" {
   set_time_limit(60m)
   tab = open_galley("/")
@@ -324,11 +389,12 @@ test "the hint isn't printed over the heading on a phone that's held sideways" {
   expect not tab.bounding_box(css(".age")).overlaps(tab.bounding_box(css(".controls")))
 }
 
-// Phones both ways up, with their browsers' bars showing, and then larger windows.
+// Phones both ways up, with their browsers' bars showing, then larger windows, and phones with no
+// bars.
 const window_sizes = [
   (320, 480), (360, 560), (390, 660), (540, 240), (568, 280), (640, 280), (667, 330), (740, 290),
   (844, 340), (932, 380), (640, 400), (540, 420), (901, 481), (600, 600), (620, 600), (768, 950),
-  (1024, 700), (1280, 500), (1920, 950),
+  (1024, 700), (1280, 500), (1920, 950), (320, 568), (568, 320), (667, 375), (540, 401),
 ]
 
 test "a long name of an age and the controls all fit in any window, clear of each other" {
@@ -354,6 +420,18 @@ fn has_room(tab: BrowserTab, width: Int, height: Int) -> Bool {
     and tab.bounding_boxes(css(".age > *, .controls button")).all(
       box => 0.0 <= box.x <= F64(width) - box.width and 0.0 <= box.y <= F64(height) - box.height
     )
+}
+
+test "on a phone that's 320 pixels wide, held either way, the five buttons are whole in one row" {
+  set_time_limit(20m)
+  tab = sail_tiny_voyage()
+  for (width, height) in [(320, 568), (568, 320)] {
+    expect has_room(tab, width, height) and not tab.overflows_horizontally(css(".controls button"))
+    expect tab.texts(css(".controls button")) == ["Toss", "Butter", "Sugar", "Hurry", "Log"]
+    boxes = tab.bounding_boxes(css(".controls button"))
+    expect boxes.all(box => box.y == boxes[0].y and min(box.width, box.height) >= 24.0)
+    for k in 1..5 { expect not boxes[k].overlaps(boxes[k - 1]) }
+  }
 }
 
 test "a browser without a GPU is told what it needs" {

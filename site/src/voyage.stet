@@ -41,6 +41,7 @@ pub var is_hurried = false
 var screen: HTMLCanvasElement? = none
 var wants_toss = false
 var wants_butter = false
+var wants_sugar = false
 var is_keep_due = false
 
 // Each call of `go_to` has a turn, which ends at the next call.
@@ -49,6 +50,7 @@ var turns = 0
 pub fn show_on(canvas: HTMLCanvasElement) { @screen = canvas }
 pub fn toss() { @wants_toss = true }
 pub fn add_butter() { @wants_butter = true }
+pub fn add_sugar() { @wants_sugar = true }
 pub fn switch_pace() { @is_hurried = not @is_hurried }
 
 // A browser may take its GPU away, as after a long sleep, and then have none for a while.
@@ -153,7 +155,7 @@ action sail(seed: u32, turn: Int) {
 }
 
 fn embark(seed: u32) -> World? {
-  (@wants_toss, @wants_butter, @is_keep_due) = (false, false, true)
+  (@wants_toss, @wants_butter, @wants_sugar, @is_keep_due) = (false, false, false, true)
   if not keeper.can_resume() { return World(seed) }
   world = try keeper.resume()
   toasts.show("Voyage {seed}, resumed in minute {minute_at(world.ship.steps)}")
@@ -195,6 +197,7 @@ fn next_frame(turn: Int) -> F64? {
 fn step(edit world: World) {
   if replace(edit @wants_toss, false) { world.toss() }
   if replace(edit @wants_butter, false) { world.add_butter() }
+  if replace(edit @wants_sugar, false) { world.add_sugar() }
   for _ in 0..(if @is_hurried { hurried_pace } else { 1 }) {
     world.step(helm.lean)
     if world.is_posing() { keeper.keep_with_picture(world) }

@@ -1,7 +1,7 @@
 // Surveys the cells once in each frame, into textures that the other shaders can read smoothly.
 import gpu
 import graphics { Frame, Grid, Output, Texture }
-import shading { Rgba, Vec2, exp, floor, rgba, saturate, smoothstep, transparent, vec2 }
+import shading { Rgba, Vec2, direction, exp, floor, rgba, saturate, smoothstep, transparent, vec2 }
 import ../cell { Cell, Face, max_toast, solid_height }
 import ../flow { Depth }
 import ../grid { Cells, cell_at, cells_across, spot_of, uv_of }
@@ -105,6 +105,11 @@ inline fn measure(cells: Cells, x: Int, y: Int, outlook: Outlook, snow: i32) -> 
 
 pub inline fn Chart.blurred_cover(self, spot: Vec2) -> F32 {
   smoothly(@land, uv_of(spot), blur: 4).b
+}
+
+// The snow at an offset in the picture from the middle of a pan that's turned by `heading`.
+pub inline fn Chart.snow_at(self, offset: Vec2, heading: F32) -> F32 {
+  @liquids.sample(uv_of(offset.rotate(direction(-heading)))).a
 }
 
 pub inline fn Chart.survey(self, spot: Vec2) -> Survey {

@@ -5,8 +5,9 @@ import shading {
   Quad, Rgb, Rgba, Vec2, Vec3, direction, gray, mix, rgb, sin, smoothstep, srgb, transparent, vec2,
 }
 import ../berries { Berry, berry_radius }
-import ../ladle { Ladle }
+import ../world { World }
 import ./batter { wet_batter }
+import ./chart { Chart }
 import ./layout { Layout }
 import ./paint {
   ball_normal, coat, from_line, gleam, inside, lit, normal_of, shadow, shadow_cast, stamp,
@@ -74,7 +75,8 @@ fn mixing_bowl(at: Vec2, tilt: Vec2) -> Rgba {
   coat(bowl, wet_batter(normal), inside(past_edge))
 }
 
-pub fn draw_ladle(edit pass: RenderPass, layout: Layout, ladle: Ladle, pan_center: Vec2) {
+pub fn draw_ladle(edit pass: RenderPass, layout: Layout, world: World, chart: Chart) {
+  (ladle, pan_center, heading) = (world.cook.ladle, world.cook.pan_shift, world.pan.heading)
   (nearness, poured) = (smoothstep(0, 1, ladle.nearness), ladle.poured())
   target = pan_center + ladle.target()
   center = (layout.bowl() + vec2(0.04, -0.03)).mix(target + vec2(0.2, -0.13), nearness)
@@ -84,7 +86,10 @@ pub fn draw_ladle(edit pass: RenderPass, layout: Layout, ladle: Ladle, pan_cente
 
   // It looks larger once it's lifted toward the eye.
   scale = 1 + nearness * 0.2
-  stamp(edit pass, center, 1.1, at => ladle_at(at / scale, nearness, poured * nearness))
+  stamp(edit pass, center, 1.1, at => {
+    snow = chart.snow_at(center + at - pan_center, heading)
+    ladle_at(at / scale, nearness, poured * nearness, snow)
+  })
 }
 
 fn stream(at: Vec2, lip: Vec2, poured: F32) -> Rgba {
@@ -96,10 +101,10 @@ fn stream(at: Vec2, lip: Vec2, poured: F32) -> Rgba {
   coat(splash, wet_batter(ball_normal(offset / width * 0.9)), inside(offset.length() - width))
 }
 
-fn ladle_at(at: Vec2, tipped: F32, emptied: F32) -> Rgba {
+fn ladle_at(at: Vec2, tipped: F32, emptied: F32, snow: F32) -> Rgba {
   from_handle = from_line(at, vec2(0.1, -0.065), vec2(0.8, -0.52))
   fall = at - shadow_cast * mix(0.015, 0.08, tipped)
-  below = shadow(fall.length() - cup_radius, 0.04, 0.45)
+  below = shadow(fall.length() - cup_radius, 0.04, 0.45, snow: snow)
   handle =
     coat(below, steel(ball_normal(from_handle / 0.028)), inside(from_handle.length() - 0.022))
 

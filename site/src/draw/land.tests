@@ -1,6 +1,7 @@
 import shading { Vec2, saturate, vec2 }
 import ../cell { solid_height }
 import ./helpers { Look, Place, level_land }
+import ./paint { shadow }
 
 test "more toast is never drawn paler" {
   for k in 0..120 {
@@ -76,6 +77,15 @@ test "no depth of snow is gray or mauve, whatever the land's shade, its slope an
   land = Survey { ..place.land(), lake: 0 }
   for k in 0..=200 {
     expect not under_snow(land, F32(k) / 200, place.at()).is_gray_or_mauve()
+  }
+}
+
+test "nor is snow gray or mauve in the shadow of a pat, a bubble or the ladle" (place: Place) {
+  for snow in [F32(0.1), 0.5, 1] {
+    snowy = land_color(Survey { ..place.land(), height: 30, lake: 0, snow }, place.at()).rgb()
+    for k in 0..=11 {
+      expect not Look(shadow(-1, 0.1, F32(k) * 0.05, snow: snow), snowy).is_gray_or_mauve()
+    }
   }
 }
 

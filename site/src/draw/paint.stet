@@ -30,9 +30,11 @@ pub inline fn stamp(
 // Paints a color over what's there.
 pub fn coat(under: Rgba, color: Rgb, cover: F32) -> Rgba { under.mix(color.opaque(), cover) }
 
-// The shadow of a shape, from how far outside that shape a pixel is.
-pub fn shadow(distance: F32, blur: F32, strength: F32) -> Rgba {
-  rgb(0.035, 0.014, 0.005).opaque() * (smoothstep(blur, -blur, distance) * strength)
+// The shadow of a shape, from how far outside that shape a pixel is. A black one would turn any
+// snow there gray, so on that it's golden.
+pub fn shadow(distance: F32, blur: F32, strength: F32, snow: F32 = 0) -> Rgba {
+  color = rgb(0.035, 0.014, 0.005).mix(rgb(0.65, 0.3, 0), smoothstep(0, 0.1, snow))
+  color.opaque() * (smoothstep(blur, -blur, distance) * strength)
 }
 
 // How much of a pixel a shape covers, from how far outside the shape it is.

@@ -33,10 +33,10 @@ pub fn draw(world: World, canvas: HTMLCanvasElement) {
     center = pan_center(world.pan, world.cook)
     draw_pan(edit pass, center)
     draw_pancake(edit pass, world, chart, pose)
-    if world.bubble is some(bubble) { draw_bubble(edit pass, bubble, world.pan, center) }
-    for pat in world.pats { draw_pat(edit pass, pat, world.pan, center) }
+    if world.bubble is some(bubble) { draw_bubble(edit pass, bubble, world.pan, chart, center) }
+    for pat in world.pats { draw_pat(edit pass, pat, world.pan, chart, center) }
     draw_steam(edit pass, world, chart, pose)
-    draw_ladle(edit pass, layout, world.cook.ladle, world.cook.pan_shift)
+    draw_ladle(edit pass, layout, world, chart)
   })
 }
 

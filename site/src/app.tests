@@ -4,6 +4,7 @@ import ./cook { Cook }
 import ./draw/layout { Layout }
 import ./draw/porthole { glass_radius }
 import ./draw/pose { Pose }
+import ./draw/sieve { Sieve }
 import ./helpers { land_of_height }
 import ./keeper { sail_tiny_voyage, with_kept }
 import ./pan { Pan }
@@ -362,6 +363,32 @@ test "a press after the sieve has left brings fresh snow, which a reload keeps" 
   tab.reload()
   watch(tab, 1s)
   expect white_places(tab) == 9
+}
+
+fn is_enamel(color: TestColor) -> Bool { color.r > 160 and color.g < 110 and 30 < color.b < 100 }
+
+test "a second after a press the sieve is over the pancake, and a tap sends it away" {
+  set_time_limit(60m)
+  var twin = tiny_world()
+  sail_to(edit twin, 40.0)
+  twin.add_sugar()
+  sail_to(edit twin, 41.0)
+  sieve = Sieve.in_galley(window_layout, twin) else panic("the sieve is out")
+  (grip, below) = (sieve.center + vec2(0.96, 0.28) * 0.5, sieve.center + vec2(-0.1, 0.2))
+
+  // This pan is bare, so all that's bright in it is the sieve and its sugar.
+  var world = tiny_world()
+  sail_to(edit world, 39.8)
+  tab = resume(world)
+  tab.click("Sugar")
+  watch(tab, 1s)
+  expect is_enamel(color_at(tab, grip)) and color_at(tab, sieve.center).b > 190
+  around = List.filled_by(30, k => below + direction(F32(k)) * (F32(k) * 0.003))
+  expect around.count(at => color_at(tab, at).r > 200) >= 3
+
+  tab.click(css("canvas"))
+  watch(tab, 400ms)
+  expect not is_enamel(color_at(tab, grip)) and is_iron(color_at(tab, sieve.center))
 }
 
 test "a voyage with no seed stops when the GPU is taken away, and resumes when it's back" {

@@ -16,7 +16,7 @@ import ./pats { block_of_butter }
 
 const china = srgb(0xf2eee4)
 const china_band = srgb(0x2f5f94)
-const enamel = srgb(0xc8402e)
+pub const enamel = srgb(0xc8402e)
 const bowl_radius = 0.35
 const cup_radius = 0.15
 
@@ -120,7 +120,7 @@ fn ladle_at(at: Vec2, tipped: F32, emptied: F32, snow: F32) -> Rgba {
   )
 }
 
-fn steel(normal: Vec3) -> Rgb {
+pub fn steel(normal: Vec3) -> Rgb {
   lit(gray(0.36 + sin(normal.x * 5 + normal.y * 3) * 0.16) * rgb(0.9, 1, 1.15), normal)
     + gleam(normal, 40) * 0.6
 }

@@ -64,16 +64,26 @@ pub fn land_color(survey: Survey, place: Vec2) -> Rgba {
 fn with_snow(bare: Rgb, survey: Survey, place: Vec2) -> Rgb {
   if survey.snow <= 0 or survey.height <= 15 { return bare }
   if survey.lake >= 0.7 or survey.batter >= 0.1 or survey.butter >= 0.01 { return bare }
-  grain =
-    vec2(noise(place.rotate(vec2(0.6, 0.8)) * 230), noise(place.rotate(vec2(0.96, 0.28)) * 370))
-  cover = smoothstep(0, 0.4, sqrt(survey.snow) * 1.35 - smoothstep(0.3, 1.6, grain.x + grain.y))
-
-  // Powder has no gleam. The crust glows through it, so it's warm in shadow and where it's thin.
+  grain = grain_at(place)
   normal = normal_of(survey.land_slope * 0.8 + (grain - 0.5) * 0.55)
-  light = smoothstep(-0.35, 0.9, normal.dot(to_lamp)) * (1 - survey.shade * 0.2)
-  powder =
-    shaded_snow.mix(half_lit_snow, saturate(light * 2)).mix(lit_snow, saturate(light * 2 - 1))
-  bare.mix(thin_snow.mix(powder, cover * cover), cover)
+  snow = speckle(powder(normal, survey.shade), survey.snow, grain)
+  snow.rgb() + bare * (1 - snow.a)
+}
+
+pub fn grain_at(place: Vec2) -> Vec2 {
+  vec2(noise(place.rotate(vec2(0.6, 0.8)) * 230), noise(place.rotate(vec2(0.96, 0.28)) * 370))
+}
+
+// Sugar has no gleam, and the light that passes into it comes out warm.
+pub fn powder(normal: Vec3, shade: F32) -> Rgb {
+  light = smoothstep(-0.35, 0.9, normal.dot(to_lamp)) * (1 - shade * 0.2)
+  shaded_snow.mix(half_lit_snow, saturate(light * 2)).mix(lit_snow, saturate(light * 2 - 1))
+}
+
+// Sugar thins into specks, which are golden where the crust shows through them.
+pub fn speckle(color: Rgb, thickness: F32, grain: Vec2) -> Rgba {
+  cover = smoothstep(0, 0.4, sqrt(thickness) * 1.35 - smoothstep(0.3, 1.6, grain.x + grain.y))
+  thin_snow.mix(color, cover * cover).opaque() * cover
 }
 
 // A crater's lake is syrup, which glows in the middle and is shaded by the rim.

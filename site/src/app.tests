@@ -6,10 +6,10 @@ import ./draw/porthole { glass_radius }
 import ./draw/pose { Pose }
 import ./draw/sieve { Sieve }
 import ./helpers { land_of_height }
-import ./keeper { sail_tiny_voyage, with_kept }
+import ./keeper { kept_world, sail_tiny_voyage, with_kept }
 import ./pan { Pan }
 import ./ship { Ship }
-import ./sugar { sail_to }
+import ./sugar { Sugar, sail_to }
 import ./world { World, tiny_world }
 
 with test_tabs
@@ -305,7 +305,7 @@ test "the buttons drop butter and toss the pancake" {
 
 fn is_snow(color: TestColor) -> Bool { color.r >= color.g >= color.b > 225 }
 
-// It takes the page 300 ms to open a kept world.
+// The world has sailed on for 0.3 seconds by the time that this returns.
 fn resume(world: World) -> BrowserTab {
   tab = with_kept([world])
   tab.visit("/?seed=7")
@@ -316,7 +316,7 @@ fn resume(world: World) -> BrowserTab {
 // Voyage 7 at this time, in a pan of one cell. That's 30 mm high, and is drawn as a wide plateau.
 fn open_plateau(seconds: F64) -> BrowserTab {
   var world = tiny_world()
-  sail_to(edit world, seconds - 0.2)
+  sail_to(edit world, seconds - 0.3)
   var kept = world.kept()
   kept.pan.cells.words = List.filled_by(4, place => land_of_height(30_000).word(place))
   resume(kept.resumed() else panic("a plateau is a cell"))
@@ -365,6 +365,28 @@ test "a press after the sieve has left brings fresh snow, which a reload keeps" 
   expect white_places(tab) == 9
 }
 
+test "the cook's toss shakes whole snow off in a puff, and a press in the air brings no more" {
+  set_time_limit(60m)
+  tab = open_plateau(20.0)
+  tab.click("Sugar")
+  watch(tab, 13900ms)
+  over_wall = List.filled_by(9, k => vec2(-1.45, F32(k) * 0.05))
+  expect white_places(tab) == 9 and not over_wall.any(at => is_snow(color_at(tab, at)))
+  watch(tab, 500ms)
+  expect over_wall.any(at => is_snow(color_at(tab, at)))
+
+  tab.set_gpu_drawing(false)
+  wait(600ms)
+  tab.click("Sugar")
+  watch(tab, 600ms)
+  expect is_crust(color_at(tab, vec2(0, 0))) and white_places(tab) == 0
+  tab.set_gpu_drawing(false)
+  wait(1s)
+  tab.hide()
+  wait(100ms)
+  expect kept_world(tab, 7).ages.size == 2 and kept_world(tab, 7).sugar == Sugar()
+}
+
 fn is_enamel(color: TestColor) -> Bool { color.r > 160 and color.g < 110 and 30 < color.b < 100 }
 
 test "a second after a press the sieve is over the pancake, and a tap sends it away" {
@@ -378,7 +400,7 @@ test "a second after a press the sieve is over the pancake, and a tap sends it a
 
   // This pan is bare, so all that's bright in it is the sieve and its sugar.
   var world = tiny_world()
-  sail_to(edit world, 39.8)
+  sail_to(edit world, 39.7)
   tab = resume(world)
   tab.click("Sugar")
   watch(tab, 1s)

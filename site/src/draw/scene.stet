@@ -14,6 +14,7 @@ import ./pancake { draw_pancake }
 import ./pats { draw_pat }
 import ./porthole { draw_porthole }
 import ./pose { Pose, pan_center, pan_change }
+import ./puff { draw_puff }
 import ./sieve { draw_sieve }
 import ./steam { draw_steam }
 
@@ -37,6 +38,7 @@ pub fn draw(world: World, canvas: HTMLCanvasElement) {
     if world.bubble is some(bubble) { draw_bubble(edit pass, bubble, world.pan, chart, center) }
     for pat in world.pats { draw_pat(edit pass, pat, world.pan, chart, center) }
     draw_steam(edit pass, world, chart, pose)
+    draw_puff(edit pass, world)
     draw_ladle(edit pass, layout, world, chart)
     draw_sieve(edit pass, layout, world, chart)
   })

@@ -97,8 +97,13 @@ dialog.log {
 .log h3 { padding: 0.8rem 1rem 0.6rem; }
 .log h3::before, .log h3::after { content: ""; flex: 1; border-top: 3px double #b89c6c; }
 
-/* Each voyage's pan stands on a teak plank, by a brass rail. The last in sight is cut off, to
-   show that the shelf scrolls. */
+/* Brass tags over the shelf say how many voyages are out of sight. */
+.slider { margin: 0; }
+.more { display: flex; padding-inline: 0.6rem; }
+.more button { gap: 0.15rem; min-height: 1.8rem; margin-bottom: 0.4rem; padding: 0 0.7rem; color: var(--ink); font: 600 0.85rem var(--font-heading); background: #ecc46f; border: 1px solid var(--teak); border-radius: 1rem; }
+.more .end { margin-left: auto; }
+
+/* Each voyage's pan stands on a teak plank, by a brass rail. */
 .shelf {
   display: flex;
   gap: 0.4rem;
@@ -109,6 +114,7 @@ dialog.log {
     linear-gradient(var(--brass), var(--brass)) 0 4.3rem / 100% 2px no-repeat,
     linear-gradient(#96602e, var(--teak)) 0 5.25rem / 100% 0.55rem no-repeat;
 }
+@media (prefers-reduced-motion: no-preference) { .shelf { scroll-behavior: smooth; } }
 .shelf li { flex: 0 0 7rem; display: grid; gap: 0.35rem; align-content: space-between; justify-items: center; }
 .shelf a { display: grid; justify-items: center; color: inherit; font-size: 0.8rem; line-height: 1.3; text-align: center; text-decoration: none; }
 .shelf strong { font-size: 1rem; text-decoration: underline; text-underline-offset: 0.15em; }

@@ -150,3 +150,64 @@ test "a voyage that can't be read can be eaten, or left on the shelf for a new o
   answer(tab, "Eat it")
   expect is_in_age(tab, 1) and kept_seconds(tab, 7) == 0.0
 }
+
+fn open_shelf(voyages: Int, width: Int) -> BrowserTab {
+  tab = with_kept(List.filled_by(voyages, k => tiny_world(seed: u32(7 + k))))
+  tab.set_reduced_motion(true)
+  tab.resize(width, 660)
+  tab.visit("/?seed=7")
+  wait(300ms)
+  tab.click("Log")
+  wait(300ms)
+  tab
+}
+
+fn signs(tab: BrowserTab) -> List<Text> { tab.texts(css(".more button")) }
+
+// The places on the shelf of the voyages that are wholly in sight.
+fn in_sight(tab: BrowserTab) -> List<Int> {
+  (shelf, plates) = (tab.bounding_box(css(".shelf")), tab.bounding_boxes(css(".shelf li")))
+  List
+    .filled_by(plates.size, k => k)
+    .filter(k => shelf.x <= plates[k].x <= shelf.x + shelf.width - plates[k].width)
+}
+
+test "a shelf of fourteen says how many are out of sight, and slides past each of them and back" {
+  set_time_limit(20m)
+  (width, at_once) = each((320, 2), (390, 3), (1280, 3))
+  tab = open_shelf(14, width)
+  expect signs(tab) == ["{14 - at_once} more"] and in_sight(tab).size == at_once
+
+  var seen = Set.of(in_sight(tab))
+  for _ in 0..(14 - at_once).ceil_div(at_once) {
+    tab.click("{13 - (in_sight(tab).last() else panic("some are in sight"))} more to the right")
+    wait(200ms)
+    for place in in_sight(tab) { seen.add(place) }
+  }
+
+  expect seen.size == 14 and in_sight(tab).last() == 13 and signs(tab) == ["{14 - at_once} more"]
+  tab.click("{14 - at_once} more to the left")
+  wait(200ms)
+  expect in_sight(tab).last() == 13 - at_once
+  expect signs(tab) == ["{14 - 2 * at_once} more", "{at_once} more"]
+}
+
+test "a shelf that's all in sight shows no sign of more, as the window and the shelf change" {
+  set_time_limit(20m)
+  tab = open_shelf(3, 390)
+  expect signs(tab) == []
+  tab.resize(320, 568)
+  wait(200ms)
+  expect signs(tab) == ["1 more"]
+  tab.scroll_by(css(".shelf"), 500.0, 0.0)
+  wait(200ms)
+  expect tab.is_visible("1 more to the left") and signs(tab).size == 1
+
+  tab.click(in_row("Voyage 8", "Eat it"))
+  answer(tab, "Eat it")
+  for width in [320, 390, 1280] {
+    tab.resize(width, 660)
+    wait(200ms)
+    expect in_sight(tab) == [0, 1] and signs(tab) == []
+  }
+}

@@ -79,6 +79,7 @@ pub fn World.step(edit self, helm: Vec2) {
     @sugar.lying.steps == min(old @sugar.lying.steps + 1, 40 * 60)
   }
 
+  claim if @cook.flight is none { @sugar.lying.older == old @sugar.lying.older }
   claim if @cook.flight is not none { @sugar.lying.steps == 40 * 60 }
 
   @ship.step(helm)

@@ -11,11 +11,12 @@ const thaw_at = 20 * steps_per_second
 const snow_gone_at = 40 * steps_per_second
 const thaw_steps = snow_gone_at - thaw_at
 
-// These are in microns. Snow thickens for some way above its line, and a film of batter that's too
-// thin to see doesn't take it.
+// These are in microns. Snow thickens for some way above its line, and it lies on a film of batter
+// or syrup that's too thin to see. Each larger pan spreads such a film around the old lakes.
 const snow_line = 15_000
 pub const full_snow = 7000
 const thinnest_batter = 100
+const thinnest_lake = 700
 
 // The count stops once the snow has gone.
 pub type SincePress = i32 where 0 <= it <= snow_gone_at
@@ -33,7 +34,7 @@ pub fn Snow.is_sifting(self) -> Bool { @steps < sieve_gone_at }
 // height.
 pub inline fn Snow.on(self, cell: Cell, summit: Depth) -> i32 {
   spec is_dry_peak =
-    cell.up.height > 15_000 and cell.up.lake == 0 and cell.butter == 0 and cell.batter < 100
+    cell.up.height > 15_000 and cell.up.lake < 700 and cell.butter == 0 and cell.batter < 100
 
   claim 0 <= result <= full_snow
   claim if result > 0 { is_dry_peak and @steps < 40 * 60 }
@@ -44,7 +45,7 @@ pub inline fn Snow.on(self, cell: Cell, summit: Depth) -> i32 {
   // However low the summit is, it's the last to melt.
   claim if is_dry_peak and cell.up.height == summit and 2 * 60 <= @steps < 40 * 60 { result > 0 }
 
-  if cell.up.lake > 0 or cell.butter > 0 or cell.batter >= thinnest_batter { return 0 }
+  if cell.up.lake >= thinnest_lake or cell.butter > 0 or cell.batter >= thinnest_batter { return 0 }
   fresh = unmelted(@steps, cell.up.height, summit)
   if not @is_sifting() { return fresh }
   fallen = fresh * max(@steps - first_snow_at, 0) / (sieve_gone_at - first_snow_at)
@@ -69,7 +70,7 @@ pub proof fn a_press_takes_no_snow_away(before: Snow, after: Snow, cell: Cell, s
 // Once the sieve has left, no place gains snow, and higher land keeps it for at least as long.
 pub proof fn it_melts_upward(early: Snow, late: Snow, low: Cell, high: Cell, summit: Depth) {
   require 2 * 60 <= early.steps <= late.steps, low.up.height <= high.up.height
-  require high.up.lake == 0, high.butter == 0, high.batter < 100
+  require high.up.lake < 700, high.butter == 0, high.batter < 100
 
   claim late.on(low, summit) <= early.on(high, summit)
 }

@@ -141,6 +141,16 @@ test "a press in the thaw keeps what's left, and brings back the rest only as th
   expect world.sugar.lying.on(land_of_height(20_000), 35_000) == 5000
 }
 
+test "a peak has no snow under a lake, batter or butter, but has on a film that can't be seen" {
+  (lake, batter, butter, depth) =
+    each((700, 0, 0, 0), (0, 100, 0, 0), (0, 0, 1, 0), (699, 99, 0, 7000))
+  var peak = land_of_height(30_000)
+  peak.fill_lake(Depth(lake))
+  peak.set_batter(Depth(batter))
+  peak.set_butter(Depth(butter))
+  expect Snow { ..no_snow, steps: 300 }.on(peak, 30_000) == depth
+}
+
 fn snowy_cells(pan: Pan, seconds: i32) -> List<Cell> {
   (snow, summit) = (Snow { ..no_snow, steps: seconds * 60 }, pan.summit().items()[0])
   cells_of(pan).filter(cell => snow.on(cell, summit) > 0)

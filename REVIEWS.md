@@ -32,3 +32,33 @@ I drove the built page in Chromium, on a software GPU, mostly with a pan of one 
 ### Not explained
 
 In three of four random runs where two tabs also kept destroying their GPU devices, a tab stopped answering. The one that I examined was idle, and the debugger couldn't pause it, which points to Chromium or its software GPU. It didn't happen in two runs without that, or in 49 such losses in one tab, so I haven't counted it.
+
+## 2027-01-08, a second review, of 3897c55
+
+There are three more bugs. The first loses minutes of a voyage without warning, but only on a very slow GPU. The other two are small.
+
+I looked where the first review didn't, again in Chromium 156 on a software GPU.
+- **A real pan on the page, in real time:** how far the kept copy lags, storage and memory over five minutes, and clearing the site's data during a voyage. I also stepped through a change of pan.
+- **A real pan on the CPU, then drawn on the page:** one lean held for 20 minutes, Butter pressed twice a second for four, and the pancake tossed straight back for 15.
+- **A pan of one cell:** leaving while a voyage is being stored, taking over from a frozen tab, Back during the question about eating, the keyboard's focus in the Log, a log of 1,801 ages, the large picture at 90 window sizes, large text, dark mode and high contrast.
+
+### Bugs
+
+1. **On a slow GPU, keeping falls further and further behind, so a reload loses most of the visit.**
+   - Input: open a fresh `/?seed=7` at 390 by 844, on a software GPU with four cores. Press Hurry, which gives 0.4 frames a second there. Watch for five minutes, and reload.
+   - Right: it resumes in age 2, which the heading had shown for over a minute. README.md says that a reload loses up to ten real seconds, unless the page says that the voyage isn't being kept.
+   - Seen: it resumes in age 1, at 10 seconds of the ship's time out of about 47. Nearly four of the five real minutes are lost, and the page never said that it wasn't keeping up.
+   - Without Hurry, it lost about 140 of 230 real seconds at 1280 by 800 (half a frame a second), and about 35 of 200 at 390 by 844 (one a second). At nearly two frames a second, it kept up. I had no real GPU to try.
+2. **In a low window that's only a little wider than it's tall, the large picture's name and buttons are cut off.**
+   - Input: at 600 by 550, toss, open the Log and choose age 1's picture. It's also so at 683 by 550, 640 by 520, 568 by 480 and 480 by 400, but not at 640 by 561.
+   - Right: the name, the caption and the three buttons are whole, as they are on a phone.
+   - Seen: they run off the right edge, as "1. The", "Earli" and "Bac". "Later" is wholly out of sight, and there's no scroll bar. Escape still closes it.
+3. **In light high contrast, the present voyage can't be read on the shelf.**
+   - Input: have Chromium emulate `forced-colors: active` and `prefers-color-scheme: light`, and open the Log.
+   - Right: its number, age and minute can be read, as the other voyages' can.
+   - Seen: they're dark red and nearly black, on navy. In dark high contrast they can be read.
+
+### For the owner to decide
+
+- **Should a face lose its mountains if the viewer keeps turning it back up?** In voyage 5, I tapped half a second after each of the cook's catches, as someone would to go on watching one country. That face's highland fell from 10.5% of its land to 0.7% in ten minutes, and to under 0.05% in fifteen. By then only 0.2% was high enough for snow, while the hidden face was 28% highland. It still looked good, but flat. This follows from the rule about rest, yet README.md says that no viewer can spoil it by tossing.
+- **Should mending a voyage bring its pictures back too?** I cleared the site's data while voyage 7 was in age 4. Within seconds the page had stored the voyage again, but without its three pictures, and said nothing. After a reload, each of those ages said "Its picture has been lost." README.md says both that clearing removes a voyage, and that damage during sailing is mended. This is half of each.

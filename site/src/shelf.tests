@@ -211,3 +211,26 @@ test "a shelf that's all in sight shows no sign of more, as the window and the s
     expect in_sight(tab) == [0, 1] and signs(tab) == []
   }
 }
+
+test "two taps on one spot eat nothing, however far apart, and the question's own button does" {
+  set_time_limit(20m)
+  tab = open_shelf(3, 375)
+  tab.resize(375, 667)
+  third = css(".shelf li:nth-child(3) > button")
+  (name, button) = (shelved(tab)[2], tab.bounding_box(third))
+  for pause in [200ms, 1s, 5s] {
+    tab.point_at(third, 320.0 - button.x, 394.0 - button.y)
+    for _ in 0..2 {
+      tab.pointer_down()
+      tab.pointer_up()
+      wait(pause)
+    }
+
+    expect [7, 8, 9].all(seed => tab.stored_file("voyage/{seed}") is not none)
+    answer(tab, "Keep it")
+  }
+
+  tab.click(third)
+  answer(tab, "Eat it")
+  expect shelved(tab).size == 2 and not shelved(tab).has(name)
+}

@@ -1,4 +1,4 @@
-import test_tabs { BrowserTab, css, open_blank_tab, wait }
+import test_tabs { BoundingBox, BrowserTab, css, open_blank_tab, wait }
 import ./record { record_for, voyage_in }
 import ./world { tap_every, tiny_world }
 
@@ -49,6 +49,10 @@ pub fn is_in_age(tab: BrowserTab, number: Int) -> Bool {
 
 pub fn toasts_of(tab: BrowserTab) -> List<Text> {
   tab.texts(css(".toast")).map(text => text.replace("×", "").trim())
+}
+
+pub fn is_in_window(box: BoundingBox, width: Int, height: Int) -> Bool {
+  0.0 <= box.x <= F64(width) - box.width and 0.0 <= box.y <= F64(height) - box.height
 }
 
 const unkept = "This voyage isn't being kept. Storage is full or refused."

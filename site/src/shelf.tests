@@ -1,7 +1,7 @@
-import test_tabs { BrowserTab, css, in_row, wait }
+import test_tabs { BoundingBox, BrowserTab, css, in_row, wait }
 import ./keeper {
-  file_of, is_in_age, kept_seconds, kept_world, open_browser, sail_tiny_voyage, toasts_of,
-  with_kept,
+  file_of, is_in_age, is_in_window, kept_seconds, kept_world, open_browser, sail_tiny_voyage,
+  toasts_of, with_kept,
 }
 import ./record { record_for }
 import ./world { tap_every, tiny_world }
@@ -233,4 +233,87 @@ test "two taps on one spot eat nothing, however far apart, and the question's ow
   tab.click(third)
   answer(tab, "Eat it")
   expect shelved(tab).size == 2 and not shelved(tab).has(name)
+}
+
+// A phone gives a tap to a button that's within 16 pixels of it, so one spot can reach two buttons
+// that are 32 apart.
+fn within_one_tap(box: BoundingBox) -> BoundingBox {
+  BoundingBox {
+    x: box.x - 32.0,
+    y: box.y - 32.0,
+    width: box.width + 64.0,
+    height: box.height + 64.0,
+  }
+}
+
+const yes = "dialog.confirm button.danger"
+
+// Whether the question's yes is wholly in the window, and out of reach of any tap on the button.
+fn is_safely_asked(tab: BrowserTab, button: BoundingBox, width: Int, height: Int) -> Bool {
+  box = tab.bounding_box(css(yes))
+  not box.overlaps(within_one_tap(button)) and is_in_window(box, width, height)
+}
+
+fn asks_safely(tab: BrowserTab, button: Str, width: Int, height: Int) -> Bool {
+  tab.click(css(button))
+  is_safe = is_safely_asked(tab, tab.bounding_box(css(button)), width, height)
+  tab.click("Keep it")
+  is_safe
+}
+
+const windows = [
+  (320, 320), (320, 568), (375, 667), (390, 664), (393, 727), (480, 400), (540, 240), (568, 320),
+  (600, 550), (844, 390), (1280, 800),
+]
+
+// Three voyages, of which 9 can't be read. A touch screen has larger buttons.
+fn with_three_kept(has_touch: Bool) -> BrowserTab {
+  tab = open_browser()
+  if has_touch { tab.add_touch_screen() }
+  tab.set_reduced_motion(true)
+  tab.visit("/nowhere")
+  for seed in [u32(7), 8] {
+    tab.store_file("voyage/{seed}", record_for(tiny_world(seed: seed)))
+  }
+
+  tab.store_file("voyage/9", "damaged")
+  tab
+}
+
+test "no spot on any plate's button is near the question's yes, in any window, scrolled or not" {
+  set_time_limit(20m)
+  tab = with_three_kept(each(false, true))
+  tab.visit("/?seed=7")
+  wait(300ms)
+  tab.click("Log")
+  var unsafe = List<(Int, Int, Int)>()
+  for (width, height) in windows {
+    tab.resize(width, height)
+    for (plate, scroll) in [(1, -999.0), (2, 0.0), (3, 0.0), (3, 60.0), (2, 60.0)] {
+      tab.scroll_by(css(".log > .row"), 0.0, scroll)
+      button = ".shelf li:nth-child({plate}) > button"
+      if not asks_safely(tab, button, width, height) { unsafe.push((width, height, plate)) }
+    }
+  }
+
+  expect unsafe == []
+}
+
+test "nor is any on the button of a voyage that can't be read, even if the window then changes" {
+  set_time_limit(20m)
+  tab = with_three_kept(each(false, true))
+  tab.visit("/?seed=9")
+  button = ".stopped button:not(.primary)"
+  expect windows.filter(((width, height)) => {
+    tab.resize(width, height)
+    not asks_safely(tab, button, width, height)
+  }) == []
+
+  tab.resize(375, 667)
+  tapped = tab.bounding_box(css(button))
+  tab.click(css(button))
+  expect windows.filter(((width, height)) => {
+    tab.resize(width, height)
+    not is_safely_asked(tab, tapped, width, height)
+  }) == []
 }

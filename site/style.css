@@ -10,6 +10,21 @@ canvas { position: fixed; inset: 0; width: 100%; height: 100%; touch-action: non
 .toast, dialog.confirm { color: #f8ecd0; background: #0e2c37; border-color: #4a7280; }
 .toast button { color: inherit; }
 
+/* The question never leaves the room that question.stet gives it, and scrolls if that's too low. */
+dialog.confirm { inset-block: var(--room-top) calc(100% - var(--room-bottom)); max-height: calc(var(--room-bottom) - var(--room-top)); }
+
+@media (max-height: 540px) {
+  dialog.confirm { padding: 0.6rem 1rem; }
+  .confirm > :is(h2, p) { margin: 0; }
+  .confirm > p { font-size: 0.85rem; }
+  .confirm-buttons { margin-top: 0.3rem; }
+}
+
+@media (max-height: 540px) and (min-width: 480px) {
+  dialog.confirm { display: grid; grid-template-columns: 1fr auto; gap: 0 1rem; align-items: center; }
+  .confirm-buttons { grid-area: 1 / 2 / 3; margin: 0; }
+}
+
 .unkept {
   position: fixed;
   inset: auto 1rem 1rem auto;

@@ -9,6 +9,7 @@ import ./keeper
 import ./locker
 import ./locks
 import ./logbook { Heading, LogButton }
+import ./question { Question }
 import ./troubles { Stopped, Unkept }
 import ./voyage
 
@@ -62,7 +63,7 @@ view Page(seed: u32? = none) at "/" {
       <Controls report={report}/>
       if keeper.is_unkept { <Unkept/> }
     }
-    <dialog.ConfirmDialog/>
+    <Question/>
     <toasts.ToastList/>
   </main>
 }

@@ -4,6 +4,7 @@ import icons { Icon }
 import ./album
 import ./keeper
 import ./locker { Shelved }
+import ./question { EatButton }
 import ./ship { minute_at }
 import ./voyage { Report }
 
@@ -116,9 +117,7 @@ view Plate(seed: u32, picture: File?, children: view(), is_present: Bool = false
       <strong id="voyage-{seed}">"Voyage {seed}"</strong>
       children()
     </a>
-    <button class="small" aria-describedby="voyage-{seed}" on.click={voyage.eat(seed)}>
-      "Eat it"
-    </button>
+    <EatButton seed={seed} class="small" aria-describedby="voyage-{seed}"/>
   </li>
 }
 

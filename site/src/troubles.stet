@@ -1,5 +1,6 @@
 // What the page says when a voyage isn't being kept, or can't be sailed here.
 import ./keeper { Trouble }
+import ./question { EatButton }
 import ./voyage
 
 pub view Unkept() {
@@ -28,7 +29,7 @@ pub view Stopped(seed: u32, trouble: Trouble) {
       <div class="row">
         if trouble == :unreadable {
           <button class="primary" on.click={voyage.sail_new()}>"Sail a new voyage"</button>
-          <button on.click={voyage.eat(seed)}>"Eat it"</button>
+          <EatButton seed={seed}/>
         } else {
           <button class="primary" on.click={voyage.go_to(seed)}>"Sail it here"</button>
         }

@@ -7,6 +7,7 @@ import tab
 import widgets/dialog
 import widgets/toasts
 import ./ages { Age }
+import ./band { Band }
 import ./draw/portrait { portrait_of }
 import ./draw/scene
 import ./helm
@@ -37,6 +38,9 @@ pub data Report {
 pub var has_gpu: Bool? = none
 pub var report: Report? = none
 pub var is_hurried = false
+
+// Where the button was that raised the latest question about eating.
+pub var eat_button = Band { top: 0, bottom: 0 }
 
 var screen: HTMLCanvasElement? = none
 var wants_toss = false
@@ -97,9 +101,10 @@ pub action sail_new() {
 }
 
 // Asks first. Eating the present voyage begins that number afresh.
-pub action eat(seed: u32) {
+pub action eat(seed: u32, button: Band) {
   queue if running
 
+  @eat_button = button
   is_agreed = await dialog.confirm(
     "Eat voyage {seed}?",
     detail: "Its country, its log and its pictures will be gone for good.",

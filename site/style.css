@@ -28,14 +28,17 @@ dialog.confirm { inset-block: var(--room-top) calc(100% - var(--room-bottom)); m
 .unkept {
   position: fixed;
   inset: auto 1rem 1rem auto;
+  width: auto;
   margin: 0;
   padding: 0.4rem 0.8rem;
+  border: 0;
   border-radius: 0.4rem;
   font-size: 0.85rem;
   color: #fff4dc;
   background: #8c2f14;
   pointer-events: none;
 }
+dialog .unkept { bottom: 0.25rem; font-family: var(--font-sans); }
 
 .stopped { position: fixed; inset: 0; display: grid; place-content: center; padding: 1.5rem; overflow: auto; text-align: center; background: #17404e; }
 .stopped > div { max-width: 28rem; }

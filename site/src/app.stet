@@ -6,11 +6,12 @@ import widgets/dialog
 import widgets/toasts
 import ./helm
 import ./keeper
+import ./lag
 import ./locker
 import ./locks
 import ./logbook { Heading, LogButton }
 import ./question { Question }
-import ./troubles { Stopped, Unkept }
+import ./troubles { Stopped, Warning }
 import ./voyage
 
 // No voyage is deleted unless the viewer agrees, and only these three change what's stored. The
@@ -61,7 +62,11 @@ view Page(seed: u32? = none) at "/" {
     } else if voyage.report is some(report) {
       <Heading report={report}/>
       <Controls report={report}/>
-      if keeper.is_unkept { <Unkept/> }
+      if keeper.is_unkept {
+        <Warning words="This voyage isn't being kept. Storage is full or refused."/>
+      } else if lag.is_behind {
+        <Warning words="Keeping is behind. A reload now could lose more than ten seconds."/>
+      }
     }
     <Question/>
     <toasts.ToastList/>

@@ -1,7 +1,9 @@
 // Keeps the voyage that this tab is sailing. All of its work is done beside the world's, on a copy.
+import tab
 import worker
 import ./ages { pictured }
 import ./album
+import ./lag
 import ./locker
 import ./locks
 import ./record { Label, record_of }
@@ -15,10 +17,13 @@ pub type Trouble = unreadable | taken_over | superseded
 pub var number: u32 = 0
 pub var trouble: Trouble? = none
 pub var is_unkept = false
+pub live is_fetching = fetch.running
 
 // The newest world that's off the GPU, whether or not it has been stored.
 var latest: KeptWorld? = none
+var latest_as_of = Clock.monotonic()
 var has_news = false
+var is_handing_in = false
 var unstored_pictures = Map<Int, File>()
 var has_helm = false
 
@@ -82,7 +87,7 @@ pub fn resume() -> World? {
 // This returns at once. A world that hasn't moved is only stored again if the last try failed.
 pub fn keep(world: World) {
   if replace(edit @steps_taken, world.ship.steps) != world.ship.steps {
-    fetch(world, with_picture: false)
+    fetch(world, lag.sailed_at, with_picture: false)
   } else if @is_unkept {
     @has_news = true
     store()
@@ -90,7 +95,7 @@ pub fn keep(world: World) {
 }
 
 // Keeps a world whose age has just ended, along with a picture of it.
-pub fn keep_with_picture(world: World) { fetch(world, with_picture: true) }
+pub fn keep_with_picture(world: World) { fetch(world, lag.sailed_at, with_picture: true) }
 
 // Whatever was still on a lost GPU has gone with it.
 pub fn forget_gpu() {
@@ -98,13 +103,14 @@ pub fn forget_gpu() {
   @steps_taken = none
 }
 
-action fetch(world: World, with_picture: Bool) {
+action fetch(world: World, as_of: MonotonicTime, with_picture: Bool) {
   queue if running
 
   picture = if with_picture { await album.develop(world.pan) } else { none }
 
   // Nothing waits after this, so a lost GPU can't part a picture from the log that tells of it.
   @latest = await world.kept()
+  @latest_as_of = as_of
   if with_picture { album.add(world.ages.size, picture) }
   if picture is some(file) { @unstored_pictures[world.ages.size] = file }
   @has_news = true
@@ -116,19 +122,23 @@ action store() {
 
   while replace(edit @has_news, false) {
     world = @latest else return
-    (label, pictures) = (Label(world, next_moment()), @unstored_pictures)
+    (label, pictures, as_of) = (Label(world, next_moment()), @unstored_pictures, @latest_as_of)
     record = await worker.run(() => record_of(label, world)) else record_of(label, world)
-    if not await locks.alone(label.seed, () => await hand_in(label, record, pictures)) {
+    @is_handing_in = true
+    if not await locks.alone(label.seed, () => await hand_in(label, record, pictures, as_of)) {
       @is_unkept = true
     }
+
+    @is_handing_in = false
   }
 }
 
-fn hand_in(label: Label, record: [u8], pictures: Map<Int, File>) {
+fn hand_in(label: Label, record: [u8], pictures: Map<Int, File>, as_of: MonotonicTime) {
   if @trouble is not none { return }
   match await locker.store(label, record, pictures, @known) {
     :kept => {
       (@known, @is_unkept) = (label, false)
+      lag.note_stored(as_of)
       @unstored_pictures.retain((age, _) => not pictures.has(age))
     }
     :refused => @is_unkept = true
@@ -144,10 +154,18 @@ fn next_moment() -> Moment {
   moment
 }
 
-// Storage that doesn't answer is keeping nothing either.
+// Storage that doesn't answer is keeping nothing either. The seconds are counted one by one, since
+// a slow GPU can hold the whole page up for several, and that's no fault of the storage.
 task notice_delay {
-  run while store.running
+  run while @is_handing_in
 
-  await sleep(5s)
+  for _ in 0..5 { await sleep(1s) }
   @is_unkept = true
+}
+
+// A hidden voyage stands still, so once it has been kept it falls no further behind.
+task return_from_hiding {
+  run while tab.visible
+
+  if not fetch.running and not store.running { lag.start_afresh() }
 }

@@ -1,10 +1,15 @@
-// What the page says when a voyage isn't being kept, or can't be sailed here.
+// What the page says when a voyage isn't being kept in time, or can't be sailed here.
 import ./keeper { Trouble }
 import ./question { EatButton }
 import ./voyage
 
-pub view Unkept() {
-  <p class="unkept" role="alert">"This voyage isn't being kept. Storage is full or refused."</p>
+// It shows over the log and the large picture too, since a reload there loses as much.
+pub view Warning(words: Str) {
+  <div>
+    <div class="unkept" role="alert" popover="manual" on.mount={Window.show_above_modals(element)}>
+      {words}
+    </div>
+  </div>
 }
 
 pub view Stopped(seed: u32, trouble: Trouble) {

@@ -12,6 +12,7 @@ import ./draw/portrait { portrait_of }
 import ./draw/scene
 import ./helm
 import ./keeper
+import ./lag
 import ./locker
 import ./locks
 import ./numbers { next_unkept }
@@ -25,6 +26,13 @@ const hurried_pace = 4
 
 // A sudden end may lose ten seconds, and this leaves half of those for the storing.
 const keep_every = 5s
+
+// A browser lets a few frames queue for the GPU, and a voyage can only be fetched after them all.
+// So once frames take this many milliseconds, each waits for the work before it.
+const slow_frame = 250.0
+
+// Frames that take this many are each kept, since a fetch may have to wait for one.
+const very_slow_frame = 1500.0
 
 pub data Report {
   seed: u32,
@@ -47,6 +55,9 @@ var wants_toss = false
 var wants_butter = false
 var wants_sugar = false
 var is_keep_due = false
+
+// A keep that falls due during a fetch waits, and takes the world as it is then. So none pile up.
+live is_time_to_keep = @is_keep_due and not keeper.is_fetching
 
 // Each call of `go_to` has a turn, which ends at the next call.
 var turns = 0
@@ -161,6 +172,7 @@ action sail(seed: u32, turn: Int) {
 
 fn embark(seed: u32) -> World? {
   (@wants_toss, @wants_butter, @wants_sugar, @is_keep_due) = (false, false, false, true)
+  lag.start_afresh()
   if not keeper.can_resume() { return World(seed) }
   world = try keeper.resume()
   toasts.show("Voyage {seed}, resumed in minute {minute_at(world.ship.steps)}")
@@ -169,19 +181,26 @@ fn embark(seed: u32) -> World? {
 
 // Sails until the voyage is left or stopped, or the GPU is lost.
 fn run(edit world: World, canvas: HTMLCanvasElement, turn: Int) {
-  var last_frame: F64? = none, steps_due = 0.25
+  var last_frame: F64? = none, frame_time = 0.0, steps_due = 0.25
   loop {
-    frame = await next_frame(turn)
+    frame = await next_frame(turn, is_slow: frame_time > slow_frame)
     if not is_on(turn) or @has_gpu != true { return }
-    if replace(edit @is_keep_due, false) { keeper.keep(world) }
+    if @is_time_to_keep {
+      @is_keep_due = false
+      keeper.keep(world)
+    }
+
     now = frame else continue
     before = replace(edit last_frame, now) else continue
-    steps_due = min(steps_due + (now - before) / 1000.0 * F64(steps_per_second), most_steps_behind)
+    frame_time = now - before
+    steps_due = min(steps_due + frame_time / 1000.0 * F64(steps_per_second), most_steps_behind)
     while steps_due >= 1.0 {
       step(edit world)
       steps_due -= 1.0
     }
 
+    lag.note_frame()
+    if frame_time > very_slow_frame { @is_keep_due = true }
     publish(world)
     graphics.resize_to_display(canvas, most_pixels: 3_000_000)
     scene.draw(world, canvas)
@@ -189,14 +208,23 @@ fn run(edit world: World, canvas: HTMLCanvasElement, turn: Int) {
 }
 
 // A hidden tab gets no frames, so this gives none if there's something else to do first.
-fn next_frame(turn: Int) -> F64? {
+fn next_frame(turn: Int, is_slow: Bool) -> F64? {
   await race(
-    () => some(await Window.next_frame()),
     () => {
-      await until @is_keep_due or not is_on(turn) or @has_gpu != true
+      if is_slow { await let_gpu_catch_up() }
+      some(await Window.next_frame())
+    },
+    () => {
+      await until @is_time_to_keep or not is_on(turn) or @has_gpu != true
       none
     },
   )
+}
+
+// A read is answered when all the work before it is done.
+fn let_gpu_catch_up() {
+  _ = await gpu.Buffer.of([u32(0)]).read()
+  await until not keeper.is_fetching
 }
 
 fn step(edit world: World) {

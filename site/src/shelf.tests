@@ -18,7 +18,7 @@ fn choose(tab: BrowserTab, seed: u32) {
   wait(300ms)
 }
 
-fn answer(tab: BrowserTab, button: Str) {
+pub fn answer(tab: BrowserTab, button: Str) {
   tab.click(css("dialog.confirm button", text: button))
   wait(300ms)
 }

@@ -1,7 +1,7 @@
 """Drives the built page in Chromium, in real time.
 
-A page test's tab has no back/forward cache, and its clock stands still while the GPU works. The
-scripts that need either use this instead. It serves the site that SITE names.
+A page test's clock stands still while the GPU works, and it can't leave a page in the middle of a
+call. The scripts that need either use this instead. It serves the site that SITE names.
 """
 import contextlib
 import functools
@@ -22,6 +22,11 @@ FLAGS = [
     "--enable-unsafe-webgpu", "--enable-features=Vulkan", "--use-vulkan=swiftshader",
     "--use-webgpu-adapter=swiftshader", "--use-angle=swiftshader",
 ]
+
+# Without its drawing, a software GPU is quick enough for a real pan.
+NO_DRAWING = """
+GPURenderPassEncoder.prototype.draw = GPURenderPassEncoder.prototype.drawIndexed = () => {}
+"""
 
 
 class Files(http.server.SimpleHTTPRequestHandler):

@@ -2,13 +2,11 @@
 """However long the GPU takes to hand a voyage over, the page keeps up or says that it's behind."""
 import time
 
-from chromium import open_browser
+from chromium import NO_DRAWING, open_browser
 from lag import BEHIND, checked_samples, sail_watched
 
-# Nothing is drawn, so that this machine's own GPU isn't what's slow. Each read takes `delay`
-# seconds more, which can be changed while it waits.
+# Each read takes `delay` seconds more, which can be changed while it waits.
 SLOW_READS = """
-GPURenderPassEncoder.prototype.draw = GPURenderPassEncoder.prototype.drawIndexed = () => {}
 window.delay = 0
 const map = GPUBuffer.prototype.mapAsync
 GPUBuffer.prototype.mapAsync = async function () {
@@ -19,7 +17,7 @@ GPUBuffer.prototype.mapAsync = async function () {
 """
 
 with open_browser() as browser:
-    tab = sail_watched(browser, 320, 320, SLOW_READS)
+    tab = sail_watched(browser, 320, 320, NO_DRAWING + SLOW_READS)
     tab.wait_until("a kept voyage", lambda: tab.run("samples.at(-1)?.kept > 0"))
 
     # An age ends while keeping is held up, and must still get its picture.

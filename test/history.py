@@ -1,0 +1,81 @@
+#!/usr/bin/env python3
+"""However a page was left, and whatever came next, Back does just what its address does."""
+import itertools
+
+from chromium import NO_DRAWING, Tab, open_browser
+
+# Once `held` names one of these calls, its answer doesn't come until the page is thawed.
+HOLDING = """
+window.held = window.is_holding = window.is_stored = false
+const put = IDBObjectStore.prototype.put
+IDBObjectStore.prototype.put = function () {
+  this.transaction.addEventListener('complete', () => is_stored = true)
+  return put.apply(this, arguments)
+}
+
+const thawed = new Promise(wake => addEventListener('pageshow', event => event.persisted && wake()))
+thawed.then(() => sessionStorage.thaws = 1 + +(sessionStorage.thaws ?? 0))
+for (const [type, name] of [[GPUBuffer, 'mapAsync'], [Blob, 'arrayBuffer']]) {
+  const call = type.prototype[name]
+  type.prototype[name] = async function () {
+    const answer = await call.apply(this, arguments)
+    if (held == name) { is_holding = true; await thawed }
+    return answer
+  }
+}
+"""
+
+# Leaving then comes in the middle of fetching the voyage from the GPU, or of storing it.
+HELD_CALLS = [None, "mapAsync", "arrayBuffer"]
+
+
+def open_voyage(tab, address):
+    tab.run("window.is_old = true")
+    tab.visit(address)
+    tab.wait_until("a new page", lambda: tab.run("!window.is_old && !!document.querySelector('.age')"))
+
+
+def come_back(tab, seed, held, meanwhile):
+    open_voyage(tab, f"/?seed={seed}")
+    tab.click("Hurry")
+    tab.click("Log")
+    tab.wait_until("the voyage kept", lambda: tab.run("is_stored"))
+    if held:
+        tab.run(f"held = '{held}'")
+        tab.wait_until(f"{held} held", lambda: tab.run("is_holding"))
+
+    open_voyage(tab, "/" if meanwhile == "sailed on" else "/?seed=0")
+    tab.wait_until("that voyage kept", lambda: tab.run("is_stored"))
+    if meanwhile == "eaten":
+        tab.click("Log")
+        plate = f"li:has(#voyage-{seed})"
+        tab.click("Eat it", inside=plate)
+        tab.click("Eat it", inside="dialog.confirm")
+        tab.wait_until("the plate go", lambda: tab.run(f"!document.querySelector('{plate}')"))
+
+    # A slow network gives a thawed page time to do harm.
+    tab.call("Network.emulateNetworkConditions", offline=False, latency=400, downloadThroughput=-1,
+             uploadThroughput=-1)
+    tab.run("window.came_next = true; history.back()")
+
+    def is_sailing():
+        assert "has stopped here" not in tab.text(), tab.text()
+        return tab.run("!window.came_next && !!document.querySelector('.age')"
+                       " && !document.querySelector('[aria-pressed=true], dialog[open]')")
+
+    tab.wait_until("the voyage as its address opens it", is_sailing)
+    assert tab.run("location.search") == f"?seed={seed}"
+    assert ("resumed" in tab.text()) == (meanwhile != "eaten"), tab.text()
+    tab.call("Network.emulateNetworkConditions", offline=False, latency=0, downloadThroughput=-1,
+             uploadThroughput=-1)
+
+
+with open_browser() as browser:
+    tab = Tab(browser, 320, 320, NO_DRAWING + HOLDING)
+    tab.call("Network.enable")
+    cases = [*itertools.product(HELD_CALLS, ["sailed on", "eaten"]), (None, "left alone")]
+    for seed, (held, meanwhile) in enumerate(cases, 1):
+        print(f"Left with {held} held, and then {meanwhile}", flush=True)
+        come_back(tab, seed, held, meanwhile)
+
+    assert tab.run("sessionStorage.thaws"), "Chromium thawed no page, so this tested nothing."

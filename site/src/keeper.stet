@@ -76,6 +76,13 @@ pub fn close() {
   hold_helm.stop()
 }
 
+// Lets the voyage go at once, and keeps no more of it.
+pub fn abandon() {
+  fetch.stop()
+  store.stop()
+  hold_helm.stop()
+}
+
 pub fn can_resume() -> Bool { @latest is not none }
 
 pub fn resume() -> World? {

@@ -95,6 +95,19 @@ task keep_when_hidden {
   @is_keep_due = true
 }
 
+// A browser may freeze a page that's left, and thaw it at Back or Forward. By then its voyage may
+// have sailed on or been eaten, so it must finish nothing that it began, and is loaded again.
+task start_over_when_thawed {
+  window.on_pagehide(_ => {
+    sail.stop()
+    eat.stop()
+    keeper.abandon()
+  })
+
+  window.on_pageshow(event => if event.persisted { window.location.reload() })
+  await until false
+}
+
 pub fn last_sailed() -> u32 {
   (await locker.shelf()).first()?.seed else u32(Random.below(10_000))
 }

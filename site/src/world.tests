@@ -133,6 +133,18 @@ pub fn tiny_world(seed: u32 = 7) -> World {
   world
 }
 
+// A voyage in a pan of one cell, whose last age but one has a picture from that pan. Those two ages
+// have the longest of names.
+pub fn long_voyage(pans_outgrown: Int, ages: Int) -> World {
+  var kept = tiny_world().kept()
+  kept.pan.pans_outgrown = pans_outgrown
+  var world = kept.resumed() else panic("a tiny pan is a pan")
+  while world.ages.size < ages { world.begin_age(:cook) }
+  for k in ages - 2..ages { world.ages[k].name = "The Thundering Carbohydriferous" }
+  world.ages[ages - 2].picture = Picture { ..world.picture(), step: -3600 }
+  world
+}
+
 test "a tap while the ladle is out tosses the pancake at once, and it's caught" {
   var world = tiny_world()
   world.toss()

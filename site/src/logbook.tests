@@ -1,9 +1,7 @@
 import test_tabs { BrowserTab, css, wait }
-import ./keeper { with_kept }
+import ./keeper { is_in_window, with_kept }
 import ./seal { sealed }
 import ./world { long_voyage }
-
-with test_tabs
 
 pub fn open_long_voyage(pans_outgrown: Int, ages: Int = 2) -> BrowserTab {
   tab = with_kept([long_voyage(pans_outgrown, ages)])
@@ -13,7 +11,8 @@ pub fn open_long_voyage(pans_outgrown: Int, ages: Int = 2) -> BrowserTab {
   tab
 }
 
-test "the heading and a kept picture's caption give the width of a huge pan in two figures" {
+test "the heading and a kept picture's caption give the width of a huge pan in two figures"
+    with test_tabs {
   set_time_limit(20m)
   (pans_outgrown, across) = each(
     (76, "875995.8 km"),
@@ -30,4 +29,48 @@ test "the heading and a kept picture's caption give the width of a huge pan in t
   tab.click("The land as age 1 ended")
   expect tab.texts(css("figcaption, .viewer p"))
     == List.filled(2, "In something from the shipyard, {across}")
+}
+
+// Reads a width back, and compares it with the true one.
+fn tells_width(meters: F64) -> Bool {
+  (text, km) = (width(meters).replace("\u{a0}", " "), meters / 1000.0)
+  if km >= 1e100 { return text == "more than a googol km" }
+  if km < 1e6 { return text.size <= 12 and not text.contains("×") }
+
+  [figures, "×", raised, "km"] = text.words().list() else return false
+  var exponent: Text = raised.strip_prefix("10") else return false
+  for digit, sign in ["⁰", "¹", "²", "³", "⁴", "⁵", "⁶", "⁷", "⁸", "⁹"] {
+    exponent = exponent.replace(sign, "{digit}")
+  }
+
+  (told, unit) =
+    ("{figures}e{exponent}".to_float() else return false, (10.0).pow(km.log10().floor()))
+  figures.size == 3 and not figures.starts_with("0") and (told - km).abs() <= 0.0500001 * unit
+}
+
+test "every pan's width is short, and from a million km is right to the nearest two figures" {
+  for pans_outgrown in 0..=3000 {
+    expect tells_width(long_voyage(pans_outgrown, 2).pan.meters_across())
+  }
+}
+
+test "so is any other width, even one that rounds up to the next power of ten" (fraction: u16) {
+  for power in 0..=110 {
+    for figures in [1.0, 9.94, 9.96, 1.0 + F64(fraction) / 7282.0] {
+      expect tells_width(figures * (10.0).powi(power))
+    }
+  }
+}
+
+// Voyage 7 is in age 1553 after 24 hours, and in age 10866 after a week.
+test "the age's name and the width are in the window, however long the voyage" with test_tabs {
+  set_time_limit(20m)
+  (pans_outgrown, ages) = each((76, 300), (387, 1553), (2716, 10866))
+  tab = open_long_voyage(pans_outgrown, ages: ages)
+  for (across, down) in [(320, 568), (390, 844), (568, 320), (960, 600)] {
+    tab.resize(across, down)
+    expect not tab.overflows_horizontally(css(".age, .age *"))
+    expect tab.bounding_boxes(css(".age h1, .age p")).all(box => is_in_window(box, across, down))
+    expect not tab.bounding_box(css(".conditions")).overlaps(tab.bounding_box(css(".controls")))
+  }
 }

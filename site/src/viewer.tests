@@ -1,7 +1,7 @@
 import shading { Vec2 }
 import test_tabs { BrowserTab, css, wait }
 import ./album { ages_shown }
-import ./keeper { file_of, is_in_age, kept_world, sail_tiny_voyage, with_kept }
+import ./keeper { file_of, is_in_age, is_in_window, kept_world, sail_tiny_voyage, with_kept }
 import ./seal { sealed }
 import ./world { World, tap_every, tiny_world }
 
@@ -111,4 +111,35 @@ test "the log and a large picture fit a phone that's held either way" {
     )
     tab.click("Back to the log")
   }
+}
+
+// Whether the picture, its words and its three buttons are all in the window and in their frame,
+// with none on top of another.
+fn is_whole(tab: BrowserTab, width: Int, height: Int) -> Bool {
+  tab.resize(width, height)
+  frame = tab.bounding_box(css(".viewer"))
+  parts = tab.bounding_boxes(css(".viewer :is(img, h2, p), .viewer > .row button"))
+  is_in_frame = parts.all(
+    part => frame.x <= part.x <= frame.x + frame.width - part.width
+      and frame.y <= part.y <= frame.y + frame.height - part.height
+  )
+
+  parts.size == 6
+    and is_in_window(frame, width, height)
+    and is_in_frame
+    and parts.all(part => parts.count(other => other.overlaps(part)) == 1)
+    and not tab.overflows_horizontally(css(".viewer, .viewer > header *, .viewer > .row button"))
+}
+
+test "a large picture's name and buttons are whole in a low window that's nearly square" {
+  set_time_limit(20m)
+  tab = sail_tiny_voyage()
+  tab.click("Toss")
+  wait(200ms)
+  tab.click("Log")
+  tab.click("The land as age 1 ended")
+  expect [
+    (600, 550), (683, 550), (640, 520), (568, 480), (480, 400), (320, 320), (640, 561), (568, 320),
+    (390, 844),
+  ].filter(((width, height)) => not is_whole(tab, width, height)) == []
 }

@@ -1,10 +1,14 @@
 import test_tabs { BrowserTab, css, wait }
-import ./keeper { is_in_window, with_kept }
+import ./keeper { is_in_window, open_browser }
+import ./record { record_for }
 import ./seal { sealed }
 import ./world { long_voyage }
 
-pub fn open_long_voyage(pans_outgrown: Int, ages: Int = 2) -> BrowserTab {
-  tab = with_kept([long_voyage(pans_outgrown, ages)])
+pub fn open_long_voyage(pans_outgrown: Int, ages: Int = 2, has_touch: Bool = false) -> BrowserTab {
+  tab = open_browser()
+  if has_touch { tab.add_touch_screen() }
+  tab.visit("/nowhere")
+  tab.store_file("voyage/7", record_for(long_voyage(pans_outgrown, ages)))
   tab.store_file("picture/7/{ages - 1}", sealed("a picture"))
   tab.visit("/?seed=7")
   wait(300ms)

@@ -2,6 +2,7 @@ import shading { Vec2 }
 import test_tabs { BrowserTab, css, wait }
 import ./album { ages_shown }
 import ./keeper { file_of, is_in_age, is_in_window, kept_world, sail_tiny_voyage, with_kept }
+import ./logbook { open_long_voyage }
 import ./seal { sealed }
 import ./world { World, tap_every, tiny_world }
 
@@ -142,4 +143,41 @@ test "a large picture's name and buttons are whole in a low window that's nearly
     (600, 550), (683, 550), (640, 520), (568, 480), (480, 400), (320, 320), (640, 561), (568, 320),
     (390, 844),
   ].filter(((width, height)) => not is_whole(tab, width, height)) == []
+}
+
+// These make the tightest windows of each layout.
+const sides = [320, 384, 401, 482, 560, 672]
+
+test "with the longest name and caption, all of it is whole in any window of 320 by 320 or more" {
+  set_time_limit(30m)
+  (has_touch, is_warning) = each((false, false), (true, false), (true, true))
+  tab = open_long_voyage(829, ages: 100, has_touch: has_touch)
+  tab.click("Toss")
+  wait(200ms)
+  if is_warning {
+    tab.set_storage_full(true)
+    wait(6s)
+  }
+
+  tab.resize(320, 568)
+  tab.click("Log")
+  expect not tab.overflows_horizontally(css(".log, .entries li, figcaption"))
+  tab.click("The land as age 100 ended")
+
+  var spoiled = List<(Int, Int)>()
+  for width in sides {
+    for height in sides {
+      is_good = is_whole(tab, width, height)
+        and if is_warning {
+          warning = tab.bounding_box(css(".unkept"))
+          not tab.bounding_box(css(".viewer")).overlaps(warning)
+        } else {
+          tab.bounding_box(css(".viewer img")).width >= F64(min(width, height)) / 3.0
+        }
+
+      if not is_good { spoiled.push((width, height)) }
+    }
+  }
+
+  expect spoiled == []
 }

@@ -151,16 +151,37 @@ dialog.log {
 .margin { color: var(--red-ink); font-size: 0.7rem; line-height: 1.2; text-align: center; }
 .margin b { display: block; font-size: 1.1rem; }
 
-dialog.viewer { width: min(100vw - 0.5rem, 100dvh - 9.5rem); max-width: none; max-height: calc(100dvh - 0.5rem); padding: 0.6rem; border: 3px solid var(--teak); text-align: center; }
-.viewer > header { display: block; margin: 0 0 0.5rem; }
+/* The words and the buttons take the room that they need, and the picture gets what's left. */
+dialog.viewer {
+  --tallest: calc(100dvh - 0.5rem - var(--below, 0rem));
+  display: flex;
+  flex-direction: column;
+  gap: 0.5rem 0.6rem;
+  bottom: var(--below, 0rem);
+  width: min(100vw - 0.5rem, max(100dvh - 9.5rem, 22rem));
+  max-width: none;
+  max-height: var(--tallest);
+  padding: 0.6rem;
+  border: 3px solid var(--teak);
+  text-align: center;
+}
+dialog.viewer:has(.unkept) { --below: 3.5rem; }
+.viewer > :is(header, .mount, .row) { margin: 0; }
+.viewer > header { display: block; }
 .viewer h2 { font-size: 1.25rem; }
 .viewer img { display: block; width: 100%; aspect-ratio: 1; clip-path: circle(50%); }
-.viewer > .row { margin-top: 0.5rem; }
+.mount { container-type: size; display: grid; place-content: center; min-height: 0; aspect-ratio: 1; }
+.mount > * { width: 100cqmin; }
 
-/* In a low window, the words and the buttons go beside the picture. */
-@media (orientation: landscape) and (max-height: 560px) {
-  dialog.viewer { display: grid; width: fit-content; grid-template-columns: calc(100dvh - 2.2rem) 11rem; gap: 0 0.6rem; align-items: center; }
-  .viewer > :not(header, .row) { grid-area: 1 / 1 / 3; }
+/* In a low, wide window, the words and the buttons go beside the picture. */
+@media (min-aspect-ratio: 6/5) and (max-height: 560px) {
+  dialog.viewer { display: grid; width: fit-content; grid-template-columns: min(var(--tallest) - 1.7rem, 100vw - 13.8rem) 11rem; align-items: center; }
+  .mount { grid-area: 1 / 1 / 3; }
+}
+
+@media (max-width: 400px) and (max-height: 400px) {
+  .viewer h2 { font-size: 1rem; }
+  .viewer > .row > button { padding-inline: 0.5rem; }
 }
 
 @keyframes dawn { from { opacity: 0; } }

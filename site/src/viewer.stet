@@ -30,9 +30,16 @@ pub view Viewer(ages: [Age], first: Int, on.close) {
       <h2>"{age.number}. {age.name}"</h2>
       <p>{caption_for(picture)}</p>
     </header>
-    <Zoomable label="Picture" index={@place} count={@numbers.size} on.swipe={step(value - @place)}>
-      <img file={file} alt="The land as age {age.number} ended"/>
-    </Zoomable>
+    <div class="mount">
+      <Zoomable
+        label="Picture"
+        index={@place}
+        count={@numbers.size}
+        on.swipe={step(value - @place)}
+      >
+        <img file={file} alt="The land as age {age.number} ended"/>
+      </Zoomable>
+    </div>
 
     // A button that's really disabled would lose the focus, and the arrow keys with it.
     <div class="row">

@@ -6,7 +6,7 @@ from chromium import NO_DRAWING, Tab, open_browser
 
 # Once `held` names one of these calls, its answer doesn't come until the page is thawed.
 HOLDING = """
-window.held = window.is_holding = window.is_stored = false
+window.held = window.is_holding = window.is_stored = window.has_read_label = false
 const put = IDBObjectStore.prototype.put
 IDBObjectStore.prototype.put = function () {
   this.transaction.addEventListener('complete', () => is_stored = true)
@@ -20,13 +20,26 @@ for (const [type, name] of [[GPUBuffer, 'mapAsync'], [Blob, 'arrayBuffer']]) {
   type.prototype[name] = async function () {
     const answer = await call.apply(this, arguments)
     if (held == name) { is_holding = true; await thawed }
+    if (type == Blob) { has_read_label = true; setTimeout(() => has_read_label = false) }
     return answer
   }
 }
+
+// The database is opened again after the label has been checked, to write the record.
+const open = IDBFactory.prototype.open
+IDBFactory.prototype.open = function () {
+  const request = open.apply(this, arguments)
+  if (held == 'open' && has_read_label) request.addEventListener('success', event => {
+    event.stopImmediatePropagation()
+    is_holding = true
+    thawed.then(() => request.dispatchEvent(new Event('success')))
+  }, {once: true})
+  return request
+}
 """
 
-# Leaving then comes in the middle of fetching the voyage from the GPU, or of storing it.
-HELD_CALLS = [None, "mapAsync", "arrayBuffer"]
+# Leaving then comes in the middle of fetching the voyage from the GPU, checking it or writing it.
+HELD_CALLS = [None, "mapAsync", "arrayBuffer", "open"]
 
 
 def open_voyage(tab, address):
@@ -54,7 +67,7 @@ def come_back(tab, seed, held, meanwhile):
         tab.wait_until("the plate go", lambda: tab.run(f"!document.querySelector('{plate}')"))
 
     # A slow network gives a thawed page time to do harm.
-    tab.call("Network.emulateNetworkConditions", offline=False, latency=400, downloadThroughput=-1,
+    tab.call("Network.emulateNetworkConditions", offline=False, latency=150, downloadThroughput=-1,
              uploadThroughput=-1)
     tab.run("window.came_next = true; history.back()")
 

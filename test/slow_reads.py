@@ -33,5 +33,13 @@ with open_browser() as browser:
     tab.run("delay = 0")
     tab.wait_until("the notice go", lambda: tab.run("samples.at(-1).notice == ''"))
     checked_samples(tab)
+    tab.wait_for("Pancake Tides · Age 2")
     tab.click("Log")
     tab.wait_for("In the skillet, 28\N{NO-BREAK SPACE}cm")
+
+    # Eating mustn't wait for the GPU, or leaving meanwhile would bring the voyage back at Back.
+    tab.run("delay = 1000")
+    tab.click("Eat it")
+    tab.click("Eat it", inside="dialog.confirm")
+    tab.wait_for("Pancake Tides · Age 1")
+    assert "resumed" not in tab.text(), tab.text()

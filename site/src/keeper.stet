@@ -26,6 +26,7 @@ var has_news = false
 var is_handing_in = false
 var unstored_pictures = Map<Int, File>()
 var has_helm = false
+var is_condemned = false
 
 // The label that this tab last found or stored, and the ship's clock when it last began to keep.
 var known: Label? = none
@@ -36,6 +37,7 @@ var last_kept_at: Moment? = none
 pub fn open(seed: u32) {
   (@number, @trouble, @is_unkept, @has_helm) = (seed, none, false, false)
   (@latest, @known, @steps_taken, @unstored_pictures) = (none, none, none, Map())
+  @is_condemned = false
   album.clear()
   hold_helm(seed)
   await until @has_helm or not hold_helm.running
@@ -83,6 +85,12 @@ pub fn abandon() {
   hold_helm.stop()
 }
 
+// The voyage is about to be eaten, so `close` needn't wait for any more of it to leave the GPU.
+pub fn condemn() {
+  @is_condemned = true
+  fetch.stop()
+}
+
 pub fn can_resume() -> Bool { @latest is not none }
 
 pub fn resume() -> World? {
@@ -93,6 +101,7 @@ pub fn resume() -> World? {
 
 // This returns at once. A world that hasn't moved is only stored again if the last try failed.
 pub fn keep(world: World) {
+  if @is_condemned { return }
   if replace(edit @steps_taken, world.ship.steps) != world.ship.steps {
     fetch(world, lag.sailed_at, with_picture: false)
   } else if @is_unkept {

@@ -139,7 +139,11 @@ pub action eat(seed: u32, button: Band) {
   if not is_agreed { return }
 
   is_present = seed == keeper.number
-  if is_present { @turns += 1 }
+  if is_present {
+    @turns += 1
+    keeper.condemn()
+  }
+
   turn = @turns
   await until not is_present or not sail.running or @turns != turn
 

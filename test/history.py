@@ -1,6 +1,6 @@
 #!/usr/bin/env python3
 """However a page was left, and whatever came next, Back does just what its address does."""
-import itertools
+from concurrent.futures import ThreadPoolExecutor
 
 from chromium import NO_DRAWING, Tab, open_browser
 
@@ -12,6 +12,11 @@ IDBObjectStore.prototype.put = function () {
   this.transaction.addEventListener('complete', () => is_stored = true)
   return put.apply(this, arguments)
 }
+
+// A toast may have gone by the time that a slow machine looks for it.
+window.was_resumed = false
+new MutationObserver(() => was_resumed ||= !!document.body?.textContent.includes('resumed'))
+  .observe(document, {childList: true, subtree: true})
 
 const thawed = new Promise(wake => addEventListener('pageshow', event => event.persisted && wake()))
 thawed.then(() => sessionStorage.thaws = 1 + +(sessionStorage.thaws ?? 0))
@@ -78,17 +83,23 @@ def come_back(tab, seed, held, meanwhile):
 
     tab.wait_until("the voyage as its address opens it", is_sailing)
     assert tab.run("location.search") == f"?seed={seed}"
-    assert ("resumed" in tab.text()) == (meanwhile != "eaten"), tab.text()
+    assert tab.run("was_resumed") == (meanwhile != "eaten"), tab.text()
     tab.call("Network.emulateNetworkConditions", offline=False, latency=0, downloadThroughput=-1,
              uploadThroughput=-1)
 
 
-with open_browser() as browser:
-    tab = Tab(browser, 320, 320, NO_DRAWING + HOLDING)
-    tab.call("Network.enable")
-    cases = [*itertools.product(HELD_CALLS, ["sailed on", "eaten"]), (None, "left alone")]
-    for seed, (held, meanwhile) in enumerate(cases, 1):
-        print(f"Left with {held} held, and then {meanwhile}", flush=True)
-        come_back(tab, seed, held, meanwhile)
+def count_thaws(meanwhile, held_calls):
+    with open_browser() as browser:
+        tab = Tab(browser, 320, 320, NO_DRAWING + HOLDING)
+        tab.call("Network.enable")
+        for seed, held in enumerate(held_calls, 1):
+            print(f"Left with {held} held, and then {meanwhile}", flush=True)
+            come_back(tab, seed, held, meanwhile)
 
-    assert tab.run("sessionStorage.thaws"), "Chromium thawed no page, so this tested nothing."
+        return tab.run("+(sessionStorage.thaws ?? 0)")
+
+
+# Much of the time goes in waiting for the next keep, so two browsers share it.
+with ThreadPoolExecutor(2) as pool:
+    thaws = pool.map(count_thaws, ["sailed on", "eaten", "left alone"], [HELD_CALLS, HELD_CALLS, [None]])
+    assert sum(thaws) > 0, "Chromium thawed no page, so this tested nothing."

@@ -24,10 +24,13 @@ GPUCanvasContext.prototype.getCurrentTexture = function () {
 
 const put = IDBObjectStore.prototype.put
 IDBObjectStore.prototype.put = function (file) {
-  if (file.key == 'voyage/7') this.transaction.addEventListener('complete', async () => {
-    const [first, low, high] = new Uint8Array(await file.body.slice(17, 20).arrayBuffer())
-    kept = first < 24 ? first : first == 24 ? low : low + 256 * high
-  })
+  if (file.key == 'voyage/7') {
+    const clock = file.body.slice(17, 20).arrayBuffer()
+    this.transaction.addEventListener('complete', async () => {
+      const [first, low, high] = new Uint8Array(await clock)
+      kept = first < 24 ? first : first == 24 ? low : low + 256 * high
+    })
+  }
   return put.apply(this, arguments)
 }
 

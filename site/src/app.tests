@@ -5,11 +5,12 @@ import ./draw/layout { Layout }
 import ./draw/porthole { glass_radius }
 import ./draw/pose { Pose }
 import ./draw/sieve { Sieve }
-import ./helpers { land_of_height }
 import ./keeper { kept_world, sail_tiny_voyage, with_kept }
 import ./pan { Pan }
 import ./ship { Ship }
-import ./sugar { Sugar, sail_to }
+import ./sugar { Sugar }
+import ./testing/cells { land_of_height }
+import ./testing/worlds { sail_to }
 import ./world { World, tiny_world }
 
 with test_tabs

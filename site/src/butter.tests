@@ -1,6 +1,6 @@
 import graphics { Grid }
 import ./flow { Depth }
-import ./helpers { land_of_height }
+import ./testing/cells { land_of_height }
 
 // What creeps past a wall that's one cell wide, from butter that's 3,000 deep on land 1,000 high.
 fn butter_past_wall(height: Depth) -> Depth {

@@ -1,6 +1,6 @@
 import shading { vec2 }
-import ./helpers { land_area, total }
 import ./pan { tiny_pan }
+import ./testing/cells { land_area, total }
 
 // Returns who tossed the pancake, and how many steps passed before it was caught.
 fn until_catch(edit cook: Cook, edit pan: Pan, helm: Vec2) -> (Tosser, Int) {

@@ -1,6 +1,7 @@
 import test_tabs { BoundingBox, BrowserTab, css, open_blank_tab, wait }
-import ./record { record_for, voyage_in }
-import ./world { tap_every, tiny_world }
+import ./record { voyage_in }
+import ./testing/worlds { record_for, tap_every }
+import ./world { tiny_world }
 
 with test_tabs
 

@@ -1,5 +1,5 @@
 import test_tabs { BrowserTab, css, wait }
-import ./keeper { is_in_age, kept_seconds, kept_world, sail_tiny_voyage }
+import ./keeper { is_in_age, kept_seconds, sail_tiny_voyage }
 
 with test_tabs
 

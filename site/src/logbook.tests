@@ -1,7 +1,7 @@
 import test_tabs { BrowserTab, css, wait }
 import ./keeper { is_in_window, open_browser }
-import ./record { record_for }
 import ./seal { sealed }
+import ./testing/worlds { record_for }
 import ./world { long_voyage }
 
 pub fn open_long_voyage(pans_outgrown: Int, ages: Int = 2, has_touch: Bool = false) -> BrowserTab {

@@ -1,6 +1,8 @@
 import graphics { Grid }
 import ./cell { Face }
-import ./helpers { cells_of, center_of, is_within_reach, land_area, land_of_height, spot_at, total }
+import ./testing/cells {
+  cells_of, center_of, is_within_reach, land_area, land_of_height, spot_at, total,
+}
 
 // A pan of one cell. A test of the cook's timing can sail for minutes with it, and take no time.
 pub fn tiny_pan() -> Pan {

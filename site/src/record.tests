@@ -1,12 +1,8 @@
 import codec
 import shading { Vec2 }
 import ./album { most_picture_bytes }
-import ./world { World, tap_every, tiny_world }
-
-pub fn record_for(world: World) -> List<u8> {
-  kept = world.kept()
-  record_of(Label(kept, Clock.now()), kept)
-}
+import ./testing/worlds { record_for, tap_every }
+import ./world { World, tiny_world }
 
 test "the label tells of the voyage without the rest of the record" {
   var world = tiny_world()

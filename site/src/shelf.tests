@@ -3,8 +3,8 @@ import ./keeper {
   file_of, is_in_age, is_in_window, kept_seconds, kept_world, open_browser, sail_tiny_voyage,
   toasts_of, with_kept,
 }
-import ./record { record_for }
-import ./world { tap_every, tiny_world }
+import ./testing/worlds { record_for, tap_every }
+import ./world { tiny_world }
 
 with test_tabs
 

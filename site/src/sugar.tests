@@ -1,11 +1,8 @@
 import shading { Vec2 }
-import ./helpers { cells_of, land_area, land_of_height }
 import ./pan { Pan }
-import ./world { World, brought_back, tiny_world }
-
-pub fn sail_to(edit world: World, seconds: F64) {
-  while world.ship.seconds() < seconds { world.step(Vec2.zero()) }
-}
+import ./testing/cells { cells_of, land_area, land_of_height }
+import ./testing/worlds { brought_back, sail_to }
+import ./world { World, tiny_world }
 
 // Voyage 7 in a pan of one cell, just after the last of these presses.
 fn pressed_at(times: [F64]) -> World {

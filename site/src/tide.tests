@@ -1,6 +1,6 @@
 import shading { Vec2, vec2 }
 import ./grid { bare_cells, cells_across, middle }
-import ./helpers { land_of_height }
+import ./testing/cells { land_of_height }
 
 fn after_flowing(take cells: Cells, tilt: Vec2, steps: Int) -> Cells {
   ground = Ground(tilt, true)

@@ -1,10 +1,11 @@
 import shading { Vec2 }
 import test_tabs { BrowserTab, css, wait }
 import ./album { ages_shown }
-import ./keeper { file_of, is_in_age, is_in_window, kept_world, sail_tiny_voyage, with_kept }
+import ./keeper { file_of, is_in_window, kept_world, sail_tiny_voyage, with_kept }
 import ./logbook { open_long_voyage }
 import ./seal { sealed }
-import ./world { World, tap_every, tiny_world }
+import ./testing/worlds { tap_every }
+import ./world { World, tiny_world }
 
 with test_tabs
 

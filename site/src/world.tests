@@ -1,10 +1,29 @@
 import shading { vec2 }
 import ./cook { Rest, Rests }
 import ./grid { cells_across, is_in_pan }
-import ./helpers { cells_of, center_of, has_endured, is_within_reach, land_area, total }
 import ./pan { tiny_pan }
-import ./record { record_for, voyage_in }
 import ./ship { view_outside }
+import ./testing/cells { cells_of, center_of, has_endured, is_within_reach, land_area, total }
+import ./testing/worlds { brought_back, tap_every }
+
+// A voyage in a pan of one cell. These two aren't in testing/, since they set private fields.
+pub fn tiny_world(seed: u32 = 7) -> World {
+  var world = World { ship: Ship(seed), pan: tiny_pan() }
+  world.begin_age(none)
+  world
+}
+
+// A voyage in a pan of one cell, whose last age but one has a picture from that pan. Those two ages
+// have the longest of names.
+pub fn long_voyage(pans_outgrown: Int, ages: Int) -> World {
+  var kept = tiny_world().kept()
+  kept.pan.pans_outgrown = pans_outgrown
+  var world = kept.resumed() else panic("a tiny pan is a pan")
+  while world.ages.size < ages { world.begin_age(:cook) }
+  for k in ages - 2..ages { world.ages[k].name = "The Thundering Carbohydriferous" }
+  world.ages[ages - 2].picture = Picture { ..world.picture(), step: -3600 }
+  world
+}
 
 // Steps the world, and checks every cell of both faces each time.
 fn step_keeping_land(edit world: World, steps: Int, helm: Vec2) {
@@ -127,24 +146,6 @@ test "with two taps a second, a larger pan still gets its sea" {
   expect sea_as_age_ends(edit world) >= 15
 }
 
-pub fn tiny_world(seed: u32 = 7) -> World {
-  var world = World { ship: Ship(seed), pan: tiny_pan() }
-  world.begin_age(none)
-  world
-}
-
-// A voyage in a pan of one cell, whose last age but one has a picture from that pan. Those two ages
-// have the longest of names.
-pub fn long_voyage(pans_outgrown: Int, ages: Int) -> World {
-  var kept = tiny_world().kept()
-  kept.pan.pans_outgrown = pans_outgrown
-  var world = kept.resumed() else panic("a tiny pan is a pan")
-  while world.ages.size < ages { world.begin_age(:cook) }
-  for k in ages - 2..ages { world.ages[k].name = "The Thundering Carbohydriferous" }
-  world.ages[ages - 2].picture = Picture { ..world.picture(), step: -3600 }
-  world
-}
-
 test "a tap while the ladle is out tosses the pancake at once, and it's caught" {
   var world = tiny_world()
   world.toss()
@@ -160,13 +161,6 @@ test "a tap while the ladle is out tosses the pancake at once, and it's caught" 
   for _ in 0..100 { world.step(Vec2.zero()) }
   expect world.cook.flight is none
   expect world.ages.map(age => age.tosser) == [none, some(:viewer), some(:viewer)]
-}
-
-pub fn tap_every(edit world: World, seconds: Int, until_step: Int) {
-  while world.ship.steps < until_step {
-    if (world.ship.steps + 1) % (seconds * steps_per_second) == 0 { world.toss() }
-    world.step(Vec2.zero())
-  }
 }
 
 test "with a tap every 7 seconds, the pancake outgrows a pan in ten minutes" {
@@ -320,11 +314,6 @@ fn World.meddle(edit self, step: Int) {
   if step % 300 == 20 { @add_butter() }
   if step % 700 == 30 { @add_sugar() }
   @step(vec2(F32(step / 40 % 3 - 1), 0.3))
-}
-
-pub fn brought_back(world: World) -> World {
-  (_, kept) = voyage_in(record_for(world), world.ship.seed) else panic("a record can be read")
-  kept.resumed() else panic("a kept world can be resumed")
 }
 
 // A second takes in the catch. slow/keeping.stet sails on for twenty.

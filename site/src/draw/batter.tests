@@ -1,4 +1,4 @@
-import ./helpers { Look, Place, level_land }
+import ../testing/looks { Look, Place, level_land }
 import ./land { land_color }
 
 // The picture at one place, where the sea is drawn over the land.

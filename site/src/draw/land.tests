@@ -1,6 +1,6 @@
 import shading { Vec2, saturate, vec2 }
 import ../cell { solid_height }
-import ./helpers { Look, Place, level_land }
+import ../testing/looks { Look, Place, level_land }
 import ./paint { shadow }
 
 test "more toast is never drawn paler" {

@@ -1,4 +1,4 @@
-import ../sugar { sail_to }
+import ../testing/worlds { sail_to }
 import ../world { tiny_world }
 
 fn is_out_of_sight(layout: Layout, world: World) -> Bool {

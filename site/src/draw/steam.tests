@@ -1,6 +1,6 @@
 import shading { transparent }
+import ../testing/looks { Look, Place, level_land }
 import ./batter { sea_color }
-import ./helpers { Look, Place, level_land }
 import ./land { land_color }
 
 // From none to the thickest billow of a landing.

@@ -1,9 +1,9 @@
-// Ways to make land and to measure a pan, which several files of tests share.
+// Ways to make land and to measure a pan, for the tests and the slow checks.
 import shading { Vec2 }
-import ./cell { Cell, Face }
-import ./flow { Depth }
-import ./grid { cells_across, spot_of }
-import ./pan { Pan }
+import ../cell { Cell, Face }
+import ../flow { Depth }
+import ../grid { cells_across, spot_of }
+import ../pan { Pan }
 
 pub fn land_of_height(height: Depth) -> Cell {
   var cell = Cell.bare_iron()
@@ -28,6 +28,7 @@ pub fn center_of(pan: Pan, amount: fn(Cell) -> i32) -> Vec2 {
   sum / F32(total(pan, amount))
 }
 
+// This is kept apart from cell.stet's `endures`, so that one slip can't change both.
 pub fn has_endured(before: Face, after: Face) -> Bool {
   after.height >= before.height and after.toast >= before.toast and after.lake >= before.lake
 }

@@ -1,6 +1,6 @@
-// Ways to judge a color, which the tests of the batter and the steam share.
+// Ways to judge a color, for the tests of the land, the batter and the steam.
 import shading { Rgb, Rgba, Vec2, mix, saturate, vec2 }
-import ./chart { Survey }
+import ../draw/chart { Survey }
 
 pub fn level_land(toast: F32) -> Survey {
   Survey {

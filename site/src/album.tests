@@ -1,14 +1,9 @@
 import test_tabs { BrowserTab, css, wait }
-import ./keeper { file_of, is_in_age, kept_world, open_browser, sail_tiny_voyage, toasts_of }
+import ./testing/page {
+  ages_shown, file_of, is_in_age, kept_world, open_page, sail_tiny_voyage, toasts_of,
+}
 
 with test_tabs
-
-// The ages that the open log shows pictures of, from the newest.
-pub fn ages_shown(tab: BrowserTab) -> List<Int> {
-  List
-    .filled_by(20, k => 20 - k)
-    .filter(age => tab.count(css("img[alt='The land as age {age} ended']")) == 1)
-}
 
 // A voyage in age 3, whose first two ages have pictures.
 fn sail_for_two_pictures() -> BrowserTab {
@@ -24,8 +19,7 @@ fn sail_for_two_pictures() -> BrowserTab {
 
 test "a real pan's picture is in the log after a toss, and is the same after a reload in midair" {
   set_time_limit(20m)
-  tab = open_browser()
-  tab.visit("/?seed=7")
+  tab = open_page("/?seed=7")
   wait(200ms)
   tab.click("Toss")
   wait(200ms)

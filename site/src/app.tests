@@ -1,32 +1,25 @@
 import shading { Vec2, direction, vec2 }
-import test_tabs { BrowserTab, TestColor, css, open_blank_tab, open_tab, wait }
+import test_tabs { BrowserTab, TestColor, css, open_tab, wait }
 import ./cook { Cook }
 import ./draw/layout { Layout }
 import ./draw/porthole { glass_radius }
 import ./draw/pose { Pose }
 import ./draw/sieve { Sieve }
-import ./keeper { kept_world, sail_tiny_voyage, with_kept }
 import ./pan { Pan }
 import ./ship { Ship }
 import ./sugar { Sugar }
 import ./testing/cells { land_of_height }
+import ./testing/page {
+  is_in_window, kept_world, open_page, resume, sail_tiny_voyage, window_height, window_width,
+}
 import ./testing/worlds { sail_to }
 import ./world { World, tiny_world }
 
 with test_tabs
 
-const window_size = vec2(640, 400)
+const window_size = vec2(window_width, window_height)
 
-fn open_galley(address: Str) -> BrowserTab {
-  tab = open_blank_tab()
-  tab.add_gpu()
-  tab.resize(window_size.x.to_int_clamped(), window_size.y.to_int_clamped())
-  tab.set_frame_rate(10)
-  tab.visit(address)
-  tab
-}
-
-// Drawing is slow without a real GPU, so this draws only the last frames.
+// Waits, and draws only the last frames.
 fn watch(tab: BrowserTab, time: Duration) {
   tab.set_gpu_drawing(false)
   wait(time - 200ms)
@@ -63,7 +56,7 @@ fn is_crust(color: TestColor) -> Bool {
 
 test "the first screen shows an island in a sea of batter, on the iron" {
   set_time_limit(60m)
-  tab = open_galley("/?seed=1")
+  tab = open_page("/?seed=1")
   watch(tab, 300ms)
   expect is_crust(color_at(tab, vec2(0, 0)))
   expect is_batter(color_at(tab, vec2(-0.75, 0)))
@@ -91,7 +84,7 @@ fn is_sea_outside(tab: BrowserTab, at: Vec2) -> Bool {
 
 test "the batter runs to the side where the sea stands higher in the porthole" {
   set_time_limit(60m)
-  tab = open_galley("/?seed=1")
+  tab = open_page("/?seed=1")
   watch(tab, 3500ms)
   expect is_sea_outside(tab, vec2(0.8, -0.2)) and not is_sea_outside(tab, vec2(-0.8, -0.2))
   expect is_batter(color_at(tab, vec2(0.9, 0))) and is_iron(color_at(tab, vec2(-0.85, 0)))
@@ -100,7 +93,7 @@ test "the batter runs to the side where the sea stands higher in the porthole" {
 test "the batter runs to the bow when the horizon rises, and to the stern when it sinks" {
   set_time_limit(60m)
   (key, is_bow_down) = each(("up", true), ("down", false))
-  tab = open_galley("/?seed=1")
+  tab = open_page("/?seed=1")
   tab.key_down(key)
   watch(tab, 2500ms)
 
@@ -113,7 +106,7 @@ test "the batter runs to the bow when the horizon rises, and to the stern when i
 test "the porthole shows the weather of the voyage in the address" {
   set_time_limit(60m)
   (seed, weather, is_fair) = each((6, "Fresh breeze", true), (10, "Heavy swell", false))
-  tab = open_galley("/?seed={seed}")
+  tab = open_page("/?seed={seed}")
   watch(tab, 300ms)
   expect tab.texts(css(".conditions"))[0].starts_with(weather)
 
@@ -124,7 +117,7 @@ test "the porthole shows the weather of the voyage in the address" {
 
 test "a tap tosses the pancake into a new age, which the log records and the ladle waters" {
   set_time_limit(60m)
-  tab = open_galley("/?seed=1")
+  tab = open_page("/?seed=1")
   watch(tab, 300ms)
   expect tab.texts(css(".age p, h1")) == [
     "Pancake Tides · Age 1",
@@ -166,7 +159,7 @@ test "a tap tosses the pancake into a new age, which the log records and the lad
 
 test "a drag or an arrow key leans the ship against the swell, and tosses nothing" {
   set_time_limit(60m)
-  tab = open_galley("/?seed=1")
+  tab = open_page("/?seed=1")
   if each(true, false) {
     tab.point_at(css("canvas"), 500.0, 200.0)
     tab.pointer_down()
@@ -187,8 +180,7 @@ test "a drag or an arrow key leans the ship against the swell, and tosses nothin
 
 test "a second finger on the glass doesn't turn a drag round" {
   set_time_limit(60m)
-  tab = open_galley("/?seed=1")
-  tab.set_gpu_drawing(false)
+  tab = open_page("/?seed=1")
   tab.finger_down(css("canvas"), 500.0, 200.0)
   tab.finger_move(css("canvas"), 380.0, 200.0)
   tab.finger_down(css("canvas"), 220.0, 200.0, finger: 2)
@@ -203,7 +195,7 @@ test "a bubble leaves a lake, and a pat of butter leaves a glacier on a toasted 
   twin = world_after(1)
   bubble = twin.bubble else panic("a voyage begins with a bubble")
   (pat, summit) = (twin.pats[0].spot, twin.pan.ranges[0].summit)
-  tab = open_galley("/?seed=1")
+  tab = open_page("/?seed=1")
   watch(tab, 800ms)
   expect is_butter(color_at(tab, pat))
   expect color_at(tab, summit + vec2(0.02, 0.03)).g < color_at(tab, vec2(-0.1, 0.3)).g - 40
@@ -252,7 +244,7 @@ test "a lake turns out of sight halfway through a toss, and comes back halfway t
   set_time_limit(60m)
   lake = (world_after(1).bubble else panic("a voyage begins with a bubble")).spot
   var follower = Follower { ship: Ship(1), pan: Pan(1) }
-  tab = open_galley("/?seed=1")
+  tab = open_page("/?seed=1")
   follower.watch_until(tab, 246)
   for is_lake_up in [true, false] {
     start = copy follower.ship.steps
@@ -268,7 +260,7 @@ test "a lake turns out of sight halfway through a toss, and comes back halfway t
 test "a tap while the ladle is out tosses again, and the ladle is pouring just after the catch" {
   set_time_limit(60m)
   var follower = Follower { ship: Ship(1), pan: Pan(1) }
-  tab = open_galley("/?seed=1")
+  tab = open_page("/?seed=1")
   for step in [18, 180] {
     follower.watch_until(tab, step)
     follower.toss(tab)
@@ -291,7 +283,7 @@ test "the buttons drop butter and toss the pancake" {
   range = world_after(0).pan.ranges[1]
   ridge =
     List.filled_by(9, k => range.summit + range.along * (range.half_length * (F32(k) / 8 - 0.5)))
-  tab = open_galley("/?seed=1")
+  tab = open_page("/?seed=1")
   watch(tab, 300ms)
   expect not ridge.any(at => is_butter(color_at(tab, at)))
 
@@ -305,14 +297,6 @@ test "the buttons drop butter and toss the pancake" {
 }
 
 fn is_snow(color: TestColor) -> Bool { color.r >= color.g >= color.b > 225 }
-
-// The world has sailed on for 0.3 seconds by the time that this returns.
-fn resume(world: World) -> BrowserTab {
-  tab = with_kept([world])
-  tab.visit("/?seed=7")
-  wait(300ms)
-  tab
-}
 
 // Voyage 7 at this time, in a pan of one cell. That's 30 mm high, and is drawn as a wide plateau.
 fn open_plateau(seconds: F64) -> BrowserTab {
@@ -416,7 +400,7 @@ test "a second after a press the sieve is over the pancake, and a tap sends it a
 
 test "a voyage with no seed stops when the GPU is taken away, and resumes when it's back" {
   set_time_limit(60m)
-  tab = open_galley("/")
+  tab = open_page("/")
   watch(tab, 300ms)
   expect tab.is_visible("The Pancambrian") and is_iron(color_at(tab, vec2(0.9, 0)))
   tab.lose_gpu()
@@ -432,8 +416,7 @@ test "a voyage with no seed stops when the GPU is taken away, and resumes when i
 
 test "the hint isn't printed over the heading on a phone that's held sideways" {
   set_time_limit(60m)
-  tab = open_galley("/?seed=1")
-  tab.set_gpu_drawing(false)
+  tab = open_page("/?seed=1")
   tab.resize(568, 280)
   wait(200ms)
   expect not tab.bounding_box(css(".age")).overlaps(tab.bounding_box(css(".controls")))
@@ -449,8 +432,7 @@ const window_sizes = [
 
 test "a long name of an age and the controls all fit in any window, clear of each other" {
   set_time_limit(60m)
-  tab = open_galley("/?seed=64")
-  tab.set_gpu_drawing(false)
+  tab = open_page("/?seed=64")
   wait(200ms)
   tab.click("Toss")
   wait(2s)
@@ -467,9 +449,8 @@ fn has_room(tab: BrowserTab, width: Int, height: Int) -> Bool {
   spare_line = 14.0
   heading.y + heading.height + spare_line <= controls.y
     and not tab.overflows_horizontally(css(".age, .controls"))
-    and tab.bounding_boxes(css(".age > *, .controls button")).all(
-      box => 0.0 <= box.x <= F64(width) - box.width and 0.0 <= box.y <= F64(height) - box.height
-    )
+    and tab.bounding_boxes(css(".age > *, .controls button"))
+      .all(box => is_in_window(box, width, height))
 }
 
 test "on a phone that's 320 pixels wide, held either way, the five buttons are whole in one row" {

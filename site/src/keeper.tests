@@ -1,60 +1,11 @@
-import test_tabs { BoundingBox, BrowserTab, css, open_blank_tab, wait }
-import ./record { voyage_in }
+import test_tabs { BrowserTab, css, wait }
+import ./testing/page {
+  file_of, is_in_age, kept_seconds, kept_world, open_page, sail_tiny_voyage, toasts_of, with_kept,
+}
 import ./testing/worlds { record_for, tap_every }
 import ./world { tiny_world }
 
 with test_tabs
-
-// The software GPU takes most of a minute over a second of a real pan, so most of these tests sail
-// a pan of one cell, which they put in storage first. Real ones are sailed on the CPU.
-pub fn open_browser() -> BrowserTab {
-  tab = open_blank_tab()
-  tab.add_gpu()
-  tab.resize(640, 400)
-  tab.set_frame_rate(10)
-  tab.set_gpu_drawing(false)
-  tab
-}
-
-// Storage can only be filled while the page is open, and this address sails nothing.
-pub fn with_kept(worlds: [World]) -> BrowserTab {
-  tab = open_browser()
-  tab.visit("/nowhere")
-  for world in worlds {
-    tab.store_file("voyage/{world.ship.seed}", record_for(world))
-  }
-
-  tab
-}
-
-pub fn sail_tiny_voyage() -> BrowserTab {
-  tab = with_kept([tiny_world()])
-  tab.visit("/?seed=7")
-  wait(300ms)
-  tab
-}
-
-pub fn file_of(tab: BrowserTab, key: Str) -> List<u8> {
-  (tab.stored_file(key) else panic("nothing is stored as {key}")).body
-}
-
-pub fn kept_world(tab: BrowserTab, seed: u32) -> KeptWorld {
-  (voyage_in(file_of(tab, "voyage/{seed}"), seed) else panic("voyage {seed} can't be read")).1
-}
-
-pub fn kept_seconds(tab: BrowserTab, seed: u32) -> F64 { kept_world(tab, seed).ship.seconds() }
-
-pub fn is_in_age(tab: BrowserTab, number: Int) -> Bool {
-  tab.texts(css(".eyebrow")) == ["Pancake Tides · Age {number}"]
-}
-
-pub fn toasts_of(tab: BrowserTab) -> List<Text> {
-  tab.texts(css(".toast")).map(text => text.replace("×", "").trim())
-}
-
-pub fn is_in_window(box: BoundingBox, width: Int, height: Int) -> Bool {
-  0.0 <= box.x <= F64(width) - box.width and 0.0 <= box.y <= F64(height) - box.height
-}
 
 const unkept = "This voyage isn't being kept. Storage is full or refused."
 
@@ -80,8 +31,7 @@ test "a reload after 50 seconds resumes the voyage, and so does an address with 
 
 test "a real pan comes back from storage to the GPU exactly, and a fresh one isn't called resumed" {
   set_time_limit(20m)
-  tab = open_browser()
-  tab.visit("/?seed=7")
+  tab = open_page("/?seed=7")
   wait(400ms)
   expect is_in_age(tab, 1) and toasts_of(tab) == []
   tab.hide()
@@ -199,8 +149,7 @@ test "a copy that a tab didn't sail on from is never overwritten, and can be sai
 }
 
 fn open_second_tab(seed: u32) -> BrowserTab {
-  tab = open_browser()
-  tab.visit("/?seed={seed}")
+  tab = open_page("/?seed={seed}")
   wait(300ms)
   tab
 }

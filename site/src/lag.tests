@@ -1,11 +1,9 @@
-import test_tabs { BrowserTab, css, wait }
-import ./keeper { is_in_age, kept_seconds, sail_tiny_voyage }
+import test_tabs { css, wait }
+import ./testing/page { is_in_age, is_warning, kept_seconds, sail_tiny_voyage }
 
 with test_tabs
 
 // A test's GPU is never slow, so test/slow_reads.py is where the notice is seen to come and go.
-fn is_warning(tab: BrowserTab) -> Bool { tab.count(css(".unkept")) > 0 }
-
 test "a GPU that keeps up gets no notice, even after the tab was hidden or the GPU was lost" {
   set_time_limit(20m)
   tab = sail_tiny_voyage()

@@ -1,19 +1,6 @@
-import test_tabs { BrowserTab, css, wait }
-import ./keeper { is_in_window, open_browser }
-import ./seal { sealed }
-import ./testing/worlds { record_for }
+import test_tabs { css }
+import ./testing/page { is_in_window, resume }
 import ./world { long_voyage }
-
-pub fn open_long_voyage(pans_outgrown: Int, ages: Int = 2, has_touch: Bool = false) -> BrowserTab {
-  tab = open_browser()
-  if has_touch { tab.add_touch_screen() }
-  tab.visit("/nowhere")
-  tab.store_file("voyage/7", record_for(long_voyage(pans_outgrown, ages)))
-  tab.store_file("picture/7/{ages - 1}", sealed("a picture"))
-  tab.visit("/?seed=7")
-  wait(300ms)
-  tab
-}
 
 test "the heading and a kept picture's caption give the width of a huge pan in two figures"
     with test_tabs {
@@ -27,7 +14,7 @@ test "the heading and a kept picture's caption give the width of a huge pan in t
     (3000, "more than a googol km"),
   )
 
-  tab = open_long_voyage(pans_outgrown)
+  tab = resume(long_voyage(pans_outgrown, 2))
   expect tab.texts(css(".conditions"))[0].ends_with("shipyard, {across} across.")
   tab.click("Log")
   tab.click("The land as age 1 ended")
@@ -70,7 +57,7 @@ test "so is any other width, even one that rounds up to the next power of ten" (
 test "the age's name and the width are in the window, however long the voyage" with test_tabs {
   set_time_limit(20m)
   (pans_outgrown, ages) = each((76, 300), (387, 1553), (2716, 10866))
-  tab = open_long_voyage(pans_outgrown, ages: ages)
+  tab = resume(long_voyage(pans_outgrown, ages))
   for (across, down) in [(320, 568), (390, 844), (568, 320), (960, 600)] {
     tab.resize(across, down)
     expect not tab.overflows_horizontally(css(".age, .age *"))

@@ -1,6 +1,6 @@
 import test_tabs { BoundingBox, BrowserTab, css, in_row, wait }
-import ./keeper {
-  file_of, is_in_age, is_in_window, kept_seconds, kept_world, open_browser, sail_tiny_voyage,
+import ./testing/page {
+  answer, file_of, is_in_age, is_in_window, kept_seconds, kept_world, open_page, sail_tiny_voyage,
   toasts_of, with_kept,
 }
 import ./testing/worlds { record_for, tap_every }
@@ -15,11 +15,6 @@ fn shelved(tab: BrowserTab) -> List<Text> {
 
 fn choose(tab: BrowserTab, seed: u32) {
   tab.click(css(".shelf a", showing: "Voyage {seed}"))
-  wait(300ms)
-}
-
-pub fn answer(tab: BrowserTab, button: Str) {
-  tab.click(css("dialog.confirm button", text: button))
   wait(300ms)
 }
 
@@ -120,8 +115,7 @@ test "a voyage that's eaten in one tab stops in another, which doesn't keep it a
   set_time_limit(20m)
   first = with_kept([tiny_world(), tiny_world(seed: 8)])
   first.visit("/?seed=8")
-  second = open_browser()
-  second.visit("/?seed=7")
+  second = open_page("/?seed=7")
   wait(300ms)
   second.click("Log")
   second.click(in_row("Voyage 8", "Eat it"))
@@ -266,16 +260,10 @@ const windows = [
   (600, 550), (844, 390), (1280, 800),
 ]
 
-// Three voyages, of which 9 can't be read. A touch screen has larger buttons.
+// Three voyages, of which 9 can't be read.
 fn with_three_kept(has_touch: Bool) -> BrowserTab {
-  tab = open_browser()
-  if has_touch { tab.add_touch_screen() }
+  tab = with_kept([tiny_world(), tiny_world(seed: 8)], has_touch: has_touch)
   tab.set_reduced_motion(true)
-  tab.visit("/nowhere")
-  for seed in [u32(7), 8] {
-    tab.store_file("voyage/{seed}", record_for(tiny_world(seed: seed)))
-  }
-
   tab.store_file("voyage/9", "damaged")
   tab
 }

@@ -1,11 +1,8 @@
 import shading { Vec2 }
 import test_tabs { BrowserTab, css, wait }
-import ./album { ages_shown }
-import ./keeper { file_of, is_in_window, kept_world, sail_tiny_voyage, with_kept }
-import ./logbook { open_long_voyage }
-import ./seal { sealed }
+import ./testing/page { ages_shown, file_of, is_in_window, kept_world, resume, sail_tiny_voyage }
 import ./testing/worlds { tap_every }
-import ./world { World, tiny_world }
+import ./world { World, long_voyage, tiny_world }
 
 with test_tabs
 
@@ -48,10 +45,7 @@ fn tossed_world() -> World {
 }
 
 fn open_its_log() -> BrowserTab {
-  tab = with_kept([tossed_world()])
-  for age in [1, 6, 11, 16] { tab.store_file("picture/7/{age}", sealed("a picture")) }
-  tab.visit("/?seed=7")
-  wait(300ms)
+  tab = resume(tossed_world())
   tab.click("Log")
   tab
 }
@@ -108,9 +102,8 @@ test "the log and a large picture fit a phone that's held either way" {
     expect not tab.overflows_horizontally(css(".log, .entries li"))
     tab.click("The land as age 1 ended")
     expect tab.bounding_box(css(".viewer img")).width >= 0.75 * F64(min(width, height))
-    expect tab.bounding_boxes(css(".viewer img, .viewer > .row button")).all(
-      box => 0.0 <= box.x <= F64(width) - box.width and 0.0 <= box.y <= F64(height) - box.height
-    )
+    expect tab.bounding_boxes(css(".viewer img, .viewer > .row button"))
+      .all(box => is_in_window(box, width, height))
     tab.click("Back to the log")
   }
 }
@@ -152,7 +145,7 @@ const sides = [320, 384, 401, 482, 560, 672]
 test "with the longest name and caption, all of it is whole in any window of 320 by 320 or more" {
   set_time_limit(30m)
   (has_touch, is_warning) = each((false, false), (true, false), (true, true))
-  tab = open_long_voyage(829, ages: 100, has_touch: has_touch)
+  tab = resume(long_voyage(829, 100), has_touch: has_touch)
   tab.click("Toss")
   wait(200ms)
   if is_warning {

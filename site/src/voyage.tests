@@ -1,6 +1,5 @@
 import test_tabs { BrowserTab, css, in_row, wait }
-import ./keeper { is_in_age, kept_seconds, toasts_of, with_kept }
-import ./shelf { answer }
+import ./testing/page { answer, is_in_age, kept_seconds, toasts_of, with_kept }
 import ./world { tiny_world }
 
 with test_tabs

@@ -45,7 +45,9 @@ test "every pan's width is short, and from a million km is right to the nearest 
   }
 }
 
-test "so is any other width, even one that rounds up to the next power of ten" (fraction: u16) {
+test "any width is short and right to two figures, even if it rounds up to a power of ten" (
+  fraction: u16,
+) {
   for power in 0..=110 {
     for figures in [1.0, 9.94, 9.96, 1.0 + F64(fraction) / 7282.0] {
       expect tells_width(figures * (10.0).powi(power))

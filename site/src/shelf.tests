@@ -287,7 +287,7 @@ test "no spot on any plate's button is near the question's yes, in any window, s
   expect unsafe == []
 }
 
-test "nor is any on the button of a voyage that can't be read, even if the window then changes" {
+test "no spot on an unreadable voyage's button is near the question's yes, even after a resize" {
   set_time_limit(20m)
   tab = with_three_kept(each(false, true))
   tab.visit("/?seed=9")

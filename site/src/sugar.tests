@@ -73,7 +73,7 @@ test "a voyage that's kept while sifting, snowy or shaken comes back with its su
 
 type Move = press | tap | wait_briefly(u8) | wait(u16)
 
-test "whatever the presses and taps, the sugar follows the ticket and changes nothing else" (
+test "whatever the presses and taps, the sieve and the snow keep time and change nothing else" (
   moves: List<Move>,
 ) {
   set_time_limit(5m)

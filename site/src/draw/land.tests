@@ -80,7 +80,7 @@ test "no depth of snow is gray or mauve, whatever the land's shade, its slope an
   }
 }
 
-test "nor is snow gray or mauve in the shadow of a pat, a bubble or the ladle" (place: Place) {
+test "snow isn't gray or mauve in the shadow of a pat, a bubble or the ladle" (place: Place) {
   for snow in [F32(0.1), 0.5, 1] {
     snowy = land_color(Survey { ..place.land(), height: 30, lake: 0, snow }, place.at()).rgb()
     for k in 0..=11 {

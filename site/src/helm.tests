@@ -1,7 +1,9 @@
 import shading { vec2 }
-import test_tabs { css }
+import test_tabs { css, wait }
 import ./testing/canvas { color_at, is_batter, is_iron, is_sea_outside, watch }
-import ./testing/page { open_page }
+import ./testing/page { open_page, present_world, sail_tiny_voyage }
+import ./testing/worlds { sail_to }
+import ./world { tiny_world }
 
 with test_tabs
 
@@ -36,4 +38,16 @@ test "a second finger on the glass doesn't turn a drag round" {
 
   watch(tab, 1s)
   expect is_sea_outside(tab, vec2(-0.8, -0.05)) and not is_sea_outside(tab, vec2(0.8, -0.05))
+}
+
+test "the left and right arrow keys, held together, tilt the ship just as no key does" {
+  set_time_limit(20m)
+  tab = sail_tiny_voyage()
+  tab.key_down("left")
+  tab.key_down("right")
+  wait(3s)
+  ship = present_world(tab, 7).ship
+  var twin = tiny_world()
+  sail_to(edit twin, ship.seconds())
+  expect ship.seconds() >= 3.0 and (ship.tilt - twin.ship.tilt).length() < 1e-5
 }

@@ -1,6 +1,7 @@
 import test_tabs { BrowserTab, css, wait }
 import ./testing/page {
-  file_of, is_in_age, kept_seconds, kept_world, open_page, sail_tiny_voyage, toasts_of, with_kept,
+  ages_shown, file_of, is_in_age, is_warning, kept_seconds, kept_world, open_page, sail_tiny_voyage,
+  toasts_of, with_kept,
 }
 import ./testing/worlds { record_for, tap_every }
 import ./world { tiny_world }
@@ -131,6 +132,48 @@ test "a damaged voyage is neither sailed nor overwritten, and another still resu
   tab.visit("/?seed=8")
   wait(300ms)
   expect toasts_of(tab) == ["Voyage 8, resumed in minute 1"] and file_of(tab, "voyage/7") == damaged
+}
+
+// Voyage 7 in age 2, kept along with age 1's picture.
+fn sail_past_a_toss() -> BrowserTab {
+  tab = sail_tiny_voyage()
+  tab.click("Toss")
+  wait(6s)
+  tab
+}
+
+fn expect_it_sails_on_and_resumes(tab: BrowserTab) {
+  wait(10s)
+  expect is_in_age(tab, 2) and not is_warning(tab)
+  tab.reload()
+  wait(300ms)
+  expect toasts_of(tab) == ["Voyage 7, resumed in minute 1"] and is_in_age(tab, 2)
+}
+
+test "a kept copy that's damaged while its voyage sails is mended, and keeps its picture" {
+  set_time_limit(20m)
+  tab = sail_past_a_toss()
+  var damaged = file_of(tab, "voyage/7")
+  match each(0, 1, 2) {
+    0 => damaged[10] ^= 1  // This is in its label.
+    1 => damaged[damaged.size - 5] ^= 1
+    else => damaged.clear()
+  }
+
+  tab.store_file("voyage/7", damaged)
+  expect_it_sails_on_and_resumes(tab)
+  tab.click("Log")
+  expect ages_shown(tab) == [1]
+}
+
+test "a voyage whose files are removed while it sails is kept again, without its earlier picture" {
+  set_time_limit(20m)
+  tab = sail_past_a_toss()
+  for key in ["voyage/7", "picture/7/1"] { tab.store_file(key, none) }
+  expect_it_sails_on_and_resumes(tab)
+  tab.click("Log")
+  expect ages_shown(tab) == []
+  expect tab.texts(css(".entries li:last-child .lost")) == ["Its picture has been lost."]
 }
 
 test "a copy that a tab didn't sail on from is never overwritten, and can be sailed instead" {

@@ -2,6 +2,22 @@ import test_tabs { css }
 import ./testing/page { is_in_window, resume }
 import ./world { long_voyage }
 
+test "the heading names the pan, and gives its width in centimeters, meters or kilometers"
+    with test_tabs {
+  set_time_limit(20m)
+  (pans_outgrown, ending) = each(
+    (4, "a dustbin lid, 88 cm"),
+    (5, "the dinner gong, 1.2 m"),
+    (13, "a piece of the car deck, 11.8 m"),
+    (14, "something from the shipyard, 15.7 m"),
+    (28, "something from the shipyard, 881.9 m"),
+    (29, "something from the shipyard, 1.2 km"),
+  )
+
+  tab = resume(long_voyage(pans_outgrown, 2))
+  expect tab.texts(css(".conditions"))[0].ends_with(". Frying in {ending} across.")
+}
+
 test "the heading and a kept picture's caption give the width of a huge pan in two figures"
     with test_tabs {
   set_time_limit(20m)

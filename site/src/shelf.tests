@@ -64,6 +64,34 @@ test "the shelf shows each voyage's age, minute and picture, and choosing one re
   expect tab.count(css(".shelf")) == 0 and is_in_age(tab, 19)
 }
 
+test "Hurry stays on for a voyage that's chosen on the shelf, and a reload turns it off" {
+  set_time_limit(20m)
+  tab = with_kept([tiny_world(), tiny_world(seed: 8)])
+  tab.visit("/?seed=7")
+  wait(300ms)
+  tab.click("Hurry")
+  tab.click("Log")
+  choose(tab, 8)
+  expect tab.address() == "/?seed=8" and tab.attribute("Hurry", "aria-pressed") == "true"
+  tab.reload()
+  wait(300ms)
+  expect tab.attribute("Hurry", "aria-pressed") == "false"
+}
+
+test "Escape or Enter closes the question, and leaves the log open and the voyage kept" {
+  set_time_limit(20m)
+  tab = open_shelf(2, 640)
+  for key in ["escape", "enter"] {
+    tab.click(in_row("Voyage 8", "Eat it"))
+    wait(1s)
+    expect tab.is_visible("Eat voyage 8?")
+    tab.press(key)
+    wait(300ms)
+    expect not tab.is_visible("Eat voyage 8?") and tab.is_visible("The log of voyage 7")
+    expect shelved(tab) == ["Voyage 7", "Voyage 8"] and tab.stored_file("voyage/8") is not none
+  }
+}
+
 test "a voyage is only eaten if I agree, and then begins afresh with the same weather" {
   set_time_limit(20m)
   tab = with_kept([tiny_world(), tiny_world(seed: 8)])
@@ -111,10 +139,15 @@ test "eating the voyage that I'm sailing begins that number afresh, even if stor
   }
 }
 
-test "a voyage that's eaten in one tab stops in another, which doesn't keep it again" {
+test "a voyage that's eaten in one tab stops in another, which can only begin it afresh" {
   set_time_limit(20m)
   first = with_kept([tiny_world(), tiny_world(seed: 8)])
   first.visit("/?seed=8")
+  wait(300ms)
+  first.click("Toss")
+  wait(2s)
+  expect is_in_age(first, 2) and first.stored_file("picture/8/1") is not none
+
   second = open_page("/?seed=7")
   wait(300ms)
   second.click("Log")
@@ -122,6 +155,13 @@ test "a voyage that's eaten in one tab stops in another, which doesn't keep it a
   answer(second, "Eat it")
   wait(10s)
   expect first.is_visible("Voyage 8 has stopped here") and first.stored_file("voyage/8") is none
+
+  first.click("Sail it here")
+  wait(300ms)
+  expect is_in_age(first, 1)
+  first.click("Log")
+  expect first.count(css(".entries li")) == 1 and first.count(css(".log img")) == 0
+  expect first.stored_file("picture/8/1") is none
 }
 
 test "a voyage that can't be read can be eaten, or left on the shelf for a new one" {

@@ -1,6 +1,6 @@
 import shading { Vec2 }
 import test_tabs { BrowserTab, css, wait }
-import ./testing/page { ages_shown, file_of, is_in_window, kept_world, resume, sail_tiny_voyage }
+import ./testing/page { ages_shown, file_of, is_in_window, present_world, resume, sail_tiny_voyage }
 import ./testing/worlds { tap_every }
 import ./world { World, long_voyage, tiny_world }
 
@@ -50,12 +50,9 @@ fn open_its_log() -> BrowserTab {
   tab
 }
 
-// Hides the tab, so that the voyage is kept, and compares its ship with one that nobody leaned.
+// Compares the ship with one that nobody leaned.
 fn has_sailed_on_level(tab: BrowserTab) -> Bool {
-  tab.hide()
-  wait(100ms)
-  tab.show()
-  ship = kept_world(tab, 7).ship
+  ship = present_world(tab, 7).ship
   var twin = tossed_world()
   while twin.ship.steps < ship.steps { twin.step(Vec2.zero()) }
   ship.seconds() > 115.5 and (ship.tilt - twin.ship.tilt).length() < 1e-5

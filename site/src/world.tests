@@ -4,7 +4,7 @@ import ./grid { cells_across, is_in_pan }
 import ./pan { tiny_pan }
 import ./ship { view_outside }
 import ./testing/cells { cells_of, center_of, has_endured, is_within_reach, land_area, total }
-import ./testing/worlds { brought_back, tap_every }
+import ./testing/worlds { brought_back, sail_to, tap_every }
 
 // A voyage in a pan of one cell. These two aren't in testing/, since they set private fields.
 pub fn tiny_world(seed: u32 = 7) -> World {
@@ -236,6 +236,14 @@ test "there's only so much butter" {
   var world = World(1)
   for _ in 0..50 { world.add_butter() }
   expect world.pats.size == 4
+}
+
+test "butter that's asked for while the pancake is in the air changes nothing" {
+  var world = tiny_world()
+  sail_to(edit world, 35.0)
+  before = world.kept()
+  world.add_butter()
+  expect world.cook.flight is not none and world.kept() == before
 }
 
 fn pictured_ages(world: World) -> List<Int> {

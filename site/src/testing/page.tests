@@ -62,6 +62,14 @@ pub fn kept_world(tab: BrowserTab, seed: u32) -> KeptWorld {
   (voyage_in(file_of(tab, "voyage/{seed}"), seed) else panic("voyage {seed} can't be read")).1
 }
 
+// The world as it is now, which hiding the tab has it keep at once.
+pub fn present_world(tab: BrowserTab, seed: u32) -> KeptWorld {
+  tab.hide()
+  wait(100ms)
+  tab.show()
+  kept_world(tab, seed)
+}
+
 pub fn kept_seconds(tab: BrowserTab, seed: u32) -> F64 { kept_world(tab, seed).ship.seconds() }
 
 pub fn is_in_age(tab: BrowserTab, number: Int) -> Bool {

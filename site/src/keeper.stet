@@ -1,4 +1,5 @@
-// Keeps the voyage that this tab is sailing. All of its work is done beside the world's, on a copy.
+// Keeps the voyage that this tab is sailing. A copy is fetched from the GPU and then stored, while
+// the world sails on.
 import tab
 import worker
 import ./ages { pictured }
@@ -13,34 +14,47 @@ import ./world { KeptWorld, World }
 // another copy, which this one didn't sail on from.
 pub type Trouble = unreadable | taken_over | superseded
 
-// The voyage that was opened last.
-pub var number: u32 = 0
-pub var trouble: Trouble? = none
-pub var is_unkept = false
-pub live is_fetching = fetch.running
+// A world that's off the GPU, and when the voyage had got that far.
+data Snapshot { world: KeptWorld, as_of: MonotonicTime }
 
-// The newest world that's off the GPU, whether or not it has been stored.
-var latest: KeptWorld? = none
-var latest_as_of = Clock.monotonic()
-var has_news = false
-var is_handing_in = false
-var unstored_pictures = Map<Int, File>()
-var has_helm = false
-var is_condemned = false
+// One voyage's keeping. `open` begins another, so none of this carries over.
+data Keeping {
+  seed: u32,
+  trouble: Trouble? = none,
+  has_helm: Bool = false,
+  is_being_eaten: Bool = false,
 
-// The label that this tab last found or stored, and the ship's clock when it last began to keep.
-var known: Label? = none
-var steps_taken: Int? = none
+  // The ship's clock when a fetch last began, and the newest copy, whether or not it's stored.
+  steps_fetched: Int? = none,
+  latest: Snapshot? = none,
+
+  // What's waiting to be stored, and how storing is going.
+  has_news: Bool = false,
+  unstored_pictures: Map<Int, File> = Map(),
+  is_handing_in: Bool = false,
+  is_unkept: Bool = false,
+
+  // The label that this tab last found or stored.
+  known: Label? = none,
+}
+
+// This is the voyage that was opened last.
+var keeping = Keeping { seed: 0 }
+
+// This does carry over, since it orders one voyage against the next.
 var last_kept_at: Moment? = none
+
+pub live number = @keeping.seed
+pub live trouble = @keeping.trouble
+pub live is_unkept = @keeping.is_unkept
+pub live is_fetching = fetch.running
 
 // Takes a voyage over from any other tab, and reads what's kept of it.
 pub fn open(seed: u32) {
-  (@number, @trouble, @is_unkept, @has_helm) = (seed, none, false, false)
-  (@latest, @known, @steps_taken, @unstored_pictures) = (none, none, none, Map())
-  @is_condemned = false
+  @keeping = Keeping { seed }
   album.clear()
   hold_helm(seed)
-  await until @has_helm or not hold_helm.running
+  await until @keeping.has_helm or not hold_helm.running
 
   // The other tab may be in the middle of storing, and what it stores is then what's read.
   _ = await locks.alone(seed, () => await take_out(seed))
@@ -52,9 +66,10 @@ fn take_out(seed: u32) {
 
     // It begins afresh, and `may_replace` guards any voyage that's there after all.
     :refused => {}
-    :unreadable => @trouble = :unreadable
+    :unreadable => @keeping.trouble = :unreadable
     :voyage(label, world) => {
-      (@known, @latest) = (label, world)
+      @keeping.known = label
+      @keeping.latest = Snapshot { world, as_of: Clock.monotonic() }
       await locker.sweep_pictures(seed, pictured(world.ages))
       album.load(pictured(world.ages), await locker.picture_files(seed))
     }
@@ -65,11 +80,19 @@ action hold_helm(seed: u32) {
   restart if running
 
   is_taken = await locks.take_helm(seed, () => {
-    @has_helm = true
-    await until not @has_helm
+    @keeping.has_helm = true
+    await until not @keeping.has_helm
   })
 
-  if is_taken and @trouble is none { @trouble = :taken_over }
+  if is_taken and @trouble is none { @keeping.trouble = :taken_over }
+}
+
+pub fn can_resume() -> Bool { @keeping.latest is not none }
+
+pub fn resume() -> World? {
+  world = @keeping.latest?.world.resumed()
+  if world is none { @keeping.trouble = :unreadable }
+  world
 }
 
 // Waits for all that's being kept, and lets the voyage go.
@@ -78,45 +101,35 @@ pub fn close() {
   hold_helm.stop()
 }
 
-// Lets the voyage go at once, and keeps no more of it.
-pub fn abandon() {
+pub type Interruption = gpu_lost | being_eaten | page_left
+
+// Gives up whatever hasn't left the GPU, and more besides if the cause calls for it.
+pub fn interrupt(cause: Interruption) {
   fetch.stop()
-  store.stop()
-  hold_helm.stop()
-}
+  match cause {
+    // The voyage will resume from the latest copy, and is fetched afresh from there.
+    :gpu_lost => @keeping.steps_fetched = none
 
-// The voyage is about to be eaten, so `close` needn't wait for any more of it to leave the GPU.
-pub fn condemn() {
-  @is_condemned = true
-  fetch.stop()
-}
+    // `close` then has no more to wait for than a copy that's already being stored.
+    :being_eaten => @keeping.is_being_eaten = true
 
-pub fn can_resume() -> Bool { @latest is not none }
-
-pub fn resume() -> World? {
-  world = @latest?.resumed()
-  if world is none { @trouble = :unreadable }
-  world
-}
-
-// This returns at once. A world that hasn't moved is only stored again if the last try failed.
-pub fn keep(world: World) {
-  if @is_condemned { return }
-  if replace(edit @steps_taken, world.ship.steps) != world.ship.steps {
-    fetch(world, lag.sailed_at, with_picture: false)
-  } else if @is_unkept {
-    @has_news = true
-    store()
+    // The page may be thawed long afterward, and mustn't finish anything then.
+    :page_left => {
+      store.stop()
+      hold_helm.stop()
+    }
   }
 }
 
-// Keeps a world whose age has just ended, along with a picture of it.
-pub fn keep_with_picture(world: World) { fetch(world, lag.sailed_at, with_picture: true) }
-
-// Whatever was still on a lost GPU has gone with it.
-pub fn forget_gpu() {
-  fetch.stop()
-  @steps_taken = none
+// This returns at once. A world that hasn't moved is only stored again if the last try failed.
+pub fn keep(world: World, with_picture: Bool = false) {
+  if @keeping.is_being_eaten { return }
+  if with_picture or replace(edit @keeping.steps_fetched, world.ship.steps) != world.ship.steps {
+    fetch(world, lag.sailed_at, with_picture)
+  } else if @is_unkept {
+    @keeping.has_news = true
+    store()
+  }
 }
 
 action fetch(world: World, as_of: MonotonicTime, with_picture: Bool) {
@@ -125,40 +138,39 @@ action fetch(world: World, as_of: MonotonicTime, with_picture: Bool) {
   picture = if with_picture { await album.develop(world.pan) } else { none }
 
   // Nothing waits after this, so a lost GPU can't part a picture from the log that tells of it.
-  @latest = await world.kept()
-  @latest_as_of = as_of
+  @keeping.latest = Snapshot { world: await world.kept(), as_of }
   if with_picture { album.add(world.ages.size, picture) }
-  if picture is some(file) { @unstored_pictures[world.ages.size] = file }
-  @has_news = true
+  if picture is some(file) { @keeping.unstored_pictures[world.ages.size] = file }
+  @keeping.has_news = true
   store()
 }
 
 action store() {
   skip if running
 
-  while replace(edit @has_news, false) {
-    world = @latest else return
-    (label, pictures, as_of) = (Label(world, next_moment()), @unstored_pictures, @latest_as_of)
+  while replace(edit @keeping.has_news, false) {
+    Snapshot { world, as_of } = @keeping.latest else return
+    (label, pictures) = (Label(world, next_moment()), @keeping.unstored_pictures)
     record = await worker.run(() => record_of(label, world)) else record_of(label, world)
-    @is_handing_in = true
+    @keeping.is_handing_in = true
     if not await locks.alone(label.seed, () => await hand_in(label, record, pictures, as_of)) {
-      @is_unkept = true
+      @keeping.is_unkept = true
     }
 
-    @is_handing_in = false
+    @keeping.is_handing_in = false
   }
 }
 
 fn hand_in(label: Label, record: [u8], pictures: Map<Int, File>, as_of: MonotonicTime) {
   if @trouble is not none { return }
-  match await locker.store(label, record, pictures, @known) {
+  match await locker.store(label, record, pictures, @keeping.known) {
     :kept => {
-      (@known, @is_unkept) = (label, false)
+      (@keeping.known, @keeping.is_unkept) = (label, false)
       lag.note_stored(as_of)
-      @unstored_pictures.retain((age, _) => not pictures.has(age))
+      @keeping.unstored_pictures.retain((age, _) => not pictures.has(age))
     }
-    :refused => @is_unkept = true
-    :superseded => @trouble = :superseded
+    :refused => @keeping.is_unkept = true
+    :superseded => @keeping.trouble = :superseded
   }
 }
 
@@ -173,10 +185,10 @@ fn next_moment() -> Moment {
 // Storage that doesn't answer is keeping nothing either. The seconds are counted one by one, since
 // a slow GPU can hold the whole page up for several, and that's no fault of the storage.
 task notice_delay {
-  run while @is_handing_in
+  run while @keeping.is_handing_in
 
   for _ in 0..5 { await sleep(1s) }
-  @is_unkept = true
+  @keeping.is_unkept = true
 }
 
 // A hidden voyage stands still, so once it has been kept it falls no further behind.

@@ -75,7 +75,7 @@ task find_gpu {
     if @has_gpu == true {
       await gpu.lost()
       @has_gpu = none
-      keeper.forget_gpu()
+      keeper.interrupt(:gpu_lost)
     }
 
     await sleep(2s)
@@ -101,7 +101,7 @@ task start_over_when_thawed {
   window.on_pagehide(_ => {
     sail.stop()
     eat.stop()
-    keeper.abandon()
+    keeper.interrupt(:page_left)
   })
 
   window.on_pageshow(event => if event.persisted { window.location.reload() })
@@ -141,7 +141,7 @@ pub action eat(seed: u32, button: Band) {
   is_present = seed == keeper.number
   if is_present {
     @turns += 1
-    keeper.condemn()
+    keeper.interrupt(:being_eaten)
   }
 
   turn = @turns
@@ -250,7 +250,7 @@ fn step(edit world: World) {
   if replace(edit @wants_sugar, false) { world.add_sugar() }
   for _ in 0..(if @is_hurried { hurried_pace } else { 1 }) {
     world.step(helm.lean)
-    if world.is_posing() { keeper.keep_with_picture(world) }
+    if world.is_posing() { keeper.keep(world, with_picture: true) }
   }
 }
 

@@ -4,11 +4,16 @@ import tab
 import worker
 import ./ages { pictured }
 import ./album
-import ./lag
 import ./locker
 import ./locks
 import ./record { Label, record_of }
 import ./world { KeptWorld, World }
+
+// A sudden end may lose ten seconds, and this leaves half of those for the storing.
+const keep_every = 5s
+
+// Frames that take this many milliseconds are each kept, since a fetch may have to wait for one.
+const very_slow_frame = 1500.0
 
 // Why a voyage can't be sailed here. One is superseded if the browser turns out to have kept
 // another copy, which this one didn't sail on from.
@@ -23,6 +28,11 @@ data Keeping {
   trouble: Trouble? = none,
   has_helm: Bool = false,
   is_being_eaten: Bool = false,
+  is_due: Bool = false,
+
+  // When the voyage had got as far as it has now, and as far as its stored copy.
+  sailed_at: MonotonicTime,
+  stored_as_of: MonotonicTime,
 
   // The ship's clock when a fetch last began, and the newest copy, whether or not it's stored.
   steps_fetched: Int? = none,
@@ -38,8 +48,13 @@ data Keeping {
   known: Label? = none,
 }
 
+fn Keeping.new(seed: u32) -> Keeping {
+  now = Clock.monotonic()
+  Keeping { seed, sailed_at: now, stored_as_of: now }
+}
+
 // This is the voyage that was opened last.
-var keeping = Keeping { seed: 0 }
+var keeping = Keeping(0)
 
 // This does carry over, since it orders one voyage against the next.
 var last_kept_at: Moment? = none
@@ -47,11 +62,16 @@ var last_kept_at: Moment? = none
 pub live number = @keeping.seed
 pub live trouble = @keeping.trouble
 pub live is_unkept = @keeping.is_unkept
+pub live stored_as_of = @keeping.stored_as_of
 pub live is_fetching = fetch.running
+pub live is_busy = fetch.running or store.running
+
+// A keep that falls due during a fetch waits, and takes the world as it is then. So none pile up.
+pub live is_time_to_keep = @keeping.is_due and not @is_fetching
 
 // Takes a voyage over from any other tab, and reads what's kept of it.
 pub fn open(seed: u32) {
-  @keeping = Keeping { seed }
+  @keeping = Keeping(seed)
   album.clear()
   hold_helm(seed)
   await until @keeping.has_helm or not hold_helm.running
@@ -69,7 +89,7 @@ fn take_out(seed: u32) {
     :unreadable => @keeping.trouble = :unreadable
     :voyage(label, world) => {
       @keeping.known = label
-      @keeping.latest = Snapshot { world, as_of: Clock.monotonic() }
+      @keeping.latest = Snapshot { world, as_of: @keeping.sailed_at }
       await locker.sweep_pictures(seed, pictured(world.ages))
       album.load(pictured(world.ages), await locker.picture_files(seed))
     }
@@ -97,7 +117,7 @@ pub fn resume() -> World? {
 
 // Waits for all that's being kept, and lets the voyage go.
 pub fn close() {
-  await until not fetch.running and not store.running
+  await until not @is_busy
   hold_helm.stop()
 }
 
@@ -121,11 +141,45 @@ pub fn interrupt(cause: Interruption) {
   }
 }
 
+// These are all the times at which a voyage is kept: as it sets sail, every five seconds, when its
+// tab is hidden, after a very slow frame, with each picture, and as it's left.
+pub fn note_setting_sail() { @keeping.is_due = true }
+
+task keep_regularly {
+  loop {
+    await sleep(keep_every)
+    @keeping.is_due = true
+  }
+}
+
+task keep_when_hidden {
+  run while not tab.visible
+
+  @keeping.is_due = true
+}
+
+pub fn note_frame(milliseconds: F64) {
+  @keeping.sailed_at = Clock.monotonic()
+  if milliseconds > very_slow_frame { @keeping.is_due = true }
+}
+
+pub fn keep_if_due(world: World) {
+  if not @is_time_to_keep { return }
+  @keeping.is_due = false
+  keep(world)
+}
+
+pub fn keep_if_posing(world: World) {
+  if world.is_posing() { keep(world, with_picture: true) }
+}
+
+pub fn keep_on_leaving(world: World) { keep(world) }
+
 // This returns at once. A world that hasn't moved is only stored again if the last try failed.
-pub fn keep(world: World, with_picture: Bool = false) {
+fn keep(world: World, with_picture: Bool = false) {
   if @keeping.is_being_eaten { return }
   if with_picture or replace(edit @keeping.steps_fetched, world.ship.steps) != world.ship.steps {
-    fetch(world, lag.sailed_at, with_picture)
+    fetch(world, @keeping.sailed_at, with_picture)
   } else if @is_unkept {
     @keeping.has_news = true
     store()
@@ -166,7 +220,7 @@ fn hand_in(label: Label, record: [u8], pictures: Map<Int, File>, as_of: Monotoni
   match await locker.store(label, record, pictures, @keeping.known) {
     :kept => {
       (@keeping.known, @keeping.is_unkept) = (label, false)
-      lag.note_stored(as_of)
+      @keeping.stored_as_of = as_of
       @keeping.unstored_pictures.retain((age, _) => not pictures.has(age))
     }
     :refused => @keeping.is_unkept = true
@@ -189,11 +243,4 @@ task notice_delay {
 
   for _ in 0..5 { await sleep(1s) }
   @keeping.is_unkept = true
-}
-
-// A hidden voyage stands still, so once it has been kept it falls no further behind.
-task return_from_hiding {
-  run while tab.visible
-
-  if not fetch.running and not store.running { lag.start_afresh() }
 }

@@ -3,7 +3,6 @@ import browser
 import gpu
 import graphics
 import router
-import tab
 import widgets/dialog
 import widgets/toasts
 import ./ages { Age }
@@ -24,15 +23,9 @@ import ./world { World }
 const most_steps_behind = 6.25
 const hurried_pace = 4
 
-// A sudden end may lose ten seconds, and this leaves half of those for the storing.
-const keep_every = 5s
-
 // A browser lets a few frames queue for the GPU, and a voyage can only be fetched after them all.
 // So once frames take this many milliseconds, each waits for the work before it.
 const slow_frame = 250.0
-
-// Frames that take this many are each kept, since a fetch may have to wait for one.
-const very_slow_frame = 1500.0
 
 pub data Report {
   seed: u32,
@@ -54,10 +47,6 @@ var screen: HTMLCanvasElement? = none
 var wants_toss = false
 var wants_butter = false
 var wants_sugar = false
-var is_keep_due = false
-
-// A keep that falls due during a fetch waits, and takes the world as it is then. So none pile up.
-live is_time_to_keep = @is_keep_due and not keeper.is_fetching
 
 // Each call of `go_to` has a turn, which ends at the next call.
 var turns = 0
@@ -80,19 +69,6 @@ task find_gpu {
 
     await sleep(2s)
   }
-}
-
-task keep_regularly {
-  loop {
-    await sleep(keep_every)
-    @is_keep_due = true
-  }
-}
-
-task keep_when_hidden {
-  run while not tab.visible
-
-  @is_keep_due = true
 }
 
 // A browser may freeze a page that's left, and thaw it at Back or Forward. By then its voyage may
@@ -180,7 +156,7 @@ action sail(seed: u32, turn: Int) {
     // Otherwise the first toss would wait for these shaders.
     gpu.rehearse(() => { _ = portrait_of(world.pan) })
     await run(edit world, canvas, turn)
-    if @has_gpu == true { keeper.keep(world) }
+    if @has_gpu == true { keeper.keep_on_leaving(world) }
   }
 
   @report = none
@@ -188,7 +164,8 @@ action sail(seed: u32, turn: Int) {
 }
 
 fn embark(seed: u32) -> World? {
-  (@wants_toss, @wants_butter, @wants_sugar, @is_keep_due) = (false, false, false, true)
+  (@wants_toss, @wants_butter, @wants_sugar) = (false, false, false)
+  keeper.note_setting_sail()
   lag.start_afresh()
   if not keeper.can_resume() { return World(seed) }
   world = try keeper.resume()
@@ -202,10 +179,7 @@ fn run(edit world: World, canvas: HTMLCanvasElement, turn: Int) {
   loop {
     frame = await next_frame(turn, is_slow: frame_time > slow_frame)
     if not is_on(turn) or @has_gpu != true { return }
-    if @is_time_to_keep {
-      @is_keep_due = false
-      keeper.keep(world)
-    }
+    keeper.keep_if_due(world)
 
     now = frame else continue
     before = replace(edit last_frame, now) else continue
@@ -216,8 +190,7 @@ fn run(edit world: World, canvas: HTMLCanvasElement, turn: Int) {
       steps_due -= 1.0
     }
 
-    lag.note_frame()
-    if frame_time > very_slow_frame { @is_keep_due = true }
+    keeper.note_frame(frame_time)
     publish(world)
     graphics.resize_to_display(canvas, most_pixels: 3_000_000)
     scene.draw(world, canvas)
@@ -232,7 +205,7 @@ fn next_frame(turn: Int, is_slow: Bool) -> F64? {
       some(await Window.next_frame())
     },
     () => {
-      await until @is_time_to_keep or not is_on(turn) or @has_gpu != true
+      await until keeper.is_time_to_keep or not is_on(turn) or @has_gpu != true
       none
     },
   )
@@ -250,7 +223,7 @@ fn step(edit world: World) {
   if replace(edit @wants_sugar, false) { world.add_sugar() }
   for _ in 0..(if @is_hurried { hurried_pace } else { 1 }) {
     world.step(helm.lean)
-    if world.is_posing() { keeper.keep(world, with_picture: true) }
+    keeper.keep_if_posing(world)
   }
 }
 

@@ -4,13 +4,16 @@ import icons { Icon }
 import router
 import widgets/dialog
 import widgets/toasts
+import ./display
 import ./helm
 import ./keeper
 import ./lag
 import ./locker
 import ./locks
 import ./logbook { Heading, LogButton }
+import ./orders
 import ./question { Question }
+import ./report { Report }
 import ./troubles { Stopped, Warning }
 import ./voyage
 
@@ -35,7 +38,7 @@ view Page(seed: u32? = none) at "/" {
     if seed is some(number) {
       voyage.go_to(number)
     } else {
-      await until voyage.has_gpu == true
+      await until display.has_gpu == true
       router.replace("/?seed={await voyage.last_sailed()}")
     }
   }
@@ -49,13 +52,13 @@ view Page(seed: u32? = none) at "/" {
     <canvas
       role="img"
       aria-label="A pancake country in a pan, washed by tides of batter as a ferry rolls."
-      on.mount={voyage.show_on(element)}
+      on.mount={display.show_on(element)}
       on.pointerdown={helm.press(event)}
       on.pointermove={helm.move(event)}
-      on.pointerup={if helm.release(event) { voyage.toss() }}
+      on.pointerup={if helm.release(event) { orders.toss() }}
       on.pointercancel={_ = helm.release(event)}
     ></canvas>
-    if voyage.has_gpu == false {
+    if display.has_gpu == false {
       <p class="notice">"This page needs WebGPU."</p>
     } else if keeper.trouble is some(trouble) {
       <Stopped seed={keeper.number} trouble={trouble}/>
@@ -73,16 +76,16 @@ view Page(seed: u32? = none) at "/" {
   </main>
 }
 
-view Controls(report: voyage.Report) {
+view Controls(report: Report) {
   <div class="controls">
     <p class="hint">"Tap to toss the world. Drag to lean the ship."</p>
     <div class="row">
-      <button class="primary" on.click={voyage.toss()}>
+      <button class="primary" on.click={orders.toss()}>
         <Icon name={icons.refresh_cw}/>"Toss"
       </button>
-      <button on.click={voyage.add_butter()}><Icon name={icons.cuboid}/>"Butter"</button>
-      <button on.click={voyage.add_sugar()}><Icon name={icons.snowflake}/>"Sugar"</button>
-      <button aria-pressed={voyage.is_hurried} on.click={voyage.switch_pace()}>
+      <button on.click={orders.add_butter()}><Icon name={icons.cuboid}/>"Butter"</button>
+      <button on.click={orders.add_sugar()}><Icon name={icons.snowflake}/>"Sugar"</button>
+      <button aria-pressed={orders.is_hurried} on.click={orders.switch_pace()}>
         <Icon name={icons.fast_forward}/>"Hurry"
       </button>
       <LogButton key={report.seed} report={report}/>

@@ -3,9 +3,10 @@ import icons { Icon }
 import widgets/dialog
 import ./ages { Age, Picture, name_of_pan }
 import ./album
+import ./report { Report }
 import ./shelf { Shelf }
 import ./viewer { Viewer }
-import ./voyage { Report }
+import ./voyage
 
 pub view Heading(report: Report) {
   age = report.ages.last() else return

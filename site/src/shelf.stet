@@ -5,8 +5,9 @@ import ./album
 import ./keeper
 import ./locker { Shelved }
 import ./question { EatButton }
+import ./report { Report }
 import ./ship { minute_at }
-import ./voyage { Report }
+import ./voyage
 
 // `on.stay` is sent if the voyage that's chosen is the present one.
 pub view Shelf(report: Report, on.stay) {

@@ -1,75 +1,31 @@
 // The page's state: it runs the world, passes on what the viewer asks for and reports what happens.
 import browser
 import gpu
-import graphics
 import router
 import widgets/dialog
 import widgets/toasts
-import ./ages { Age }
 import ./band { Band }
+import ./display
 import ./draw/portrait { portrait_of }
-import ./draw/scene
 import ./helm
 import ./keeper
 import ./lag
 import ./locker
 import ./locks
 import ./numbers { next_unkept }
-import ./ship { minute_at, steps_per_second }
-import ./weather { Weather }
+import ./orders
+import ./pace { Pace }
+import ./report { Report }
+import ./ship { minute_at }
 import ./world { World }
 
-// A hidden tab gets no frames, and a slow GPU few, so no frame makes up more steps than this.
-const most_steps_behind = 6.25
-const hurried_pace = 4
-
-// A browser lets a few frames queue for the GPU, and a voyage can only be fetched after them all.
-// So once frames take this many milliseconds, each waits for the work before it.
-const slow_frame = 250.0
-
-pub data Report {
-  seed: u32,
-  minute: Int,
-  ages: List<Age>,
-  weather: Weather,
-  pans_outgrown: Int,
-  meters_across: F64,
-}
-
-pub var has_gpu: Bool? = none
 pub var report: Report? = none
-pub var is_hurried = false
 
 // Where the button was that raised the latest question about eating.
 pub var eat_button = Band { top: 0, bottom: 0 }
 
-var screen: HTMLCanvasElement? = none
-var wants_toss = false
-var wants_butter = false
-var wants_sugar = false
-
 // Each call of `go_to` has a turn, which ends at the next call.
 var turns = 0
-
-pub fn show_on(canvas: HTMLCanvasElement) { @screen = canvas }
-pub fn toss() { @wants_toss = true }
-pub fn add_butter() { @wants_butter = true }
-pub fn add_sugar() { @wants_sugar = true }
-pub fn switch_pace() { @is_hurried = not @is_hurried }
-
-// A browser may take its GPU away, as after a long sleep, and then have none for a while.
-task find_gpu {
-  loop {
-    @has_gpu = await gpu.start()
-    if @has_gpu == true {
-      await gpu.lost()
-      @has_gpu = none
-      keeper.interrupt(:gpu_lost)
-    }
-
-    await sleep(2s)
-  }
-}
 
 // A browser may freeze a page that's left, and thaw it at Back or Forward. By then its voyage may
 // have sailed on or been eaten, so it must finish nothing that it began, and is loaded again.
@@ -143,20 +99,20 @@ action sail(seed: u32, turn: Int) {
   queue if running
 
   // A tab that can't sail a voyage leaves it alone.
-  await until (@has_gpu == true and @screen is not none) or @turns != turn
-  canvas = @screen else return
+  await until (display.has_gpu == true and display.canvas is not none) or @turns != turn
+  canvas = display.canvas else return
   if @turns != turn { return }
   await keeper.open(seed)
 
   loop {
-    await until @has_gpu == true or not is_on(turn)
+    await until display.has_gpu == true or not is_on(turn)
     if not is_on(turn) { break }
     var world = embark(seed) else break
 
     // Otherwise the first toss would wait for these shaders.
     gpu.rehearse(() => { _ = portrait_of(world.pan) })
     await run(edit world, canvas, turn)
-    if @has_gpu == true { keeper.keep_on_leaving(world) }
+    if display.has_gpu == true { keeper.keep_on_leaving(world) }
   }
 
   @report = none
@@ -164,7 +120,7 @@ action sail(seed: u32, turn: Int) {
 }
 
 fn embark(seed: u32) -> World? {
-  (@wants_toss, @wants_butter, @wants_sugar) = (false, false, false)
+  orders.forget()
   keeper.note_setting_sail()
   lag.start_afresh()
   if not keeper.can_resume() { return World(seed) }
@@ -175,67 +131,40 @@ fn embark(seed: u32) -> World? {
 
 // Sails until the voyage is left or stopped, or the GPU is lost.
 fn run(edit world: World, canvas: HTMLCanvasElement, turn: Int) {
-  var last_frame: F64? = none, frame_time = 0.0, steps_due = 0.25
+  var pace = Pace()
   loop {
-    frame = await next_frame(turn, is_slow: frame_time > slow_frame)
-    if not is_on(turn) or @has_gpu != true { return }
+    frame = await next_frame(turn, pace.frame_time)
+    if not can_sail(turn) { return }
     keeper.keep_if_due(world)
 
     now = frame else continue
-    before = replace(edit last_frame, now) else continue
-    frame_time = now - before
-    steps_due = min(steps_due + frame_time / 1000.0 * F64(steps_per_second), most_steps_behind)
-    while steps_due >= 1.0 {
-      step(edit world)
-      steps_due -= 1.0
-    }
+    steps = pace.steps_for_frame(now) else continue
+    for _ in 0..steps { step(edit world) }
+    keeper.note_frame(pace.frame_time)
 
-    keeper.note_frame(frame_time)
-    publish(world)
-    graphics.resize_to_display(canvas, most_pixels: 3_000_000)
-    scene.draw(world, canvas)
+    latest = Report(world)
+    if @report != latest { @report = latest }
+    display.draw(world, canvas)
   }
 }
 
+fn can_sail(turn: Int) -> Bool { is_on(turn) and display.has_gpu == true }
+
 // A hidden tab gets no frames, so this gives none if there's something else to do first.
-fn next_frame(turn: Int, is_slow: Bool) -> F64? {
+fn next_frame(turn: Int, frame_time: F64) -> F64? {
   await race(
+    () => some(await display.next_frame(frame_time)),
     () => {
-      if is_slow { await let_gpu_catch_up() }
-      some(await Window.next_frame())
-    },
-    () => {
-      await until keeper.is_time_to_keep or not is_on(turn) or @has_gpu != true
+      await until keeper.is_time_to_keep or not can_sail(turn)
       none
     },
   )
 }
 
-// A read is answered when all the work before it is done.
-fn let_gpu_catch_up() {
-  _ = await gpu.Buffer.of([u32(0)]).read()
-  await until not keeper.is_fetching
-}
-
 fn step(edit world: World) {
-  if replace(edit @wants_toss, false) { world.toss() }
-  if replace(edit @wants_butter, false) { world.add_butter() }
-  if replace(edit @wants_sugar, false) { world.add_sugar() }
-  for _ in 0..(if @is_hurried { hurried_pace } else { 1 }) {
+  orders.carry_out(edit world)
+  for _ in 0..orders.speed {
     world.step(helm.lean)
     keeper.keep_if_posing(world)
   }
-}
-
-fn publish(world: World) {
-  latest = Report {
-    seed: world.ship.seed,
-    minute: minute_at(world.ship.steps),
-    ages: world.ages,
-    weather: Weather.of_wind(world.ship.wind),
-    pans_outgrown: world.pan.pans_outgrown,
-    meters_across: world.pan.meters_across(),
-  }
-
-  if @report != latest { @report = latest }
 }

@@ -29,6 +29,18 @@ claim never uses Storage.set_file except [
   locks.alone,
 ]
 
+// A browser may freeze a page that's left, and thaw it at Back or Forward. By then its voyage may
+// have sailed on or been eaten, so it must finish nothing that it began, and is loaded again.
+task start_over_when_thawed {
+  window.on_pagehide(_ => {
+    question.ask.stop()
+    voyage.abandon()
+  })
+
+  window.on_pageshow(event => if event.persisted { window.location.reload() })
+  await until false
+}
+
 // The address `/?seed=12` sails voyage 12, and one with no seed goes on to the last that was
 // sailed.
 view Page(seed: u32? = none) at "/" {

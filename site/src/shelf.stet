@@ -7,7 +7,6 @@ import ./locker { Shelved }
 import ./question { EatButton }
 import ./report { Report }
 import ./ship { minute_at }
-import ./voyage
 
 // `on.stay` is sent if the voyage that's chosen is the present one.
 pub view Shelf(report: Report, on.stay) {
@@ -15,7 +14,7 @@ pub view Shelf(report: Report, on.stay) {
   var pictures = Map<u32, File>()
 
   task read {
-    run while not voyage.eat.running
+    run while not question.ask.running
 
     @voyages = (await locker.shelf()).filter(other => other.seed != report.seed)
     for other in @voyages {

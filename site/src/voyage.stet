@@ -1,17 +1,14 @@
-// The page's state: it runs the world, passes on what the viewer asks for and reports what happens.
+// Sails one voyage at a time, and switches from one to the next.
 import browser
 import gpu
 import router
-import widgets/dialog
 import widgets/toasts
-import ./band { Band }
 import ./display
 import ./draw/portrait { portrait_of }
 import ./helm
 import ./keeper
 import ./lag
 import ./locker
-import ./locks
 import ./numbers { next_unkept }
 import ./orders
 import ./pace { Pace }
@@ -19,36 +16,30 @@ import ./report { Report }
 import ./ship { minute_at }
 import ./world { World }
 
+// This is none unless a voyage is sailing.
 pub var report: Report? = none
 
-// Where the button was that raised the latest question about eating.
-pub var eat_button = Band { top: 0, bottom: 0 }
+// `go_to` and `start_over_after` each begin a turn, which ends the one before. Work that has waited
+// goes on only if it's still that work's turn.
+var present_turn = 0
 
-// Each call of `go_to` has a turn, which ends at the next call.
-var turns = 0
-
-// A browser may freeze a page that's left, and thaw it at Back or Forward. By then its voyage may
-// have sailed on or been eaten, so it must finish nothing that it began, and is loaded again.
-task start_over_when_thawed {
-  window.on_pagehide(_ => {
-    sail.stop()
-    eat.stop()
-    keeper.interrupt(:page_left)
-  })
-
-  window.on_pageshow(event => if event.persisted { window.location.reload() })
-  await until false
+fn begin_turn() -> Int {
+  @present_turn += 1
+  @present_turn
 }
+
+fn is_over(turn: Int) -> Bool { @present_turn != turn }
+
+fn is_on(turn: Int) -> Bool { not is_over(turn) and keeper.trouble is none }
+
+fn can_sail(turn: Int) -> Bool { is_on(turn) and display.has_gpu == true }
 
 pub fn last_sailed() -> u32 {
   (await locker.shelf()).first()?.seed else u32(Random.below(10_000))
 }
 
 // Keeps the present voyage, and then resumes or begins this one.
-pub fn go_to(seed: u32) {
-  @turns += 1
-  sail(seed, @turns)
-}
+pub fn go_to(seed: u32) { sail(seed, begin_turn()) }
 
 pub action sail_new() {
   skip if running
@@ -56,52 +47,29 @@ pub action sail_new() {
   router.push("/?seed={next_unkept(keeper.number, await locker.kept_numbers())}")
 }
 
-// Asks first. Eating the present voyage begins that number afresh.
-pub action eat(seed: u32, button: Band) {
-  queue if running
-
-  @eat_button = button
-  is_agreed = await dialog.confirm(
-    "Eat voyage {seed}?",
-    detail: "Its country, its log and its pictures will be gone for good.",
-    accept: "Eat it",
-    decline: "Keep it",
-    is_destructive: true,
-  )
-  if not is_agreed { return }
-
-  is_present = seed == keeper.number
-  if is_present {
-    @turns += 1
-    keeper.interrupt(:being_eaten)
-  }
-
-  turn = @turns
-  await until not is_present or not sail.running or @turns != turn
-
-  // A tab that's sailing it has to stop, or it would keep it again.
-  _ = await locks.take_helm(seed, () => {})
-  is_allowed = await locks.alone(seed, () => {
-    if not await locker.eat(seed) { report_uneaten(seed) }
-  })
-
-  if not is_allowed { report_uneaten(seed) }
-  if is_present and @turns == turn { go_to(seed) }
+// Stops the present voyage without keeping it, and opens that number again once `eat` is done,
+// unless the viewer has gone to a voyage meanwhile.
+pub fn start_over_after(eat: fn()) {
+  (seed, turn) = (keeper.number, begin_turn())
+  keeper.interrupt(:being_eaten)
+  await until not sail.running or is_over(turn)
+  await eat()
+  if not is_over(turn) { go_to(seed) }
 }
 
-fn report_uneaten(seed: u32) {
-  toasts.show("The browser wouldn't delete voyage {seed}.", kind: :error)
+// Stops at once, and keeps no more, as the page is left.
+pub fn abandon() {
+  sail.stop()
+  keeper.interrupt(:page_left)
 }
-
-fn is_on(turn: Int) -> Bool { @turns == turn and keeper.trouble is none }
 
 action sail(seed: u32, turn: Int) {
   queue if running
 
   // A tab that can't sail a voyage leaves it alone.
-  await until (display.has_gpu == true and display.canvas is not none) or @turns != turn
+  await until (display.has_gpu == true and display.canvas is not none) or is_over(turn)
   canvas = display.canvas else return
-  if @turns != turn { return }
+  if is_over(turn) { return }
   await keeper.open(seed)
 
   loop {
@@ -147,8 +115,6 @@ fn run(edit world: World, canvas: HTMLCanvasElement, turn: Int) {
     display.draw(world, canvas)
   }
 }
-
-fn can_sail(turn: Int) -> Bool { is_on(turn) and display.has_gpu == true }
 
 // A hidden tab gets no frames, so this gives none if there's something else to do first.
 fn next_frame(turn: Int, frame_time: F64) -> F64? {

@@ -11,12 +11,14 @@ const thaw_at = 20 * steps_per_second
 const snow_gone_at = 40 * steps_per_second
 const thaw_steps = snow_gone_at - thaw_at
 
-// These are in microns. Snow thickens for some way above its line, and it lies on a film of batter
-// or syrup that's too thin to see. Each larger pan spreads such a film around the old lakes.
-const snow_line = 15_000
+// These are in microns. Snow thickens for some way above its line.
+pub const snow_line = 15_000
 pub const full_snow = 7000
-const thinnest_batter = 100
-const thinnest_lake = 700
+
+// So are these. A thinner film of batter or syrup isn't drawn, and snow lies on it. Each larger pan
+// spreads such a film around the old lakes.
+pub const thinnest_batter = 100
+pub const thinnest_lake = 700
 
 // The count stops once the snow has gone.
 pub type SincePress = i32 where 0 <= it <= snow_gone_at

@@ -2,7 +2,7 @@
 import shading {
   Rgb, Rgba, Vec2, Vec3, fract, floor, mix, noise, rgb, sin, smoothstep, sqrt, transparent, vec2,
 }
-import ./chart { Survey }
+import ./chart { Survey, thinnest_batter_mm }
 import ./land { stain_from_below }
 import ./paint { gleam, normal_of, to_lamp }
 
@@ -19,7 +19,7 @@ fn glossy(color: Rgb, normal: Vec3) -> Rgb {
 
 // What's below shows through the shallows. `at` is measured from the middle of the pan.
 pub fn sea_color(survey: Survey, at: Vec2, time: F32) -> Rgba {
-  if survey.batter < 0.1 { return transparent }
+  if survey.batter < thinnest_batter_mm { return transparent }
 
   // Ripples follow the depth, so they run ahead of each tide and bend around the capes.
   swirl = noise(at * 7 + time * 0.05)

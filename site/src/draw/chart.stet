@@ -8,7 +8,13 @@ import ../grid { Cells, cell_at, cells_across, spot_of, uv_of }
 import ../pan { Pan }
 import ../sugar { Snow, full_snow }
 
-pub type Chart { land: Texture, liquids: Texture, slopes: Texture }
+// The world's limits, in a survey's units.
+pub const snow_line_mm = millimeters(sugar.snow_line)
+pub const thinnest_batter_mm = millimeters(sugar.thinnest_batter)
+pub const thinnest_lake_mm = millimeters(sugar.thinnest_lake)
+
+// The textures lie as the cells do, and `heading` is their angle in the picture.
+pub type Chart { land: Texture, liquids: Texture, slopes: Texture, heading: F32 }
 
 // What the chart shows at one spot. Heights and depths are in millimeters. `cover` passes 0.5 at
 // the coast, `shade` is 1 where a hill hides the lamp, and `snow` is 1 where it lies thickest.
@@ -47,7 +53,7 @@ pub fn Chart.new(edit frame: Frame, pan: Pan, outlook: Outlook, snow: Snow) -> C
       measure(pan.cells, x, y, outlook, snow.on(pan.cells.at(x, y), summit.items()[0]))
     }),
   )
-  Chart { land: textures[0], liquids: textures[1], slopes: textures[2] }
+  Chart { land: textures[0], liquids: textures[1], slopes: textures[2], heading: pan.heading }
 }
 
 // With no snow, there's no need to look for it.
@@ -107,9 +113,9 @@ pub inline fn Chart.blurred_cover(self, spot: Vec2) -> F32 {
   smoothly(@land, uv_of(spot), blur: 4).b
 }
 
-// The snow at an offset in the picture from the middle of a pan that's turned by `heading`.
-pub inline fn Chart.snow_at(self, offset: Vec2, heading: F32) -> F32 {
-  @liquids.sample(uv_of(offset.rotate(direction(-heading)))).a
+// The snow at an offset in the picture from the middle of the pan.
+pub inline fn Chart.snow_at(self, offset: Vec2) -> F32 {
+  @liquids.sample(uv_of(offset.rotate(direction(-@heading)))).a
 }
 
 pub inline fn Chart.survey(self, spot: Vec2) -> Survey {

@@ -76,7 +76,7 @@ fn mixing_bowl(at: Vec2, tilt: Vec2) -> Rgba {
 }
 
 pub fn draw_ladle(edit pass: RenderPass, layout: Layout, world: World, chart: Chart) {
-  (ladle, pan_center, heading) = (world.cook.ladle, world.cook.pan_shift, world.pan.heading)
+  (ladle, pan_center) = (world.cook.ladle, world.cook.pan_shift)
   (nearness, poured) = (smoothstep(0, 1, ladle.nearness), ladle.poured())
   target = pan_center + ladle.target()
   center = (layout.bowl() + vec2(0.04, -0.03)).mix(target + vec2(0.2, -0.13), nearness)
@@ -87,7 +87,7 @@ pub fn draw_ladle(edit pass: RenderPass, layout: Layout, world: World, chart: Ch
   // It looks larger once it's lifted toward the eye.
   scale = 1 + nearness * 0.2
   stamp(edit pass, center, 1.1, at => {
-    snow = chart.snow_at(center + at - pan_center, heading)
+    snow = chart.snow_at(center + at - pan_center)
     ladle_at(at / scale, nearness, poured * nearness, snow)
   })
 }

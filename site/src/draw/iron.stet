@@ -8,7 +8,7 @@ import ./paint {
 const iron = rgb(0.026, 0.022, 0.021)
 const walnut = rgb(0.3, 0.105, 0.035)
 pub const rim_radius = 1.1
-const handle_way = vec2(0.77, 0.638)
+pub const handle_way = vec2(0.77, 0.638)
 
 pub fn draw_pan(edit pass: RenderPass, center: Vec2) {
   stamp(edit pass, center + handle_way * 1.6, 0.7, at => handle(at))
@@ -16,11 +16,11 @@ pub fn draw_pan(edit pass: RenderPass, center: Vec2) {
   stamp(edit pass, center, 1.3, at => {
     below = shadow((at - shadow_cast * 0.08).length() - rim_radius, 0.09, 0.7)
     if at.length() > rim_radius + 0.01 { return below }
-    coat(below, bowl(at), inside(at.length() - rim_radius))
+    coat(below, pan_color(at), inside(at.length() - rim_radius))
   })
 }
 
-pub fn bowl(at: Vec2) -> Rgb {
+pub fn pan_color(at: Vec2) -> Rgb {
   (radius, outward) = (at.length(), at.normalize_or_zero())
   climb = smoothstep(0.975, 1.03, radius) * 1.1
     - smoothstep(1.05, 1.068, radius) * 1.1

@@ -3,7 +3,7 @@ import shading {
   Rgb, Rgba, Vec2, Vec3, fract, mix, noise, rgb, saturate, sin, smoothstep, sqrt, srgb, transparent,
   vec2, white,
 }
-import ./chart { Survey }
+import ./chart { Survey, snow_line_mm, thinnest_batter_mm, thinnest_lake_mm }
 import ./paint { billows, gleam, lit, normal_of, to_lamp }
 
 const just_set = srgb(0xfbe3a6)
@@ -20,6 +20,10 @@ const half_lit_snow = srgb(0xf5e7c8)
 const shaded_snow = srgb(0xe2c592)
 const thin_snow = srgb(0xffd98f)
 
+// These are in millimeters. A lake's shore fades in over this much depth.
+const shore_depth = 0.25
+const thinnest_glaze = 0.01
+
 // The pancake's own color, which gets darker all the way from a toast of 0 to 1.
 pub fn crust_color(toast: F32) -> Rgb {
   just_set
@@ -32,7 +36,8 @@ pub fn crust_color(toast: F32) -> Rgb {
 // White that's laid thinly over brown looks mauve. So whatever pale thing lets the land show
 // through is multiplied by this, which is a few shades lighter than that land.
 pub fn stain_from_below(survey: Survey) -> Rgb {
-  darkness = max(survey.toast + survey.shade * 0.2, smoothstep(0.7, 0.95, survey.lake))
+  syrup = smoothstep(thinnest_lake_mm, thinnest_lake_mm + shore_depth, survey.lake)
+  darkness = max(survey.toast + survey.shade * 0.2, syrup)
   crust_color(darkness * survey.land_shown() * 0.6).over(just_set)
 }
 
@@ -62,8 +67,9 @@ pub fn land_color(survey: Survey, place: Vec2) -> Rgba {
 // The chart blurs each cell into the next, so the snow is cut off again where the picture has low
 // land, a lake, batter or butter.
 fn with_snow(bare: Rgb, survey: Survey, place: Vec2) -> Rgb {
-  if survey.snow <= 0 or survey.height <= 15 { return bare }
-  if survey.lake >= 0.7 or survey.batter >= 0.1 or survey.butter >= 0.01 { return bare }
+  if survey.snow <= 0 or survey.height <= snow_line_mm { return bare }
+  if survey.lake >= thinnest_lake_mm or survey.batter >= thinnest_batter_mm { return bare }
+  if survey.butter >= thinnest_glaze { return bare }
   grain = grain_at(place)
   normal = normal_of(survey.land_slope * 0.8 + (grain - 0.5) * 0.55)
   snow = speckle(powder(normal, survey.shade), survey.snow, grain)
@@ -88,21 +94,21 @@ pub fn speckle(color: Rgb, thickness: F32, grain: Vec2) -> Rgba {
 
 // A crater's lake is syrup, which glows in the middle and is shaded by the rim.
 fn with_lake(dry: Rgb, survey: Survey, place: Vec2) -> Rgb {
-  depth = survey.lake - 0.7
+  depth = survey.lake - thinnest_lake_mm
   if depth < 0 { return dry }
   syrup = dark_syrup.mix(glowing_syrup, smoothstep(0, 2.4, depth))
   normal = normal_of(survey.land_slope * smoothstep(2.2, 0, depth) * 0.9 + noise(place * 45) * 0.1)
-  dry.mix(syrup + gleam(normal, 110) * 0.9, smoothstep(0, 0.25, depth))
+  dry.mix(syrup + gleam(normal, 110) * 0.9, smoothstep(0, shore_depth, depth))
 }
 
 // Thick butter is solid, with crevasses across its slope. Around it is a glaze where it has melted.
 fn with_glacier(bare: Rgb, survey: Survey, place: Vec2) -> Rgb {
-  if survey.butter < 0.01 { return bare }
+  if survey.butter < thinnest_glaze { return bare }
   crevasse = smoothstep(0.3, 1, sin(survey.height * 3.2 + noise(place * 50) * 4))
   normal = normal_of(survey.land_slope * (0.25 + crevasse * 0.15) + survey.liquid_slope * 0.8)
   glazed = bare * rgb(1, 0.88, 0.4) + gleam(normal, 70) * 0.5
   solid = smoothstep(0.25, 0.4, survey.butter) * 0.5 + smoothstep(0.4, 1.3, survey.butter) * 0.47
-  bare.mix(glazed, smoothstep(0.01, 0.2, survey.butter)).mix(fresh_butter(normal), solid)
+  bare.mix(glazed, smoothstep(thinnest_glaze, 0.2, survey.butter)).mix(fresh_butter(normal), solid)
 }
 
 pub fn fresh_butter(normal: Vec3) -> Rgb {

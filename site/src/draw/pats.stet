@@ -12,9 +12,9 @@ pub fn draw_pat(edit pass: RenderPass, pat: Pat, pan: Pan, chart: Chart, pan_cen
   height = 1 - min(pat.melted * 50, 1).powi(2)
   size = 0.055 * sqrt(max(1 - pat.melted, 0.001)) * (1 + height * 2)
   turn = direction(pat.angle - pan.heading + height)
-  (place, heading) = (pan.to_picture(pat.spot), pan.heading)
+  place = pan.to_picture(pat.spot)
   stamp(edit pass, pan_center + place, size * 2.2, at => {
-    snow = chart.snow_at(place + at, heading)
+    snow = chart.snow_at(place + at)
     block_of_butter(at, vec2(size, size), size * mix(0.2, 1, pat.melted), turn, snow: snow)
       * smoothstep(1, 0.85, height)
   })

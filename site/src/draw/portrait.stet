@@ -3,7 +3,7 @@ import gpu
 import shading { Rgb, Vec2, direction, saturate, vec2 }
 import ../pan { Pan }
 import ./chart { DryChart, Survey }
-import ./iron { bowl, rim_radius }
+import ./iron { pan_color, rim_radius }
 import ./land { land_color }
 import ./paint { to_lamp }
 
@@ -23,6 +23,6 @@ pub fn portrait_of(pan: Pan, size: Int = portrait_size) -> gpu.Buffer<u32> {
       (spot - heart) * vec2(1, side),
     )
 
-    (land.rgb() + bowl(at) * (1 - land.a)).map(saturate).opaque().to_packed()
+    (land.rgb() + pan_color(at) * (1 - land.a)).map(saturate).opaque().to_packed()
   })
 }

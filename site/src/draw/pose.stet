@@ -3,6 +3,7 @@ import math { pi }
 import shading { Vec2, direction, mix, smoothstep, vec2 }
 import ../cook { Cook }
 import ../pan { Pan }
+import ./iron { handle_way }
 
 // The pancake is turned by `heading`, flipped top over bottom by `flip`, and then turned by
 // `twist`. Each is an angle's cosine and sine. `lift` is 1 at the top of a toss.
@@ -39,7 +40,7 @@ pub fn pan_change(pan: Pan, cook: Cook) -> F32 {
 
 // Where the pan is. The old one is drawn away by its handle, and the new one comes in the same way.
 pub fn pan_center(pan: Pan, cook: Cook) -> Vec2 {
-  cook.pan_shift + vec2(0.77, 0.638) * (5 - (pan_change(pan, cook) - 0.5).abs() * 10)
+  cook.pan_shift + handle_way * (5 - (pan_change(pan, cook) - 0.5).abs() * 10)
 }
 
 pub fn Pose.shows_underside(self) -> Bool { @flip.x < 0 }

@@ -40,11 +40,11 @@ pub fn draw_sieve(edit pass: RenderPass, layout: Layout, world: World, chart: Ch
   sieve = Sieve.in_galley(layout, world) else return
   draw_flurries(edit pass, gpu.Buffer.of(sieve.falling_sugar(world)))
 
-  (center, pan_center, heading) = (sieve.center, world.cook.pan_shift, world.pan.heading)
+  (center, pan_center) = (sieve.center, world.cook.pan_shift)
   left = smoothstep(sieve_gone_at + 60, 0, F32(sieve.steps))
   stamp(edit pass, center + handle_way * 0.3, 0.5, offset => {
     at = offset + handle_way * 0.3
-    sieve_at(at, left, chart.snow_at(center + at - pan_center, heading))
+    sieve_at(at, left, chart.snow_at(center + at - pan_center))
   })
 }
 

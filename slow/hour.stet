@@ -2,10 +2,10 @@
 // was broken, or if an age didn't look delicious. README.md says how to run it.
 import cli
 import shading { Vec2, direction }
-import /site/src/cell { Cell, Face }
-import /site/src/grid { cells_across, middle }
+import /site/src/cell { Cell }
 import /site/src/pan { Pan }
 import /site/src/ship { steps_per_second }
+import /site/src/testing/cells { cells_of, has_endured, is_within_reach, land_area }
 import /site/src/world { World }
 import ./tasting { Measure, Viewer, visible_butter }
 
@@ -109,15 +109,15 @@ fn in_real_size(pan: Pan, counts: fn(Cell) -> Bool) -> F64 {
 fn Voyage.live_an_age(edit self) {
   (age, pans, first) = (@world.ages.size, copy @world.pan.pans_outgrown, cells_of(@world.pan))
   while @world.cook.flight is none { @step() }
-  last = cells_of(@world.pan)
+  (last, area) = (cells_of(@world.pan), land_area(@world.pan))
   var faults = @taste(first, last)
-  if not has_endured(first, last) { faults.push("some land sank, grew paler or lost its lake") }
+  if not has_all_endured(first, last) { faults.push("some land sank, grew paler or lost its lake") }
   if not is_within_reach(@world.pan) { faults.push("the land spread beyond its reach") }
 
   while @world.cook.flight is not none { @step() }
   if @world.pan.pans_outgrown != pans {
     @new_pan_at = @world.ship.steps
-  } else if land_area(cells_of(@world.pan)) < land_area(last) {
+  } else if land_area(@world.pan) < area {
     faults.push("the catch lost some land")
   }
 
@@ -176,26 +176,9 @@ fn Voyage.taste(self, first: [Cell], last: [Cell]) -> List<Text> {
   faults
 }
 
-fn cells_of(pan: Pan) -> List<Cell> { pan.cells.cells.items() }
-
-fn land_area(cells: [Cell]) -> Int { cells.count(cell => cell.is_land()) }
-
-fn has_endured(first: [Cell], last: [Cell]) -> Bool {
+fn has_all_endured(first: [Cell], last: [Cell]) -> Bool {
   for k, cell in last {
-    if is_less(cell.up, first[k].up) or is_less(cell.down, first[k].down) { return false }
-  }
-
-  true
-}
-
-fn is_less(now: Face, before: Face) -> Bool {
-  now.height < before.height or now.toast < before.toast or now.lake < before.lake
-}
-
-fn is_within_reach(pan: Pan) -> Bool {
-  for k, cell in cells_of(pan) {
-    (across, down) = (k % cells_across - middle - pan.lie.x, k / cells_across - middle - pan.lie.y)
-    if cell.is_land() and across * across + down * down > pan.lie.reach * pan.lie.reach {
+    if not (has_endured(first[k].up, cell.up) and has_endured(first[k].down, cell.down)) {
       return false
     }
   }

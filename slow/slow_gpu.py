@@ -8,7 +8,7 @@ import time
 os.chdir(os.path.join(os.path.dirname(os.path.abspath(__file__)), ".."))
 sys.path.insert(0, "test")
 from chromium import open_browser
-from lag import checked_samples, sail_watched
+from keeping_meter import checked_samples, sail_watched
 
 if "SITE" not in os.environ:
     subprocess.run(["stet", "build"], check=True)

@@ -3,7 +3,7 @@
 import time
 
 from chromium import NO_DRAWING, open_browser
-from lag import BEHIND, checked_samples, sail_watched
+from keeping_meter import BEHIND, checked_samples, sail_watched
 
 # Each read takes `delay` seconds more, which can be changed while it waits.
 SLOW_READS = """

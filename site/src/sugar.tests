@@ -1,6 +1,6 @@
 import shading { Vec2 }
 import ./pan { Pan }
-import ./testing/cells { cells_of, land_area, land_of_height }
+import ./testing/cells { cells_of, land_area, land_of_height, under_snow }
 import ./testing/worlds { brought_back, sail_to }
 import ./world { World, tiny_world }
 
@@ -149,8 +149,7 @@ test "a peak has no snow under a lake, batter or butter, but has on a film that 
 }
 
 fn snowy_cells(pan: Pan, seconds: i32) -> List<Cell> {
-  (snow, summit) = (Snow { ..no_snow, steps: seconds * 60 }, pan.summit().items()[0])
-  cells_of(pan).filter(cell => snow.on(cell, summit) > 0)
+  under_snow(pan, Snow { ..no_snow, steps: seconds * 60 })
 }
 
 // slow/sugar.stet sails the whole voyage.

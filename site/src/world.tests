@@ -4,6 +4,7 @@ import ./grid { cells_across, is_in_pan }
 import ./pan { tiny_pan }
 import ./ship { view_outside }
 import ./testing/cells { cells_of, center_of, has_endured, is_within_reach, land_area, total }
+import ./testing/junctures { Juncture, is_at }
 import ./testing/worlds { brought_back, sail_to, tap_every }
 
 // A voyage in a pan of one cell. These two aren't in testing/, since they set private fields.
@@ -281,20 +282,7 @@ test "left alone for 570 seconds, ten ages have pictures, each of the pan that i
   expect world.ages[0].picture?.meters_across == some(0.28) and pans.last() == some(2)
 }
 
-type Juncture = top_of_toss | change_of_pan | ladle_pouring | bubble_swelling | butter_melting
-
-fn World.is_at(self, juncture: Juncture) -> Bool {
-  is_at_top = @cook.flight?.progress() == some(0.5)
-  match juncture {
-    :top_of_toss => is_at_top
-    :change_of_pan => is_at_top and @pan.lie.fills_pan()
-    :ladle_pouring => @cook.ladle.is_pouring() and @cook.ladle.poured() > 0.05
-    :bubble_swelling => @bubble is some(bubble) and bubble.swelling() > 0.2
-    :butter_melting => @pats.any(pat => pat.melted > 0.02)
-  }
-}
-
-// Voyage 7 at such a moment, which it's hurried toward with a tap.
+// Voyage 7 at a juncture, which it's hurried toward with a tap.
 fn world_at(juncture: Juncture) -> World {
   var world = World(7)
   while juncture == :change_of_pan and not world.pan.lie.fills_pan() {
@@ -302,7 +290,7 @@ fn world_at(juncture: Juncture) -> World {
   }
 
   if juncture is :top_of_toss | :change_of_pan | :ladle_pouring { world.toss() }
-  while not world.is_at(juncture) { world.step(vec2(0.5, -1)) }
+  while not is_at(world, juncture, :just_begun) { world.step(vec2(0.5, -1)) }
   world
 }
 

@@ -2,8 +2,9 @@
 import shading { Vec2 }
 import ../cell { Cell, Face }
 import ../flow { Depth }
-import ../grid { cells_across, spot_of }
+import ../grid { cells_across, middle, spot_of }
 import ../pan { Pan }
+import ../sugar { Snow }
 
 pub fn land_of_height(height: Depth) -> Cell {
   var cell = Cell.bare_iron()
@@ -22,6 +23,11 @@ pub fn total(pan: Pan, amount: fn(Cell) -> i32) -> Int {
 
 pub fn land_area(pan: Pan) -> Int { cells_of(pan).count(cell => cell.is_land()) }
 
+pub fn under_snow(pan: Pan, snow: Snow) -> List<Cell> {
+  summit = pan.summit().items()[0]
+  cells_of(pan).filter(cell => snow.on(cell, summit) > 0)
+}
+
 pub fn center_of(pan: Pan, amount: fn(Cell) -> i32) -> Vec2 {
   var sum = Vec2.zero()
   for k, cell in cells_of(pan) { sum += spot_at(k) * F32(amount(cell)) }
@@ -35,7 +41,10 @@ pub fn has_endured(before: Face, after: Face) -> Bool {
 
 pub fn is_within_reach(pan: Pan) -> Bool {
   for k, cell in cells_of(pan) {
-    if cell.is_land() and (spot_at(k) - pan.heart()).length() > pan.reach() { return false }
+    (across, down) = (k % cells_across - middle - pan.lie.x, k / cells_across - middle - pan.lie.y)
+    if cell.is_land() and across * across + down * down > pan.lie.reach * pan.lie.reach {
+      return false
+    }
   }
 
   true

@@ -1,4 +1,7 @@
-"""Watches how far the kept voyage 7 is behind the one that's sailing, without asking the page."""
+"""A helper for slow_reads.py and slow/slow_gpu.py.
+
+It measures how far the kept voyage 7 is behind the one that's sailing, without asking the page.
+"""
 from chromium import Tab
 
 # Frames come at least 110 ms apart, so each takes the most steps that it may, and counting them

@@ -25,7 +25,7 @@ dialog.confirm { inset-block: var(--room-top) calc(100% - var(--room-bottom)); m
   .confirm-buttons { grid-area: 1 / 2 / 3; margin: 0; }
 }
 
-.unkept {
+.keeping-warning {
   position: fixed;
   inset: auto 1rem 1rem auto;
   width: auto;
@@ -38,7 +38,7 @@ dialog.confirm { inset-block: var(--room-top) calc(100% - var(--room-bottom)); m
   background: #8c2f14;
   pointer-events: none;
 }
-dialog .unkept { bottom: 0.25rem; font-family: var(--font-sans); }
+dialog .keeping-warning { bottom: 0.25rem; font-family: var(--font-sans); }
 
 .stopped { position: fixed; inset: 0; display: grid; place-content: center; padding: 1.5rem; overflow: auto; text-align: center; background: #17404e; }
 .stopped > div { max-width: 28rem; }
@@ -84,12 +84,12 @@ dialog {
   pointer-events: auto;
   user-select: text;
 }
-.log, .viewer { color: var(--ink); font-family: var(--font-heading); background-color: var(--paper); }
-.log :is(h2, h3, h4, p, figure, ul, ol), .viewer :is(h2, p) { margin: 0; }
-.log h2, .viewer h2 { font: italic 600 1.6rem / 1.2 var(--font-heading); }
-:is(.log, .viewer) .row { --gap: 0.4rem; justify-content: center; }
-:is(.log, .viewer) .row > button, .shelf button { color: var(--ink); font-family: inherit; background: #fdf6e4; border: 1px solid #a8875a; }
-:is(.log, .viewer) :focus-visible { outline-color: var(--red-ink); }
+.log, .large-picture { color: var(--ink); font-family: var(--font-heading); background-color: var(--paper); }
+.log :is(h2, h3, h4, p, figure, ul, ol), .large-picture :is(h2, p) { margin: 0; }
+.log h2, .large-picture h2 { font: italic 600 1.6rem / 1.2 var(--font-heading); }
+:is(.log, .large-picture) .row { --gap: 0.4rem; justify-content: center; }
+:is(.log, .large-picture) .row > button, .shelf button { color: var(--ink); font-family: inherit; background: #fdf6e4; border: 1px solid #a8875a; }
+:is(.log, .large-picture) :focus-visible { outline-color: var(--red-ink); }
 .lost { color: var(--red-ink); font-style: italic; }
 
 dialog.log {
@@ -145,14 +145,14 @@ dialog.log {
 .entries li > * { padding-block: 0.6rem; }
 .entries li > div { padding-inline: 0.7rem; }
 .entries h4 { font: italic 600 1.1rem / 1.3 var(--font-heading); overflow-wrap: anywhere; }
-.entries small, .entries figcaption, .viewer p { color: var(--faded-ink); font-size: 0.85rem; line-height: 1.35; }
+.entries small, .entries figcaption, .large-picture p { color: var(--faded-ink); font-size: 0.85rem; line-height: 1.35; }
 .entries figure, .entries .lost { width: min(10rem, 32vw); padding-right: 0.7rem; font-size: 0.85rem; text-align: center; }
 .entries figure button { display: block; width: 100%; margin-bottom: 0.3rem; padding: 0; border-radius: 50%; box-shadow: 2px 3px 5px #2b211866; cursor: zoom-in; }
 .margin { color: var(--red-ink); font-size: 0.7rem; line-height: 1.2; text-align: center; }
 .margin b { display: block; font-size: 1.1rem; }
 
 /* The words and the buttons take the room that they need, and the picture gets what's left. */
-dialog.viewer {
+dialog.large-picture {
   --tallest: calc(100dvh - 0.5rem - var(--below, 0rem));
   display: flex;
   flex-direction: column;
@@ -165,23 +165,23 @@ dialog.viewer {
   border: 3px solid var(--teak);
   text-align: center;
 }
-dialog.viewer:has(.unkept) { --below: 3.5rem; }
-.viewer > :is(header, .mount, .row) { margin: 0; }
-.viewer > header { display: block; }
-.viewer h2 { font-size: 1.25rem; }
-.viewer img { display: block; width: 100%; aspect-ratio: 1; clip-path: circle(50%); }
+dialog.large-picture:has(.keeping-warning) { --below: 3.5rem; }
+.large-picture > :is(header, .mount, .row) { margin: 0; }
+.large-picture > header { display: block; }
+.large-picture h2 { font-size: 1.25rem; }
+.large-picture img { display: block; width: 100%; aspect-ratio: 1; clip-path: circle(50%); }
 .mount { container-type: size; display: grid; place-content: center; min-height: 0; aspect-ratio: 1; }
 .mount > * { width: 100cqmin; }
 
 /* In a low, wide window, the words and the buttons go beside the picture. */
 @media (min-aspect-ratio: 6/5) and (max-height: 560px) {
-  dialog.viewer { display: grid; width: fit-content; grid-template-columns: min(var(--tallest) - 1.7rem, 100vw - 13.8rem) 11rem; align-items: center; }
+  dialog.large-picture { display: grid; width: fit-content; grid-template-columns: min(var(--tallest) - 1.7rem, 100vw - 13.8rem) 11rem; align-items: center; }
   .mount { grid-area: 1 / 1 / 3; }
 }
 
 @media (max-width: 400px) and (max-height: 400px) {
-  .viewer h2 { font-size: 1rem; }
-  .viewer > .row > button { padding-inline: 0.5rem; }
+  .large-picture h2 { font-size: 1rem; }
+  .large-picture > .row > button { padding-inline: 0.5rem; }
 }
 
 @keyframes dawn { from { opacity: 0; } }
@@ -190,7 +190,7 @@ dialog.viewer:has(.unkept) { --below: 3.5rem; }
   .age { top: 0; left: 47vw; width: 51vw; height: 26%; align-content: center; font-size: clamp(11px, 2.4vw, 18px); }
   .age h1 { font-size: min(5.2vw, 3.6vh); }
   .controls { left: 0; bottom: 0; width: 100vw; padding: 0.7rem 0.5rem; font-size: 13px; background: #17404e; }
-  .unkept { inset: auto 1rem 6rem; text-align: center; }
+  .keeping-warning { inset: auto 1rem 6rem; text-align: center; }
 }
 
 /* The wall has room for three buttons in a row, and two below them. */

@@ -5,12 +5,13 @@ import router
 import widgets/dialog
 import widgets/toasts
 import ./display
+import ./heading { Heading }
 import ./helm
 import ./keeper
 import ./lag
 import ./locker
 import ./locks
-import ./logbook { Heading, LogButton }
+import ./logbook { LogButton }
 import ./orders
 import ./question { Question }
 import ./report { Report }

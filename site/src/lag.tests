@@ -35,12 +35,12 @@ test "a warning is in sight over the log and the large picture, and stays when t
   tab.click("Toss")
   wait(6s)
   tab.click("Log")
-  expect tab.is_visible(css(".log .unkept"))
+  expect tab.is_visible(css(".log .keeping-warning"))
   tab.click("The land as age 1 ended")
-  expect tab.is_visible(css(".viewer .unkept"))
+  expect tab.is_visible(css(".large-picture .keeping-warning"))
   tab.click("Back to the log")
   tab.click("Close")
-  expect tab.is_visible(css(".unkept"))
+  expect tab.is_visible(css(".keeping-warning"))
 
   tab.set_storage_full(false)
   wait(6s)

@@ -1,49 +1,12 @@
-// What the page says about the voyage: the present age, and the log of those before it.
+// The ship's log: a button, and the book of voyages and ages that it opens.
 import icons { Icon }
 import widgets/dialog
-import ./ages { Age, Picture, name_of_pan }
+import ./ages { Age }
 import ./album
+import ./large_picture { LargePicture, caption_for }
 import ./report { Report }
 import ./shelf { Shelf }
-import ./viewer { Viewer }
 import ./voyage
-
-pub view Heading(report: Report) {
-  age = report.ages.last() else return
-
-  <header class="age">
-    <p class="eyebrow">"Pancake Tides · Age {age.number}"</p>
-    <div aria-live="polite"><h1 key={age.number}>{age.name}</h1></div>
-    <p class="conditions">
-      "{report.weather.label}. Frying in {name_of_pan(report.pans_outgrown)}, {width(report.meters_across)} across."
-    </p>
-  </header>
-}
-
-// A no-break space keeps the unit with its number.
-fn width(meters: F64) -> Text {
-  if meters < 1.0 { return "{(meters * 100.0).to_fixed(0)}\u{a0}cm" }
-  if meters < 1000.0 { return "{meters.to_fixed(1)}\u{a0}m" }
-  km = meters / 1000.0
-  if km < 1e6 { return "{km.to_fixed(1)}\u{a0}km" }
-  if km < 1e100 { "{to_two_figures(km)}\u{a0}km" } else { "more than a googol\u{a0}km" }
-}
-
-const superscripts: List<Text> = ["⁰", "¹", "²", "³", "⁴", "⁵", "⁶", "⁷", "⁸", "⁹"]
-
-fn to_two_figures(number: F64) -> Text {
-  require number >= 100.0 and number.is_finite()
-
-  digits = number.floor().without_exponent().cut('.').0
-  rounded = ((digits[..3].to_int() else panic("those are digits")) + 5) / 10
-  (tenths, power) = if rounded == 100 { (10, digits.size) } else { (rounded, digits.size - 1) }
-  raised = "{power}".bytes.map(digit => superscripts[digit - '0']).join("")
-  "{tenths / 10}.{tenths % 10}\u{a0}×\u{a0}10{raised}"
-}
-
-expect width(0.28) == "28\u{a0}cm"
-  and width(2.14) == "2.1\u{a0}m"
-  and width(1500.0) == "1.5\u{a0}km"
 
 pub view LogButton(report: Report) {
   var is_open = false
@@ -75,7 +38,7 @@ pub view LogButton(report: Report) {
     </dialog.Sheet>
   }
   if @enlarged is some(first) {
-    <Viewer ages={report.ages} first={first} on.close={@enlarged = none}/>
+    <LargePicture ages={report.ages} first={first} on.close={@enlarged = none}/>
   }
 }
 
@@ -94,10 +57,6 @@ view Entry(age: Age, on.enlarge) {
       <p class="lost">"Its picture has been lost."</p>
     }
   </li>
-}
-
-pub fn caption_for(picture: Picture) -> Text {
-  "In {name_of_pan(picture.pans_outgrown)}, {width(picture.meters_across)}"
 }
 
 fn entry_for(age: Age) -> Text {

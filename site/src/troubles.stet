@@ -6,7 +6,12 @@ import ./voyage
 // It shows over the log and the large picture too, since a reload there loses as much.
 pub view Warning(words: Str) {
   <div>
-    <div class="unkept" role="alert" popover="manual" on.mount={Window.show_above_modals(element)}>
+    <div
+      class="keeping-warning"
+      role="alert"
+      popover="manual"
+      on.mount={Window.show_above_modals(element)}
+    >
       {words}
     </div>
   </div>

@@ -80,7 +80,7 @@ pub fn toasts_of(tab: BrowserTab) -> List<Text> {
   tab.texts(css(".toast")).map(text => text.replace("×", "").trim())
 }
 
-pub fn is_warning(tab: BrowserTab) -> Bool { tab.count(css(".unkept")) > 0 }
+pub fn is_warning(tab: BrowserTab) -> Bool { tab.count(css(".keeping-warning")) > 0 }
 
 // The ages that the open log shows pictures of, from the newest.
 pub fn ages_shown(tab: BrowserTab) -> List<Int> {

@@ -1,12 +1,16 @@
 // The picture of an age, shown large.
 import extra/zoomable { Zoomable }
 import widgets/dialog
-import ./ages { Age }
+import ./ages { Age, Picture, name_of_pan }
 import ./album
-import ./logbook { caption_for }
+import ./width { width_in_words }
+
+pub fn caption_for(picture: Picture) -> Text {
+  "In {name_of_pan(picture.pans_outgrown)}, {width_in_words(picture.meters_across)}"
+}
 
 // `first` is the age to begin with. A key that's pressed in a dialog never reaches the helm.
-pub view Viewer(ages: [Age], first: Int, on.close) {
+pub view LargePicture(ages: [Age], first: Int, on.close) {
   var number = first
   live numbers = album.pictures.keys().sorted()
   live place = @numbers.find(@number) else 0
@@ -20,7 +24,7 @@ pub view Viewer(ages: [Age], first: Int, on.close) {
   file = album.pictures.get(@number) else return
 
   <dialog.Dialog
-    class="viewer light"
+    class="large-picture light"
     aria-label="Pictures of the ages"
     on.close={on.close()}
     on.keydown.left={step(-1)}

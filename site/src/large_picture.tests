@@ -6,7 +6,9 @@ import ./world { World, long_voyage, tiny_world }
 
 with test_tabs
 
-fn age_in_viewer(tab: BrowserTab) -> Int? { tab.texts(css(".viewer h2"))[0].cut('.').0.to_int() }
+fn age_enlarged(tab: BrowserTab) -> Int? {
+  tab.texts(css(".large-picture h2"))[0].cut('.').0.to_int()
+}
 
 test "with a tap every 7 seconds, four ages have pictures to step through, which a reload keeps" {
   set_time_limit(30m)
@@ -20,15 +22,15 @@ test "with a tap every 7 seconds, four ages have pictures to step through, which
   tab.click("Log")
   expect tab.count(css("dialog small")) == 17 and ages_shown(tab) == [16, 11, 6, 1]
   tab.click("The land as age 6 ended")
-  expect age_in_viewer(tab) == 6 and tab.texts(css(".viewer p")) == ["In the skillet, 28 cm"]
+  expect age_enlarged(tab) == 6 and tab.texts(css(".large-picture p")) == ["In the skillet, 28 cm"]
   for (button, age) in [("Later", 11), ("Earlier", 6), ("Earlier", 1)] {
     tab.click(button)
-    expect age_in_viewer(tab) == age
+    expect age_enlarged(tab) == age
   }
 
   expect tab.is_disabled("Earlier") and not tab.is_disabled("Later")
   tab.press("enter")
-  expect age_in_viewer(tab) == 1
+  expect age_enlarged(tab) == 1
 
   pictures = [1, 6, 11].map(age => file_of(tab, "picture/7/{age}"))
   tab.reload()
@@ -62,19 +64,19 @@ test "the arrow keys step through the pictures and stop at each end, while the s
   set_time_limit(20m)
   tab = open_its_log()
   tab.click("The land as age 11 ended")
-  tab.focus(each("Back to the log", "Later", "Earlier", css(".viewer [tabindex='0']")))
+  tab.focus(each("Back to the log", "Later", "Earlier", css(".large-picture [tabindex='0']")))
   for (key, age) in [
     ("right", 16), ("right", 16), ("left", 11), ("left", 6), ("left", 1), ("left", 1),
   ] {
     tab.key_down(key)
     wait(200ms)
     tab.key_up(key)
-    expect age_in_viewer(tab) == age
+    expect age_enlarged(tab) == age
   }
 
   expect has_sailed_on_level(tab)
   tab.press("escape")
-  expect tab.count(css(".viewer")) == 0 and tab.is_visible("The log of voyage 7")
+  expect tab.count(css(".large-picture")) == 0 and tab.is_visible("The log of voyage 7")
 }
 
 test "the arrow keys still step after a picture has been zoomed" {
@@ -85,7 +87,7 @@ test "the arrow keys still step after a picture has been zoomed" {
   if each(false, true) { tab.click("Zoom out") }
   tab.key_down("left")
   wait(500ms)
-  expect age_in_viewer(tab) == 6 and has_sailed_on_level(tab)
+  expect age_enlarged(tab) == 6 and has_sailed_on_level(tab)
 }
 
 test "the log and a large picture fit a phone that's held either way" {
@@ -98,8 +100,8 @@ test "the log and a large picture fit a phone that's held either way" {
     tab.resize(width, height)
     expect not tab.overflows_horizontally(css(".log, .entries li"))
     tab.click("The land as age 1 ended")
-    expect tab.bounding_box(css(".viewer img")).width >= 0.75 * F64(min(width, height))
-    expect tab.bounding_boxes(css(".viewer img, .viewer > .row button"))
+    expect tab.bounding_box(css(".large-picture img")).width >= 0.75 * F64(min(width, height))
+    expect tab.bounding_boxes(css(".large-picture img, .large-picture > .row button"))
       .all(box => is_in_window(box, width, height))
     tab.click("Back to the log")
   }
@@ -109,8 +111,8 @@ test "the log and a large picture fit a phone that's held either way" {
 // with none on top of another.
 fn is_whole(tab: BrowserTab, width: Int, height: Int) -> Bool {
   tab.resize(width, height)
-  frame = tab.bounding_box(css(".viewer"))
-  parts = tab.bounding_boxes(css(".viewer :is(img, h2, p), .viewer > .row button"))
+  frame = tab.bounding_box(css(".large-picture"))
+  parts = tab.bounding_boxes(css(".large-picture :is(img, h2, p), .large-picture > .row button"))
   is_in_frame = parts.all(
     part => frame.x <= part.x <= frame.x + frame.width - part.width
       and frame.y <= part.y <= frame.y + frame.height - part.height
@@ -120,7 +122,9 @@ fn is_whole(tab: BrowserTab, width: Int, height: Int) -> Bool {
     and is_in_window(frame, width, height)
     and is_in_frame
     and parts.all(part => parts.count(other => other.overlaps(part)) == 1)
-    and not tab.overflows_horizontally(css(".viewer, .viewer > header *, .viewer > .row button"))
+    and not tab.overflows_horizontally(
+      css(".large-picture, .large-picture > header *, .large-picture > .row button")
+    )
 }
 
 test "a large picture's name and buttons are whole in a low window that's nearly square" {
@@ -160,10 +164,10 @@ test "with the longest name and caption, all of it is whole in any window of 320
     for height in sides {
       is_good = is_whole(tab, width, height)
         and if is_warning {
-          warning = tab.bounding_box(css(".unkept"))
-          not tab.bounding_box(css(".viewer")).overlaps(warning)
+          warning = tab.bounding_box(css(".keeping-warning"))
+          not tab.bounding_box(css(".large-picture")).overlaps(warning)
         } else {
-          tab.bounding_box(css(".viewer img")).width >= F64(min(width, height)) / 3.0
+          tab.bounding_box(css(".large-picture img")).width >= F64(min(width, height)) / 3.0
         }
 
       if not is_good { spoiled.push((width, height)) }

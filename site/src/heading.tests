@@ -2,8 +2,9 @@ import test_tabs { css }
 import ./testing/page { is_in_window, resume }
 import ./world { long_voyage }
 
-test "the heading names the pan, and gives its width in centimeters, meters or kilometers"
-    with test_tabs {
+with test_tabs
+
+test "the heading names the pan, and gives its width in centimeters, meters or kilometers" {
   set_time_limit(20m)
   (pans_outgrown, ending) = each(
     (4, "a dustbin lid, 88 cm"),
@@ -18,8 +19,7 @@ test "the heading names the pan, and gives its width in centimeters, meters or k
   expect tab.texts(css(".conditions"))[0].ends_with(". Frying in {ending} across.")
 }
 
-test "the heading and a kept picture's caption give the width of a huge pan in two figures"
-    with test_tabs {
+test "the heading and a kept picture's caption give the width of a huge pan in two figures" {
   set_time_limit(20m)
   (pans_outgrown, across) = each(
     (76, "875995.8 km"),
@@ -34,45 +34,12 @@ test "the heading and a kept picture's caption give the width of a huge pan in t
   expect tab.texts(css(".conditions"))[0].ends_with("shipyard, {across} across.")
   tab.click("Log")
   tab.click("The land as age 1 ended")
-  expect tab.texts(css("figcaption, .viewer p"))
+  expect tab.texts(css("figcaption, .large-picture p"))
     == List.filled(2, "In something from the shipyard, {across}")
 }
 
-// Reads a width back, and compares it with the true one.
-fn tells_width(meters: F64) -> Bool {
-  (text, km) = (width(meters).replace("\u{a0}", " "), meters / 1000.0)
-  if km >= 1e100 { return text == "more than a googol km" }
-  if km < 1e6 { return text.size <= 12 and not text.contains("×") }
-
-  [figures, "×", raised, "km"] = text.words().list() else return false
-  var exponent: Text = raised.strip_prefix("10") else return false
-  for digit, sign in ["⁰", "¹", "²", "³", "⁴", "⁵", "⁶", "⁷", "⁸", "⁹"] {
-    exponent = exponent.replace(sign, "{digit}")
-  }
-
-  (told, unit) =
-    ("{figures}e{exponent}".to_float() else return false, (10.0).pow(km.log10().floor()))
-  figures.size == 3 and not figures.starts_with("0") and (told - km).abs() <= 0.0500001 * unit
-}
-
-test "every pan's width is short, and from a million km is right to the nearest two figures" {
-  for pans_outgrown in 0..=3000 {
-    expect tells_width(long_voyage(pans_outgrown, 2).pan.meters_across())
-  }
-}
-
-test "any width is short and right to two figures, even if it rounds up to a power of ten" (
-  fraction: u16,
-) {
-  for power in 0..=110 {
-    for figures in [1.0, 9.94, 9.96, 1.0 + F64(fraction) / 7282.0] {
-      expect tells_width(figures * (10.0).powi(power))
-    }
-  }
-}
-
 // Voyage 7 is in age 1553 after 24 hours, and in age 10866 after a week.
-test "the age's name and the width are in the window, however long the voyage" with test_tabs {
+test "the age's name and the width are in the window, however long the voyage" {
   set_time_limit(20m)
   (pans_outgrown, ages) = each((76, 300), (387, 1553), (2716, 10866))
   tab = resume(long_voyage(pans_outgrown, ages))

@@ -1,14 +1,108 @@
 @import "stet/look";
 @palette { color: #f0bd5e; gray: cool }
 
-:root { --font-heading: "Iowan Old Style", "Palatino Linotype", Palatino, Georgia, serif; }
-html, body { height: 100%; overflow: hidden; background: #17404e; }
-main { color: #f8ecd0; }
+:root {
+  --font-heading: "Iowan Old Style", "Palatino Linotype", Palatino, Georgia, serif;
+  --hull: #17404e;
+  --dark-hull: #0e2c37;
+  --hull-edge: #4a7280;
+  --cream: #f8ecd0;
+}
+html, body { height: 100%; overflow: hidden; background: var(--hull); }
+main { color: var(--cream); }
 canvas { position: fixed; inset: 0; width: 100%; height: 100%; touch-action: none; cursor: pointer; }
+
+/* The heading and the controls lie on the wall, which draw/layout.stet puts on the left of a wide
+   window and at the top of a tall one. */
+.age, .controls {
+  position: fixed;
+  left: 1.5vw;
+  width: 26.5vw;
+  display: grid;
+  gap: 0.6em;
+  text-align: center;
+  text-wrap: balance;
+  font-size: clamp(11px, min(1.2vw, 2.2vh), 20px);
+  pointer-events: none;
+  user-select: none;
+}
+.age p, .controls p { margin: 0; }
+.conditions, .hint { color: #c2d8dc; }
+
+.age { top: 49%; }
+.age h1 { margin: 0; font: italic 600 clamp(15px, min(2.6vw, 4.8vh), 52px) / 1.12 var(--font-heading); animation: dawn 1.2s; }
+@keyframes dawn { from { opacity: 0; } }
+.eyebrow { color: #f0bd5e; font-size: 0.82em; letter-spacing: 0.14em; text-transform: uppercase; }
+
+/* The log is inside this row too, so these rules take only the row's own buttons. */
+.controls { bottom: 3.5%; }
+.controls > .row { justify-content: center; --gap: 0.35rem; }
+.controls > .row > button { padding-inline: 0.6rem; pointer-events: auto; }
+.controls > .row > button:not(.primary) { color: var(--cream); background: var(--dark-hull); border-color: var(--hull-edge); }
+.controls > .row > button[aria-pressed="true"] { color: var(--dark-hull); background: var(--cream); }
+
+/* As the wall gets smaller, the buttons lose their icons, and then everything closes up. */
+@media (max-width: 385px), (orientation: landscape) and (max-width: 1200px) {
+  .controls > .row > button svg { display: none; }
+}
+
+@media (max-height: 480px), (orientation: landscape) and (max-width: 900px) {
+  .age, .controls { gap: 0.25em; line-height: 1.25; }
+  .controls > .row > button { min-height: 1.7rem; padding: 0 0.4rem; font-size: 12px; }
+}
+
+/* In a tall window, the heading is beside the porthole, and the controls are along the bottom. */
+@media (orientation: portrait) {
+  .age { top: 0; left: 47vw; width: 51vw; height: 26%; align-content: center; font-size: clamp(11px, 2.4vw, 18px); }
+  .age h1 { font-size: min(5.2vw, 3.6vh); }
+  .controls { left: 0; bottom: 0; width: 100vw; padding: 0.7rem 0.5rem; font-size: 13px; background: var(--hull); }
+}
+
+/* In a wide one, the wall has room for three buttons in a row, and two below them. */
+@media (orientation: landscape) {
+  .controls > .row > button { min-width: 28%; }
+
+  /* A phone that's held sideways has no room for a second row, */
+  @media (max-height: 400px) {
+    .controls { left: 0.5vw; width: 28.5vw; min-width: min-content; }
+    .controls > .row { flex-wrap: nowrap; --gap: 2px; }
+    .controls > .row > button { flex: 1 0 auto; min-width: 24px; padding: 0 2px; }
+  }
+
+  /* and a small one has none for the hint. */
+  @media (max-height: 340px) {
+    .hint { display: none; }
+    .controls { bottom: 1.5%; }
+    .controls > .row > button { min-height: 24px; font-size: 11px; }
+  }
+}
+
+/* These tell the viewer that something has happened, or gone wrong. */
 .notice { position: fixed; inset: 40% 1rem auto; text-align: center; }
 .toasts { --toasts-inset: 1rem 1rem auto auto; }
-.toast, dialog.confirm { color: #f8ecd0; background: #0e2c37; border-color: #4a7280; }
+.toast, dialog.confirm { color: var(--cream); background: var(--dark-hull); border-color: var(--hull-edge); }
 .toast button { color: inherit; }
+
+.keeping-warning {
+  position: fixed;
+  inset: auto 1rem 1rem auto;
+  width: auto;
+  margin: 0;
+  padding: 0.4rem 0.8rem;
+  border: 0;
+  border-radius: 0.4rem;
+  font-size: 0.85rem;
+  color: #fff4dc;
+  background: #8c2f14;
+  pointer-events: none;
+}
+dialog .keeping-warning { bottom: 0.25rem; font-family: var(--font-sans); }
+@media (orientation: portrait) { .keeping-warning { inset: auto 1rem 6rem; text-align: center; } }
+
+.stopped { position: fixed; inset: 0; display: grid; place-content: center; padding: 1.5rem; overflow: auto; text-align: center; background: var(--hull); }
+.stopped > div { max-width: 28rem; }
+.stopped h1 { font: italic 600 1.8rem / 1.2 var(--font-heading); }
+.stopped .row { justify-content: center; }
 
 /* The question never leaves the room that question.stet gives it, and scrolls if that's too low. */
 dialog.confirm { inset-block: var(--room-top) calc(100% - var(--room-bottom)); max-height: calc(var(--room-bottom) - var(--room-top)); }
@@ -25,51 +119,6 @@ dialog.confirm { inset-block: var(--room-top) calc(100% - var(--room-bottom)); m
   .confirm-buttons { grid-area: 1 / 2 / 3; margin: 0; }
 }
 
-.keeping-warning {
-  position: fixed;
-  inset: auto 1rem 1rem auto;
-  width: auto;
-  margin: 0;
-  padding: 0.4rem 0.8rem;
-  border: 0;
-  border-radius: 0.4rem;
-  font-size: 0.85rem;
-  color: #fff4dc;
-  background: #8c2f14;
-  pointer-events: none;
-}
-dialog .keeping-warning { bottom: 0.25rem; font-family: var(--font-sans); }
-
-.stopped { position: fixed; inset: 0; display: grid; place-content: center; padding: 1.5rem; overflow: auto; text-align: center; background: #17404e; }
-.stopped > div { max-width: 28rem; }
-.stopped h1 { font: italic 600 1.8rem / 1.2 var(--font-heading); }
-.stopped .row { justify-content: center; }
-
-/* The text lies on the wall that draw/layout.stet places. */
-.age, .controls {
-  position: fixed;
-  left: 1.5vw;
-  width: 26.5vw;
-  display: grid;
-  gap: 0.6em;
-  text-align: center;
-  text-wrap: balance;
-  font-size: clamp(11px, min(1.2vw, 2.2vh), 20px);
-  pointer-events: none;
-  user-select: none;
-}
-.age { top: 49%; }
-.age p, .controls p { margin: 0; }
-.age h1 { margin: 0; font: italic 600 clamp(15px, min(2.6vw, 4.8vh), 52px) / 1.12 var(--font-heading); animation: dawn 1.2s; }
-.eyebrow { color: #f0bd5e; font-size: 0.82em; letter-spacing: 0.14em; text-transform: uppercase; }
-.conditions, .hint { color: #c2d8dc; }
-
-.controls { bottom: 3.5%; }
-.controls > .row { justify-content: center; --gap: 0.35rem; }
-.controls > .row > button { padding-inline: 0.6rem; pointer-events: auto; }
-.controls > .row > button:not(.primary) { color: #f8ecd0; background: #0e2c37; border-color: #4a7280; }
-.controls > .row > button[aria-pressed="true"] { color: #0e2c37; background: #f8ecd0; }
-
 /* The log is a teak-bound book of ruled paper, with a ring where someone stood the syrup. */
 dialog {
   --ink: #2b2118;
@@ -78,6 +127,8 @@ dialog {
   --paper: #f6ead0;
   --teak: #6b3d1b;
   --brass: #c99a42;
+  --double-rule: 3px double #b89c6c;
+  --blue-rule: 1px solid #4f86b880;
   text-align: start;
   text-wrap: wrap;
   font-size: 1rem;
@@ -99,7 +150,7 @@ dialog.log {
   scroll-padding-top: 3.5rem;
   border: 0;
   border-left: 0.9rem solid var(--teak);
-  border-right: 3px double #b89c6c;
+  border-right: var(--double-rule);
   border-radius: 0;
   background-image:
     radial-gradient(circle at calc(100% - 1.6rem) 2rem, transparent 2.9rem, #c9640a30 3rem 3.2rem, transparent 3.35rem),
@@ -113,7 +164,7 @@ dialog.log {
 .log > .row > button:focus-visible { outline-color: var(--paper); }
 .bookplate, .log h3 { display: flex; gap: 0.6rem; align-items: center; justify-content: center; color: var(--red-ink); font: 600 0.75rem / 1.4 var(--font-heading); letter-spacing: 0.16em; text-transform: uppercase; }
 .log h3 { padding: 0.8rem 1rem 0.6rem; }
-.log h3::before, .log h3::after { content: ""; flex: 1; border-top: 3px double #b89c6c; }
+.log h3::before, .log h3::after { content: ""; flex: 1; border-top: var(--double-rule); }
 
 /* Brass tags over the shelf say how many voyages are out of sight. */
 .slider { margin: 0; }
@@ -140,8 +191,8 @@ dialog.log {
 .plate { width: 5rem; height: 5rem; margin-bottom: 0.9rem; border-radius: 50%; background: radial-gradient(closest-side, #3a332e 86%, #211c19 90%, #57504a); }
 .plate img, .entries img { display: block; width: 100%; aspect-ratio: 1; border-radius: 50%; }
 
-.entries { padding: 0; list-style: none; border-top: 1px solid #4f86b880; background: linear-gradient(#9c341870, #9c341870) 3.3rem 0 / 1px 100% no-repeat; }
-.entries li { display: grid; grid-template-columns: 3.3rem minmax(0, 1fr) auto; border-bottom: 1px solid #4f86b880; }
+.entries { padding: 0; list-style: none; border-top: var(--blue-rule); background: linear-gradient(#9c341870, #9c341870) 3.3rem 0 / 1px 100% no-repeat; }
+.entries li { display: grid; grid-template-columns: 3.3rem minmax(0, 1fr) auto; border-bottom: var(--blue-rule); }
 .entries li > * { padding-block: 0.6rem; }
 .entries li > div { padding-inline: 0.7rem; }
 .entries h4 { font: italic 600 1.1rem / 1.3 var(--font-heading); overflow-wrap: anywhere; }
@@ -182,40 +233,4 @@ dialog.large-picture:has(.keeping-warning) { --below: 3.5rem; }
 @media (max-width: 400px) and (max-height: 400px) {
   .large-picture h2 { font-size: 1rem; }
   .large-picture > .row > button { padding-inline: 0.5rem; }
-}
-
-@keyframes dawn { from { opacity: 0; } }
-
-@media (max-aspect-ratio: 1/1) {
-  .age { top: 0; left: 47vw; width: 51vw; height: 26%; align-content: center; font-size: clamp(11px, 2.4vw, 18px); }
-  .age h1 { font-size: min(5.2vw, 3.6vh); }
-  .controls { left: 0; bottom: 0; width: 100vw; padding: 0.7rem 0.5rem; font-size: 13px; background: #17404e; }
-  .keeping-warning { inset: auto 1rem 6rem; text-align: center; }
-}
-
-/* The wall has room for three buttons in a row, and two below them. */
-@media (orientation: landscape) {
-  .controls > .row > button { min-width: 28%; }
-}
-
-@media (max-width: 385px), (orientation: landscape) and (max-width: 1200px) {
-  .controls > .row > button svg { display: none; }
-}
-
-@media (max-height: 480px), (orientation: landscape) and (max-width: 900px) {
-  .controls > .row > button { min-height: 1.7rem; padding: 0 0.4rem; font-size: 12px; }
-  .age, .controls { gap: 0.25em; line-height: 1.25; }
-}
-
-/* A phone that's held sideways has no room for a second row of buttons, or perhaps for the hint. */
-@media (orientation: landscape) and (max-height: 400px) {
-  .controls { left: 0.5vw; width: 28.5vw; min-width: min-content; }
-  .controls > .row { flex-wrap: nowrap; --gap: 2px; }
-  .controls > .row > button { flex: 1 0 auto; min-width: 24px; padding: 0 2px; }
-}
-
-@media (orientation: landscape) and (max-height: 340px) {
-  .hint { display: none; }
-  .controls { bottom: 1.5%; }
-  .controls > .row > button { min-height: 24px; font-size: 11px; }
 }

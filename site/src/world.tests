@@ -233,6 +233,15 @@ test "a seed always begins with the same country, and another seed with another"
   expect cells_of(World(5).pan) != cells_of(World(u32.max_value()).pan)
 }
 
+// README.md's example tells of this.
+test "voyage 7 is first tossed at 34 seconds, into the Golden Whiskovician" {
+  var world = tiny_world()
+  while world.cook.flight is none { world.step(Vec2.zero()) }
+  expect world.ship.seconds() == 34.0 and world.ages[0].weather.label == "Fresh breeze"
+  sail_to(edit world, 36.0)
+  expect world.ages.map(age => age.name) == ["The Pancambrian", "The Golden Whiskovician"]
+}
+
 test "there's only so much butter" {
   var world = World(1)
   for _ in 0..50 { world.add_butter() }
